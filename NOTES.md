@@ -1,0 +1,16 @@
+# Notes
+
+## Open questions
+- Does an extension's hold on an object keep it alive? The spec doesn't say. Here it doesn't, since nothing exposed could then be reclaimed. The interpreter lists what an extension holds among the roots.
+- Can an exposed object be protected again? Here it can't, since an old extension may have kept its access.
+- What does an exposure "cost"? Here it's the words that young collections scan in exposed objects that had already survived a collection. A protected object would be scanned the first time too, and by every full collection, so those scans aren't charged.
+
+## Rules that must always hold
+1. No collection loses or changes an object that I can still reach, even if an extension linked it in without reporting the write.
+2. Exposing an old object takes effect before the extension can touch it.
+3. A full collection leaves exactly the reachable objects, whatever their ages or protection.
+4. An object never moves, and never shares its memory with another.
+5. A young collection skips the old objects that I haven't written to, and rescans every exposed object that an old one reaches.
+6. The ranking charges each type for just the scanning that its exposure caused, with the costliest first.
+
+## Other rules
