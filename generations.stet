@@ -3,8 +3,71 @@
 
 pub module
 
-import ./value
+import ./layout { TypeNumber }
+import ./space { Space }
+import ./value as values
 
-pub type Object = value.Object
-pub type SmallInt = value.SmallInt
-pub type Value = value.Value
+pub type HeapFull = space.HeapFull
+pub type Object = values.Object
+pub type SmallInt = values.SmallInt
+pub type Value = values.Value
+
+// One of the interpreter's types of object. Use it only with the collector that declared it.
+pub type ObjectType { number: TypeNumber }
+
+ObjectType is Equal
+
+pub type Collector { space: Space, type_names: List<Text> = [] }
+
+pub fn Collector.new() -> Collector { Collector { space: Space.new() } }
+
+// Each call declares a new type, even if its name is in use.
+pub fn Collector.declare_type(edit self, take name: Text) -> ObjectType {
+  require @type_names.size < layout.max_types
+
+  @type_names.push(name)
+  ObjectType { number: u32(@type_names.size - 1) }
+}
+
+// Makes a young, protected object whose slots are nil. It never starts a collection, so the objects
+// that the caller is still building are safe.
+pub fn Collector.allocate(edit self, object_type: ObjectType, slot_count: Size) -> Object
+    fails HeapFull {
+  require object_type.number < @type_names.size
+
+  @space.allocate(object_type.number, slot_count)
+}
+
+// Returns false once the object has been reclaimed, even if another now has its address.
+pub fn Collector.has(self, object: Object) -> Bool { @space.has(object) }
+
+// Whether the value is a link to an object that has been reclaimed.
+pub fn Collector.is_dangling(self, value: Value) -> Bool {
+  value.to_object() is some(target) and not @has(target)
+}
+
+pub fn Collector.type_of(self, object: Object) -> ObjectType {
+  require @has(object)
+
+  ObjectType { number: layout.type_number(@space.header(object.address)) }
+}
+
+// Lends an object's slots for reading.
+pub fn Collector.slots(self, object: Object) -> [Value] {
+  require @has(object)
+
+  @space.slots(object.address)
+}
+
+// Stores a value in a slot, and reports the write.
+pub fn Collector.write(edit self, object: Object, slot: Size, value: Value) {
+  require @has(object), not @is_dangling(value)
+
+  @space.slots(object.address)[slot] = value
+}
+
+// Counts the objects that haven't been reclaimed, whether or not they're reachable.
+pub fn Collector.object_count(self) -> Size { @space.object_count }
+
+// The memory that's held for objects, including the free cells. It looks at every page.
+pub fn Collector.reserved_bytes(self) -> Int { @space.reserved_bytes() }

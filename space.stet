@@ -1,0 +1,143 @@
+// The memory that objects live in: pages of cells, and the bits that give each cell's state.
+//
+// An address is a page's number and then a cell's. A page's words are never resized while it has
+// an object in it, so objects don't move.
+
+import ./layout { Header, SizeClass, TypeNumber, cell_sizes, class_count, page_words }
+import ./value { Epoch, Object, Value }
+
+const addresses_per_page = page_words / cell_sizes[0]
+const group_size = 64
+const groups_per_page = addresses_per_page / group_size
+
+// All 2^32 addresses belong to pages that are in use.
+pub data HeapFull {}
+
+pub HeapFull is Shown {
+  fn text(self) -> Text { "the heap has no addresses left" }
+}
+
+// The state of 64 neighboring cells, with a bit for each. It's kept apart from the objects, so
+// that a sweep never touches them.
+internal data Group { allocated: u64 = 0 }
+
+// Selects an address's bit in its Group.
+internal fn bit_of(address: u32) -> u64 { u64(1) << (address % group_size) }
+
+type Page {
+  words: List<Value> = [],
+  cell_words: Size = 0,
+  cell_count: Size = 0,
+  class: SizeClass? = none,
+}
+
+// The free cells of one group, which a size class is handing out.
+type Run { first_address: u32 = 0, free: u64 = 0 }
+
+internal type Space {
+  pages: List<Page> = [],
+  groups: List<Group> = [],
+  runs: [Run; class_count] = [Run {}; class_count],
+  // For each size class, the pages that may have a free cell. The last is filled first.
+  open_pages: List<List<Size>>,
+  max_pages: Size,
+  internal readonly epoch: Epoch = 1,
+  internal readonly object_count: Size = 0,
+}
+
+internal fn Space.new(max_pages: Size = (1 << 32) / addresses_per_page) -> Space {
+  Space { open_pages: List.filled(class_count, List<Size>()), max_pages }
+}
+
+internal fn Space.group(self, address: u32) -> edit Group { @groups[address / group_size] }
+
+internal fn Space.header(self, address: u32) -> Value {
+  page = @pages[address / addresses_per_page]
+  page.words[page.cell_start(address)]
+}
+
+internal inline fn Space.slots(self, address: u32) -> edit [Value] {
+  edit page = @pages[address / addresses_per_page]
+  start = page.cell_start(address)
+  page.words[start + 1..start + page.cell_words - layout.spare_words(page.words[start])]
+}
+
+fn Page.cell_start(self, address: u32) -> Int { Int(address % addresses_per_page) * @cell_words }
+
+internal inline fn Space.has(self, object: Object) -> Bool {
+  group = @groups.get(object.address / group_size) else return false
+  (group.allocated & bit_of(object.address)) != 0
+    and layout.birth_epoch(@header(object.address)) == object.born
+}
+
+internal fn Space.reserved_bytes(self) -> Int { 8 * @pages.sum(page => page.words.size) }
+
+internal fn Space.allocate(edit self, type_number: TypeNumber, slot_count: Size) -> Object {
+  words = slot_count + 1
+  address = if layout.size_class(words) is some(class) {
+    @take_cell(class)
+  } else {
+    u32(@add_page(none, words) * addresses_per_page)
+  }
+
+  edit page = @pages[address / addresses_per_page]
+  start = page.cell_start(address)
+  spare_words = u8(page.cell_words - words)
+  page.words[start] = Header { born: @epoch, type_number, spare_words }.pack()
+  page.words[start + 1..start + words].fill(Value.nil())
+  @group(address).allocated |= bit_of(address)
+  @object_count += 1
+  Object { address, born: @epoch }
+}
+
+fn Space.take_cell(edit self, class: SizeClass) -> u32 {
+  if @runs[class].free == 0 { @runs[class] = @next_run(class) }
+
+  edit run = @runs[class]
+  address = run.first_address + u32(run.free.trailing_zeros())
+  run.free &= run.free - 1
+  address
+}
+
+fn Space.next_run(edit self, class: SizeClass) -> Run {
+  loop {
+    number = @open_pages[class].last() else {
+      added = @add_page(class, cell_sizes[class])
+      @open_pages[class].push(added)
+      continue
+    }
+
+    if @first_run(number) is some(run) { return run }
+
+    _ = @open_pages[class].pop()
+  }
+}
+
+fn Space.first_run(self, page_number: Size) -> Run? {
+  cell_count = @pages[page_number].cell_count
+  for first_cell in 0..cell_count by group_size {
+    first_address = u32(page_number * addresses_per_page + first_cell)
+    cells = u64.max_value() >> max(first_cell + group_size - cell_count, 0)
+    free = cells & ~@group(first_address).allocated
+    if free != 0 { return Run { first_address, free } }
+  }
+
+  none
+}
+
+// Returns the number of an empty page. With no class, it has just one cell.
+fn Space.add_page(edit self, class: SizeClass?, cell_words: Size) -> Size {
+  number = @new_page_number()
+  size = if class is none { cell_words } else { page_words }
+  words = List.filled(size, Value.nil())
+  @pages[number] = Page { words, cell_words, cell_count: size / cell_words, class }
+  number
+}
+
+fn Space.new_page_number(edit self) -> Size {
+  if @pages.size == @max_pages { fail HeapFull {} }
+
+  @pages.push(Page {})
+  @groups.grow_by(groups_per_page, Group {})
+  @pages.size - 1
+}

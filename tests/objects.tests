@@ -1,0 +1,30 @@
+import generations { Collector, Value }
+import ./helpers { new_heap, panics }
+
+test "a new object has its type, and nil in every slot" {
+  var heap = Collector.new()
+  types = [heap.declare_type("Pair"), heap.declare_type("Pair")]
+  chosen = types[each(0, 1)]
+  slot_count = each(0, 1, 8, 511, 512, 100_000)
+  object = heap.allocate(chosen, slot_count)
+  expect types[0] != types[1] and heap.type_of(object) == chosen
+  expect heap.slots(object) == List.filled(slot_count, Value.nil())
+  expect heap.has(object) and heap.object_count() == 1
+}
+
+test "a write changes just its slot" {
+  var (heap, node) = new_heap()
+  first = heap.allocate(node, 3)
+  second = heap.allocate(node, 3)
+  heap.write(first, 0, Value.int(-7))
+  heap.write(first, 2, Value.link(second))
+  expect heap.slots(first) == [Value.int(-7), Value.nil(), Value.link(second)]
+  expect heap.slots(second).all(slot => slot.is_nil())
+}
+
+test "a write past the last slot is refused, even if the cell has room" {
+  var (heap, node) = new_heap()
+  object = heap.allocate(node, 8)
+  expect not panics(heap, (edit scratch) => scratch.write(object, 7, Value.int(1)))
+  expect panics(heap, (edit scratch) => scratch.write(object, 8, Value.int(1)))
+}
