@@ -5,6 +5,7 @@ pub module
 
 import ./layout { TypeNumber }
 import ./space { Space }
+import ./tracer { Tracer }
 import ./value as values
 
 pub type HeapFull = space.HeapFull
@@ -17,7 +18,14 @@ pub type ObjectType { number: TypeNumber }
 
 ObjectType is Equal
 
-pub type Collector { space: Space, type_names: List<Text> = [] }
+// What one collection did.
+pub data Report {
+  objects_reclaimed: Size,
+  // Counts the header and the slots of each object that was scanned, but not the roots.
+  words_scanned: Size,
+}
+
+pub type Collector { space: Space, tracer: Tracer = Tracer.new(), type_names: List<Text> = [] }
 
 pub fn Collector.new() -> Collector { Collector { space: Space.new() } }
 
@@ -64,6 +72,16 @@ pub fn Collector.write(edit self, object: Object, slot: Size, value: Value) {
   require @has(object), not @is_dangling(value)
 
   @space.slots(object.address)[slot] = value
+}
+
+// Reclaims every object that can't be reached from the roots.
+pub fn Collector.collect_full(edit self, roots: [Value]) -> Report {
+  require not roots.any(root => @is_dangling(root))
+
+  count_before = @object_count()
+  words_scanned = @tracer.mark_all(edit @space, roots)
+  @space.sweep_all()
+  Report { objects_reclaimed: count_before - @object_count(), words_scanned }
 }
 
 // Counts the objects that haven't been reclaimed, whether or not they're reachable.

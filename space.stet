@@ -19,12 +19,15 @@ pub HeapFull is Shown {
 
 // The state of 64 neighboring cells, with a bit for each. It's kept apart from the objects, so
 // that a sweep never touches them.
-internal data Group { allocated: u64 = 0 }
+internal data Group { allocated: u64 = 0, marked: u64 = 0 }
+
+internal fn page_of(address: u32) -> Size { address / addresses_per_page }
+internal fn group_of(address: u32) -> Size { address / group_size }
 
 // Selects an address's bit in its Group.
 internal fn bit_of(address: u32) -> u64 { u64(1) << (address % group_size) }
 
-type Page {
+internal type Page {
   words: List<Value> = [],
   cell_words: Size = 0,
   cell_count: Size = 0,
@@ -35,11 +38,13 @@ type Page {
 type Run { first_address: u32 = 0, free: u64 = 0 }
 
 internal type Space {
-  pages: List<Page> = [],
-  groups: List<Group> = [],
+  // A tracer reaches these two directly, so that it can set marks while it borrows slots.
+  internal readonly pages: List<Page> = [],
+  internal groups: List<Group> = [],
   runs: [Run; class_count] = [Run {}; class_count],
   // For each size class, the pages that may have a free cell. The last is filled first.
   open_pages: List<List<Size>>,
+  vacant_pages: List<Size> = [],
   max_pages: Size,
   internal readonly epoch: Epoch = 1,
   internal readonly object_count: Size = 0,
@@ -49,23 +54,26 @@ internal fn Space.new(max_pages: Size = (1 << 32) / addresses_per_page) -> Space
   Space { open_pages: List.filled(class_count, List<Size>()), max_pages }
 }
 
-internal fn Space.group(self, address: u32) -> edit Group { @groups[address / group_size] }
+internal fn Space.group(self, address: u32) -> edit Group { @groups[group_of(address)] }
 
 internal fn Space.header(self, address: u32) -> Value {
-  page = @pages[address / addresses_per_page]
+  page = @pages[page_of(address)]
   page.words[page.cell_start(address)]
 }
 
 internal inline fn Space.slots(self, address: u32) -> edit [Value] {
-  edit page = @pages[address / addresses_per_page]
-  start = page.cell_start(address)
-  page.words[start + 1..start + page.cell_words - layout.spare_words(page.words[start])]
+  @pages[page_of(address)].slots(address)
+}
+
+internal inline fn Page.slots(self, address: u32) -> edit [Value] {
+  start = @cell_start(address)
+  @words[start + 1..start + @cell_words - layout.spare_words(@words[start])]
 }
 
 fn Page.cell_start(self, address: u32) -> Int { Int(address % addresses_per_page) * @cell_words }
 
 internal inline fn Space.has(self, object: Object) -> Bool {
-  group = @groups.get(object.address / group_size) else return false
+  group = @groups.get(group_of(object.address)) else return false
   (group.allocated & bit_of(object.address)) != 0
     and layout.birth_epoch(@header(object.address)) == object.born
 }
@@ -80,7 +88,7 @@ internal fn Space.allocate(edit self, type_number: TypeNumber, slot_count: Size)
     u32(@add_page(none, words) * addresses_per_page)
   }
 
-  edit page = @pages[address / addresses_per_page]
+  edit page = @pages[page_of(address)]
   start = page.cell_start(address)
   spare_words = u8(page.cell_words - words)
   page.words[start] = Header { born: @epoch, type_number, spare_words }.pack()
@@ -135,9 +143,54 @@ fn Space.add_page(edit self, class: SizeClass?, cell_words: Size) -> Size {
 }
 
 fn Space.new_page_number(edit self) -> Size {
+  if @vacant_pages.pop() is some(number) { return number }
   if @pages.size == @max_pages { fail HeapFull {} }
 
   @pages.push(Page {})
   @groups.grow_by(groups_per_page, Group {})
   @pages.size - 1
+}
+
+internal fn Space.clear_marks(edit self) {
+  for edit group in @groups { group.marked = 0 }
+}
+
+// Frees every object that wasn't reached, and gives back the memory of the pages that are empty.
+internal fn Space.sweep_all(edit self) {
+  for edit open in @open_pages { open.clear() }
+  @vacant_pages.clear()
+
+  // The lowest pages are listed last, so that they're filled first and the highest can drain.
+  for number in reverse 0..@pages.size {
+    survivors = @sweep_page(number)
+    edit page = @pages[number]
+    if survivors == 0 {
+      page = Page {}
+      @vacant_pages.push(number)
+    } else if page.class is some(class) and survivors < page.cell_count {
+      @open_pages[class].push(number)
+    }
+  }
+
+  @start_epoch()
+}
+
+// Returns how many objects are left in the page.
+fn Space.sweep_page(edit self, number: Size) -> Size {
+  first = number * groups_per_page
+  var survivors = 0, freed = 0
+  for edit group in @groups[first..first + @pages[number].cell_count.ceil_div(group_size)] {
+    reached = group.marked
+    survivors += reached.count_ones()
+    freed += (group.allocated & ~reached).count_ones()
+    group.allocated = reached
+  }
+
+  @object_count -= freed
+  survivors
+}
+
+fn Space.start_epoch(edit self) {
+  @runs.fill(Run {})
+  @epoch = value.next_epoch(@epoch)
 }

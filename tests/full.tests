@@ -1,0 +1,44 @@
+import generations { Report, Value }
+import ./helpers { links, new_heap, panics }
+
+test "a full collection keeps a reachable cycle, and reclaims one that isn't" {
+  var (heap, node) = new_heap()
+  objects = [1, 1, 1, 1].map(slot_count => heap.allocate(node, slot_count))
+  for at, object in objects { heap.write(object, 0, Value.link(objects[at ^ 1])) }
+
+  roots = [Value.nil(), Value.link(objects[1]), Value.int(2), Value.link(objects[1])]
+  expect heap.collect_full(roots) == Report { objects_reclaimed: 2, words_scanned: 4 }
+  expect objects.map(object => heap.has(object)) == [true, true, false, false]
+}
+
+test "a reclaimed object isn't mistaken for the one that takes its cell" {
+  var (heap, node) = new_heap()
+  slot_count = each(1, 1000)
+  dead = heap.allocate(node, slot_count)
+  neighbor = heap.allocate(node, slot_count)
+  heap.write(dead, 0, Value.int(1))
+  _ = heap.collect_full(links([neighbor]))
+
+  heir = heap.allocate(node, slot_count)
+  expect heir != dead and not heap.has(dead) and heap.slots(heir)[0].is_nil()
+  expect match each(0..4) {
+    0 => panics(heap, (edit scratch) => { _ = scratch.slots(dead) })
+    1 => panics(heap, (edit scratch) => scratch.write(dead, 0, Value.nil()))
+    2 => panics(heap, (edit scratch) => scratch.write(heir, 0, Value.link(dead)))
+    else => panics(heap, (edit scratch) => { _ = scratch.collect_full(links([dead])) })
+  }
+}
+
+test "a long chain is traced without recursion, and its memory is given back" {
+  var (heap, node) = new_heap()
+  var head = Value.nil()
+  for _ in 0..200_000 {
+    object = heap.allocate(node, 1)
+    heap.write(object, 0, head)
+    head = Value.link(object)
+  }
+
+  expect heap.collect_full([head]).objects_reclaimed == 0
+  expect heap.collect_full([]).objects_reclaimed == 200_000
+  expect heap.object_count() == 0 and heap.reserved_bytes() == 0
+}
