@@ -60,6 +60,13 @@ pub fn Collector.type_of(self, object: Object) -> ObjectType {
   ObjectType { number: layout.type_number(@space.header(object.address)) }
 }
 
+// Whether young collections will keep the object without asking if it's reachable.
+pub fn Collector.is_old(self, object: Object) -> Bool {
+  require @has(object)
+
+  @space.is_marked(object.address)
+}
+
 // Lends an object's slots for reading.
 pub fn Collector.slots(self, object: Object) -> [Value] {
   require @has(object)
@@ -72,6 +79,17 @@ pub fn Collector.write(edit self, object: Object, slot: Size, value: Value) {
   require @has(object), not @is_dangling(value)
 
   @space.slots(object.address)[slot] = value
+  @tracer.record_write(edit @space, object.address, slot, value)
+}
+
+// Reclaims the young objects that can't be reached from the roots or from an old object.
+pub fn Collector.collect_young(edit self, roots: [Value]) -> Report {
+  require not roots.any(root => @is_dangling(root))
+
+  count_before = @object_count()
+  words_scanned = @tracer.mark_young(edit @space, roots)
+  @space.sweep_nursery()
+  Report { objects_reclaimed: count_before - @object_count(), words_scanned }
 }
 
 // Reclaims every object that can't be reached from the roots.

@@ -19,7 +19,11 @@ pub HeapFull is Shown {
 
 // The state of 64 neighboring cells, with a bit for each. It's kept apart from the objects, so
 // that a sweep never touches them.
-internal data Group { allocated: u64 = 0, marked: u64 = 0 }
+internal data Group {
+  allocated: u64 = 0,
+  // A mark stays set until the next full collection, and is what makes an object old.
+  marked: u64 = 0,
+}
 
 internal fn page_of(address: u32) -> Size { address / addresses_per_page }
 internal fn group_of(address: u32) -> Size { address / group_size }
@@ -32,7 +36,22 @@ internal type Page {
   cell_words: Size = 0,
   cell_count: Size = 0,
   class: SizeClass? = none,
+  // A bit for each card that's waiting to be scanned.
+  dirty_cards: List<u64> = [],
+  // Whether the page is in its class's open_pages.
+  is_open: Bool = false,
+  is_in_nursery: Bool = false,
 }
+
+// A stretch of an object's slots. Writes are remembered by card, so that one write to a huge array
+// doesn't cost a scan of all of it.
+internal data Card { address: u32, index: Size }
+
+// A small object is a single card.
+internal const card_slots = layout.max_small_words
+
+// Either a page has one cell or its objects have one card each, so this is unique in the page.
+fn Card.position(self) -> Int { @address % addresses_per_page + @index }
 
 // The free cells of one group, which a size class is handing out.
 type Run { first_address: u32 = 0, free: u64 = 0 }
@@ -45,6 +64,8 @@ internal type Space {
   // For each size class, the pages that may have a free cell. The last is filled first.
   open_pages: List<List<Size>>,
   vacant_pages: List<Size> = [],
+  // The pages that may have an unmarked object. A young collection sweeps only these.
+  nursery: List<Size> = [],
   max_pages: Size,
   internal readonly epoch: Epoch = 1,
   internal readonly object_count: Size = 0,
@@ -76,6 +97,21 @@ internal inline fn Space.has(self, object: Object) -> Bool {
   group = @groups.get(group_of(object.address)) else return false
   (group.allocated & bit_of(object.address)) != 0
     and layout.birth_epoch(@header(object.address)) == object.born
+}
+
+internal fn Space.is_marked(self, address: u32) -> Bool {
+  (@group(address).marked & bit_of(address)) != 0
+}
+
+internal fn Space.is_dirty(self, card: Card) -> Bool {
+  bits = @pages[page_of(card.address)].dirty_cards[card.position() / 64]
+  ((bits >> (card.position() % 64)) & 1) == 1
+}
+
+internal fn Space.set_dirty(edit self, card: Card, is_dirty: Bool) {
+  edit bits = @pages[page_of(card.address)].dirty_cards[card.position() / 64]
+  bit = u64(1) << (card.position() % 64)
+  if is_dirty { bits |= bit } else { bits &= ~bit }
 }
 
 internal fn Space.reserved_bytes(self) -> Int { 8 * @pages.sum(page => page.words.size) }
@@ -110,15 +146,27 @@ fn Space.take_cell(edit self, class: SizeClass) -> u32 {
 fn Space.next_run(edit self, class: SizeClass) -> Run {
   loop {
     number = @open_pages[class].last() else {
-      added = @add_page(class, cell_sizes[class])
-      @open_pages[class].push(added)
+      @open(@add_page(class, cell_sizes[class]), class)
       continue
     }
 
-    if @first_run(number) is some(run) { return run }
+    if @first_run(number) is some(run) {
+      @add_to_nursery(number)
+      return run
+    }
 
     _ = @open_pages[class].pop()
+    @pages[number].is_open = false
   }
+}
+
+fn Space.open(edit self, page_number: Size, class: SizeClass) {
+  @pages[page_number].is_open = true
+  @open_pages[class].push(page_number)
+}
+
+fn Space.add_to_nursery(edit self, page_number: Size) {
+  if not replace(edit @pages[page_number].is_in_nursery, true) { @nursery.push(page_number) }
 }
 
 fn Space.first_run(self, page_number: Size) -> Run? {
@@ -137,8 +185,15 @@ fn Space.first_run(self, page_number: Size) -> Run? {
 fn Space.add_page(edit self, class: SizeClass?, cell_words: Size) -> Size {
   number = @new_page_number()
   size = if class is none { cell_words } else { page_words }
-  words = List.filled(size, Value.nil())
-  @pages[number] = Page { words, cell_words, cell_count: size / cell_words, class }
+  edit page = @pages[number]
+
+  // A page that a young collection emptied still has its memory, and allocate clears each cell.
+  if page.words.size != size { page.words = List.filled(size, Value.nil()) }
+  page.class = class
+  page.cell_words = cell_words
+  page.cell_count = size / cell_words
+  page.dirty_cards.grow_to((page.cell_count * cell_words.ceil_div(card_slots)).ceil_div(64), 0)
+  @add_to_nursery(number)
   number
 }
 
@@ -159,24 +214,25 @@ internal fn Space.clear_marks(edit self) {
 internal fn Space.sweep_all(edit self) {
   for edit open in @open_pages { open.clear() }
   @vacant_pages.clear()
+  @nursery.clear()
 
   // The lowest pages are listed last, so that they're filled first and the highest can drain.
   for number in reverse 0..@pages.size {
-    survivors = @sweep_page(number)
-    edit page = @pages[number]
-    if survivors == 0 {
-      page = Page {}
-      @vacant_pages.push(number)
-    } else if page.class is some(class) and survivors < page.cell_count {
-      @open_pages[class].push(number)
-    }
+    @pages[number].is_open = false
+    @sweep_page(number)
   }
 
+  for number in @vacant_pages { @pages[number] = Page {} }
   @start_epoch()
 }
 
-// Returns how many objects are left in the page.
-fn Space.sweep_page(edit self, number: Size) -> Size {
+// Frees the young objects that weren't reached. Empty pages keep their memory for the next ones.
+internal fn Space.sweep_nursery(edit self) {
+  for number in replace(edit @nursery, []) { @sweep_page(number) }
+  @start_epoch()
+}
+
+fn Space.sweep_page(edit self, number: Size) {
   first = number * groups_per_page
   var survivors = 0, freed = 0
   for edit group in @groups[first..first + @pages[number].cell_count.ceil_div(group_size)] {
@@ -187,7 +243,22 @@ fn Space.sweep_page(edit self, number: Size) -> Size {
   }
 
   @object_count -= freed
-  survivors
+  @pages[number].is_in_nursery = false
+  @offer_free_cells(number, survivors)
+}
+
+// Lists a page that was swept where allocation will find it.
+fn Space.offer_free_cells(edit self, number: Size, survivors: Size) {
+  edit page = @pages[number]
+  if page.is_open { return }
+
+  if survivors == 0 {
+    // A large object's memory is unlikely to be the right size for another.
+    if page.class is none { page = Page {} }
+    @vacant_pages.push(number)
+  } else if page.class is some(class) and survivors < page.cell_count {
+    @open(number, class)
+  }
 }
 
 fn Space.start_epoch(edit self) {

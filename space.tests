@@ -24,3 +24,11 @@ test "a full space refuses only what needs another page" {
   expect space.allocate(0, 511) fails HeapFull {}
   expect space.object_count == 4
 }
+
+test "a sweep makes room in a full space, for objects of any size" {
+  var space = Space.new(max_pages: 1)
+  for _ in 0..4 { _ = space.allocate(0, 511) }
+  expect space.allocate(0, 511) fails HeapFull {}
+  if each(true, false) { space.sweep_all() } else { space.sweep_nursery() }
+  expect space.allocate(0, each(1, 511, page_words - 1, 5000)) succeeds
+}
