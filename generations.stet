@@ -18,6 +18,10 @@ pub type ObjectType { number: TypeNumber }
 
 ObjectType is Equal
 
+// An extension's access to one object. Only `expose` makes one, so an extension can't touch an
+// object before the collector knows. It doesn't keep the object alive.
+pub type Exposed { pub readonly object: Object }
+
 // What one collection did.
 pub data Report {
   objects_reclaimed: Size,
@@ -67,6 +71,12 @@ pub fn Collector.is_old(self, object: Object) -> Bool {
   @space.is_marked(object.address)
 }
 
+pub fn Collector.is_exposed(self, object: Object) -> Bool {
+  require @has(object)
+
+  @space.is_exposed(object.address)
+}
+
 // Lends an object's slots for reading.
 pub fn Collector.slots(self, object: Object) -> [Value] {
   require @has(object)
@@ -80,6 +90,27 @@ pub fn Collector.write(edit self, object: Object, slot: Size, value: Value) {
 
   @space.slots(object.address)[slot] = value
   @tracer.record_write(edit @space, object.address, slot, value)
+}
+
+// Makes an object unprotected for the rest of its life, and returns the access to give to an
+// extension. The objects that it links to stay protected. Exposing it again changes nothing.
+pub fn Collector.expose(edit self, object: Object) -> Exposed {
+  require @has(object)
+
+  claim result.object == object and @has(object) and @is_exposed(object)
+  claim if (old self).is_old(object) and not (old self).is_exposed(object) {
+    @tracer.rescans(object.address)
+  }
+
+  @tracer.record_exposure(edit @space, object.address)
+  Exposed { object }
+}
+
+// Lends an exposed object's slots to an extension, which can change them without reporting it.
+pub fn Collector.raw_slots(self, exposed: Exposed) -> edit [Value] {
+  require @has(exposed.object), @is_exposed(exposed.object)
+
+  @space.slots(exposed.object.address)
 }
 
 // Reclaims the young objects that can't be reached from the roots or from an old object.

@@ -23,6 +23,10 @@ internal data Group {
   allocated: u64 = 0,
   // A mark stays set until the next full collection, and is what makes an object old.
   marked: u64 = 0,
+  // An extension may change these objects without telling anyone.
+  exposed: u64 = 0,
+  // The exposed objects that this collection has reached without marking. The sweep clears it.
+  visited: u64 = 0,
 }
 
 internal fn page_of(address: u32) -> Size { address / addresses_per_page }
@@ -101,6 +105,10 @@ internal inline fn Space.has(self, object: Object) -> Bool {
 
 internal fn Space.is_marked(self, address: u32) -> Bool {
   (@group(address).marked & bit_of(address)) != 0
+}
+
+internal fn Space.is_exposed(self, address: u32) -> Bool {
+  (@group(address).exposed & bit_of(address)) != 0
 }
 
 internal fn Space.is_dirty(self, card: Card) -> Bool {
@@ -234,16 +242,18 @@ internal fn Space.sweep_nursery(edit self) {
 
 fn Space.sweep_page(edit self, number: Size) {
   first = number * groups_per_page
-  var survivors = 0, freed = 0
+  var survivors = 0, freed = 0, has_young = false
   for edit group in @groups[first..first + @pages[number].cell_count.ceil_div(group_size)] {
-    reached = group.marked
+    reached = group.marked | group.visited
     survivors += reached.count_ones()
     freed += (group.allocated & ~reached).count_ones()
-    group.allocated = reached
+    if reached != group.marked { has_young = true }
+    group = Group { allocated: reached, marked: group.marked, exposed: group.exposed & reached }
   }
 
   @object_count -= freed
   @pages[number].is_in_nursery = false
+  if has_young { @add_to_nursery(number) }
   @offer_free_cells(number, survivors)
 }
 

@@ -1,16 +1,21 @@
 // Finds the objects that a collection has to keep.
 //
 // Survivors keep their marks, and a young collection stops at any object that's marked. That's safe
-// because, between collections, every link from a marked object to an unmarked one is in a card
-// that's listed in dirty_cards.
+// because, between collections, every link from a marked object to an unmarked one is either in a
+// card that's in dirty_cards, or in an exposed object that's in old_exposed.
+//
+// An exposed object is only marked when a protected object links to it, since that link won't be
+// scanned again. Otherwise it stays young, and the first collection after it's dropped reclaims it.
 
 import ./space as spaces { Card, Group, Space, bit_of, card_slots, group_of, page_of }
-import ./value { Value }
+import ./value { Object, Value }
 
 internal type Tracer {
   // The objects that have been reached but not yet scanned.
   pending: List<u32> = [],
   dirty_cards: List<Card> = [],
+  // The objects that are both marked and exposed. Every young collection scans them all.
+  old_exposed: List<u32> = [],
 }
 
 internal fn Tracer.new() -> Tracer { Tracer {} }
@@ -25,6 +30,7 @@ internal inline fn Tracer.record_write(
 ) {
   target = value.to_object() else return
   if not space.is_marked(address) or space.is_marked(target.address) { return }
+  if space.is_exposed(address) { return }
 
   card = Card { address, index: slot / card_slots }
   if space.is_dirty(card) { return }
@@ -33,19 +39,34 @@ internal inline fn Tracer.record_write(
   @dirty_cards.push(card)
 }
 
+internal fn Tracer.record_exposure(edit self, edit space: Space, address: u32) {
+  if space.is_exposed(address) { return }
+
+  space.group(address).exposed |= bit_of(address)
+
+  // An old object can't be made young again, since nothing records which old objects link to it.
+  if space.is_marked(address) { @old_exposed.push(address) }
+}
+
+// Whether the object is on the list that every young collection scans.
+internal spec fn Tracer.rescans(self, address: u32) -> Bool { @old_exposed.has(address) }
+
 // Marks the young objects that the roots or old objects reach, and returns the number of words that
 // it scanned.
 internal fn Tracer.mark_young(edit self, edit space: Space, roots: [Value]) -> Size {
+  // This comes first, since scanning adds to old_exposed and queues what it adds.
+  @pending.extend(@old_exposed)
   card_words = @scan_dirty_cards(edit space)
-  @follow(edit space.groups, roots)
+  @follow_roots(edit space.groups, roots)
   card_words + @scan_pending(edit space)
 }
 
 // Marks exactly what the roots reach, and returns the number of words that it scanned.
 internal fn Tracer.mark_all(edit self, edit space: Space, roots: [Value]) -> Size {
   space.clear_marks()
+  @old_exposed.clear()
   while @dirty_cards.pop() is some(card) { space.set_dirty(card, false) }
-  @follow(edit space.groups, roots)
+  @follow_roots(edit space.groups, roots)
   @scan_pending(edit space)
 }
 
@@ -53,10 +74,14 @@ fn Tracer.scan_dirty_cards(edit self, edit space: Space) -> Size {
   var words_scanned = 0
   while @dirty_cards.pop() is some(card) {
     space.set_dirty(card, false)
+
+    // If the object was exposed after the write, all of it gets scanned, and its links checked.
+    if space.is_exposed(card.address) { continue }
+
     slots = space.pages[page_of(card.address)].slots(card.address)
     written = slots[card.index * card_slots..].first_items(card_slots)
     words_scanned += written.size + 1
-    @follow(edit space.groups, written)
+    @follow_protected(edit space.groups, written)
   }
 
   words_scanned
@@ -67,13 +92,30 @@ fn Tracer.scan_pending(edit self, edit space: Space) -> Size {
   while @pending.pop() is some(address) {
     slots = space.pages[page_of(address)].slots(address)
     words_scanned += slots.size + 1
-    @follow(edit space.groups, slots)
+    if not space.is_exposed(address) {
+      @follow_protected(edit space.groups, slots)
+      continue
+    }
+
+    for slot in slots {
+      // An extension may have stored a link to an object that was already reclaimed.
+      if slot.to_object() is some(target) and space.has(target) {
+        @follow_unprotected(edit space.groups, target)
+      }
+    }
   }
 
   words_scanned
 }
 
-inline fn Tracer.follow(edit self, edit groups: [Group], slots: [Value]) {
+fn Tracer.follow_roots(edit self, edit groups: [Group], roots: [Value]) {
+  for root in roots {
+    if root.to_object() is some(target) { @follow_unprotected(edit groups, target) }
+  }
+}
+
+// Follows links that later young collections will skip, so all of their targets become old.
+inline fn Tracer.follow_protected(edit self, edit groups: [Group], slots: [Value]) {
   for slot in slots {
     target = slot.to_object() else continue
     edit group = groups[group_of(target.address)]
@@ -81,6 +123,18 @@ inline fn Tracer.follow(edit self, edit groups: [Group], slots: [Value]) {
     if (group.marked & bit) != 0 { continue }
 
     group.marked |= bit
-    @pending.push(target.address)
+    if (group.exposed & bit) != 0 { @old_exposed.push(target.address) }
+    if (group.visited & bit) == 0 { @pending.push(target.address) }
   }
+}
+
+// Follows a link from a root or an exposed object. Every collection reads those again, so an
+// exposed target can stay young.
+inline fn Tracer.follow_unprotected(edit self, edit groups: [Group], target: Object) {
+  edit group = groups[group_of(target.address)]
+  bit = bit_of(target.address)
+  if ((group.marked | group.visited) & bit) != 0 { return }
+
+  if (group.exposed & bit) != 0 { group.visited |= bit } else { group.marked |= bit }
+  @pending.push(target.address)
 }
