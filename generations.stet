@@ -3,20 +3,18 @@
 
 pub module
 
-import ./layout { TypeNumber }
+import ./costs
+import ./layout
 import ./space { Space }
 import ./tracer { Tracer }
 import ./value as values
 
+pub type ExposureCost = costs.ExposureCost
 pub type HeapFull = space.HeapFull
 pub type Object = values.Object
+pub type ObjectType = costs.ObjectType
 pub type SmallInt = values.SmallInt
 pub type Value = values.Value
-
-// One of the interpreter's types of object. Use it only with the collector that declared it.
-pub type ObjectType { number: TypeNumber }
-
-ObjectType is Equal
 
 // An extension's access to one object. Only `expose` makes one, so an extension can't touch an
 // object before the collector knows. It doesn't keep the object alive.
@@ -29,23 +27,29 @@ pub data Report {
   words_scanned: Size,
 }
 
-pub type Collector { space: Space, tracer: Tracer = Tracer.new(), type_names: List<Text> = [] }
+pub type Collector {
+  space: Space,
+  tracer: Tracer = Tracer.new(),
+  // A row for each declared type, by its number.
+  costs: List<ExposureCost> = [],
+}
 
 pub fn Collector.new() -> Collector { Collector { space: Space.new() } }
 
 // Each call declares a new type, even if its name is in use.
 pub fn Collector.declare_type(edit self, take name: Text) -> ObjectType {
-  require @type_names.size < layout.max_types
+  require @costs.size < layout.max_types
 
-  @type_names.push(name)
-  ObjectType { number: u32(@type_names.size - 1) }
+  object_type = ObjectType { number: u32(@costs.size) }
+  @costs.push(ExposureCost { object_type, name })
+  object_type
 }
 
 // Makes a young, protected object whose slots are nil. It never starts a collection, so the objects
 // that the caller is still building are safe.
 pub fn Collector.allocate(edit self, object_type: ObjectType, slot_count: Size) -> Object
     fails HeapFull {
-  require object_type.number < @type_names.size
+  require object_type.number < @costs.size
 
   @space.allocate(object_type.number, slot_count)
 }
@@ -102,7 +106,7 @@ pub fn Collector.expose(edit self, object: Object) -> Exposed {
     @tracer.rescans(object.address)
   }
 
-  @tracer.record_exposure(edit @space, object.address)
+  @tracer.record_exposure(edit @space, edit @costs, object.address)
   Exposed { object }
 }
 
@@ -118,7 +122,7 @@ pub fn Collector.collect_young(edit self, roots: [Value]) -> Report {
   require not roots.any(root => @is_dangling(root))
 
   count_before = @object_count()
-  words_scanned = @tracer.mark_young(edit @space, roots)
+  words_scanned = @tracer.mark_young(edit @space, edit @costs, roots)
   @space.sweep_nursery()
   Report { objects_reclaimed: count_before - @object_count(), words_scanned }
 }
@@ -132,6 +136,9 @@ pub fn Collector.collect_full(edit self, roots: [Value]) -> Report {
   @space.sweep_all()
   Report { objects_reclaimed: count_before - @object_count(), words_scanned }
 }
+
+// Ranks the types that have had an object exposed, with the most words rescanned first.
+pub fn Collector.exposure_costs(self) -> List<ExposureCost> { costs.ranked(@costs) }
 
 // Counts the objects that haven't been reclaimed, whether or not they're reachable.
 pub fn Collector.object_count(self) -> Size { @space.object_count }

@@ -7,8 +7,10 @@
 // An exposed object is only marked when a protected object links to it, since that link won't be
 // scanned again. Otherwise it stays young, and the first collection after it's dropped reclaims it.
 
+import ./costs { ExposureCost }
+import ./layout
 import ./space as spaces { Card, Group, Space, bit_of, card_slots, group_of, page_of }
-import ./value { Object, Value }
+import ./value { Epoch, Object, Value }
 
 internal type Tracer {
   // The objects that have been reached but not yet scanned.
@@ -39,10 +41,16 @@ internal inline fn Tracer.record_write(
   @dirty_cards.push(card)
 }
 
-internal fn Tracer.record_exposure(edit self, edit space: Space, address: u32) {
+internal fn Tracer.record_exposure(
+  edit self,
+  edit space: Space,
+  edit costs: [ExposureCost],
+  address: u32,
+) {
   if space.is_exposed(address) { return }
 
   space.group(address).exposed |= bit_of(address)
+  costs[layout.type_number(space.header(address))].objects_exposed += 1
 
   // An old object can't be made young again, since nothing records which old objects link to it.
   if space.is_marked(address) { @old_exposed.push(address) }
@@ -53,12 +61,29 @@ internal spec fn Tracer.rescans(self, address: u32) -> Bool { @old_exposed.has(a
 
 // Marks the young objects that the roots or old objects reach, and returns the number of words that
 // it scanned.
-internal fn Tracer.mark_young(edit self, edit space: Space, roots: [Value]) -> Size {
+internal fn Tracer.mark_young(
+  edit self,
+  edit space: Space,
+  edit costs: [ExposureCost],
+  roots: [Value],
+) -> Size {
   // This comes first, since scanning adds to old_exposed and queues what it adds.
   @pending.extend(@old_exposed)
   card_words = @scan_dirty_cards(edit space)
   @follow_roots(edit space.groups, roots)
-  card_words + @scan_pending(edit space)
+  epoch = space.epoch
+  card_words
+    + @scan_pending(edit space, (header, words) => charge(edit costs, epoch, header, words))
+}
+
+// Charges a young collection's scan of an exposed object to its type.
+fn charge(edit costs: [ExposureCost], epoch: Epoch, header: Value, words: Size) {
+  // A new object would have been scanned even if it were protected.
+  if layout.birth_epoch(header) == epoch { return }
+
+  edit cost = costs[layout.type_number(header)]
+  cost.rescans += 1
+  cost.words_rescanned += words
 }
 
 // Marks exactly what the roots reach, and returns the number of words that it scanned.
@@ -67,7 +92,9 @@ internal fn Tracer.mark_all(edit self, edit space: Space, roots: [Value]) -> Siz
   @old_exposed.clear()
   while @dirty_cards.pop() is some(card) { space.set_dirty(card, false) }
   @follow_roots(edit space.groups, roots)
-  @scan_pending(edit space)
+
+  // Everything is scanned here, so exposure costs nothing extra.
+  @scan_pending(edit space, (_, _) => {})
 }
 
 fn Tracer.scan_dirty_cards(edit self, edit space: Space) -> Size {
@@ -87,7 +114,8 @@ fn Tracer.scan_dirty_cards(edit self, edit space: Space) -> Size {
   words_scanned
 }
 
-fn Tracer.scan_pending(edit self, edit space: Space) -> Size {
+// Tells on_exposed the header and the size in words of each exposed object that it scans.
+fn Tracer.scan_pending(edit self, edit space: Space, on_exposed: fn(Value, Size)) -> Size {
   var words_scanned = 0
   while @pending.pop() is some(address) {
     slots = space.pages[page_of(address)].slots(address)
@@ -97,6 +125,7 @@ fn Tracer.scan_pending(edit self, edit space: Space) -> Size {
       continue
     }
 
+    on_exposed(space.header(address), slots.size + 1)
     for slot in slots {
       // An extension may have stored a link to an object that was already reclaimed.
       if slot.to_object() is some(target) and space.has(target) {

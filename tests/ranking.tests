@@ -1,0 +1,34 @@
+import generations { Collector, ExposureCost, Value }
+import ./helpers { links, new_heap }
+
+test "types are ranked by words rescanned, and ties by the order of declaration" {
+  var heap = Collector.new(), roots = List<Value>()
+  expect heap.exposure_costs().is_empty()
+  for (name, count, slot_count) in [("Pair", 10, 2), ("Table", 1, 99), ("Frame", 3, 9)] {
+    object_type = heap.declare_type(name)
+    for _ in 0..count {
+      roots.push(Value.link(heap.expose(heap.allocate(object_type, slot_count)).object))
+    }
+  }
+
+  roots.push(Value.link(heap.allocate(heap.declare_type("Never exposed"), 5000)))
+  for _ in 0..3 { _ = heap.collect_young(roots) }
+
+  ranking = heap.exposure_costs().map(cost => "{cost.name} {cost.rescans} {cost.words_rescanned}")
+  expect ranking == ["Table 2 200", "Pair 20 60", "Frame 6 60"]
+}
+
+test "a type isn't charged for scans that protection wouldn't have saved" {
+  var (heap, node) = new_heap()
+  object = heap.allocate(node, 9)
+  for _ in 0..2 { _ = heap.expose(object) }
+  _ = heap.collect_young(links([object]))
+  _ = heap.collect_full(links([object]))
+  free = ExposureCost { object_type: node, name: "Node", objects_exposed: 1 }
+  expect heap.exposure_costs() == [free]
+
+  // The charge outlasts the object.
+  _ = heap.collect_young(links([object]))
+  _ = heap.collect_full([])
+  expect heap.exposure_costs() == [ExposureCost { ..free, rescans: 1, words_rescanned: 10 }]
+}
