@@ -1,0 +1,172 @@
+import generations { Collector, Exposed, Object, ObjectType, Value }
+import random
+import ./model { Model, Node }
+
+// Takes each step in both the collector and the model, and compares them after each collection.
+type Twins {
+  heap: Collector,
+  types: List<ObjectType>,
+  model: Model = Model {},
+  // Every object that there has been, by its id in the model.
+  objects: List<Object> = [],
+  // What an extension has kept, by id.
+  access: Map<Int, Exposed> = Map(),
+}
+
+fn Twins.new() -> Twins {
+  var heap = Collector.new()
+  types = ["A", "B", "C"].map(name => heap.declare_type(name))
+  Twins { heap, types }
+}
+
+fn Twins.allocate(edit self, slot_count: Size) -> Int {
+  id = @objects.size
+  type_index = id % @types.size
+  @objects.push(@heap.allocate(@types[type_index], slot_count))
+  @model.nodes[id] = Node { type_index, slots: List.filled(slot_count, none) }
+  id
+}
+
+fn Twins.value(self, target: Int?) -> Value {
+  if target is some(id) { Value.link(@objects[id]) } else { Value.nil() }
+}
+
+fn Twins.write(edit self, id: Int, slot: Size, target: Int?) {
+  @heap.write(@objects[id], slot, @value(target))
+  @model.node(id).slots[slot] = target
+}
+
+// Reports the write only if the object is protected.
+fn Twins.write_carelessly(edit self, id: Int, slot: Size, target: Int?) {
+  access = @access.get(id) else return @write(id, slot, target)
+  @heap.raw_slots(access)[slot] = @value(target)
+  @model.node(id).slots[slot] = target
+}
+
+fn Twins.expose(edit self, id: Int) {
+  @access[id] = @heap.expose(@objects[id])
+  @model.expose(id)
+}
+
+fn Twins.collect(edit self, is_full: Bool, root_ids: [Int]) {
+  roots = root_ids.map(id => @value(id))
+  count_before = @model.nodes.size
+  report = if is_full { @heap.collect_full(roots) } else { @heap.collect_young(roots) }
+  if is_full { @model.collect_full(root_ids) } else { @model.collect_young(root_ids) }
+
+  expect report.objects_reclaimed == count_before - @model.nodes.size
+  if is_full {
+    expect report.words_scanned == @model.nodes.values().sum(node => node.slots.size + 1)
+  }
+
+  @expect_agreement()
+}
+
+fn Twins.expect_agreement(self) {
+  expect @heap.object_count() == @model.nodes.size
+  for id, object in @objects { expect @heap.has(object) == @model.nodes.has(id) }
+  for id, node in @model.nodes {
+    object = @objects[id]
+    expect @heap.slots(object) == node.slots.map(target => @value(target))
+    expect @heap.type_of(object) == @types[node.type_index]
+    expect @heap.is_old(object) == node.is_old and @heap.is_exposed(object) == node.is_exposed
+  }
+
+  costs = @model.costs.entry_list().sorted_by(entry => (-entry.value, entry.key))
+  ranking = @heap.exposure_costs().map(cost => (cost.object_type, Int(cost.words_rescanned)))
+  expect ranking == costs.map(entry => (@types[entry.key], entry.value))
+}
+
+test "every graph of three objects, exposed at any time, agrees with the model" {
+  set_time_limit(120s)
+  for graph in 0..4.pow(3) {
+    for exposures in 0..3.pow(3) {
+      for is_full in [false, true] { try_every_write(small_world(graph, exposures, is_full)) }
+    }
+  }
+}
+
+// Each object has a digit in `graph`, for its one link, and a digit in `exposures`, which says
+// whether it's exposed before a first collection, after it or never.
+fn small_world(graph: Int, exposures: Int, is_full: Bool) -> Twins {
+  var twins = Twins.new()
+  ids = List.filled_by(3, _ => twins.allocate(1))
+  for id in ids {
+    if exposures / 3.pow(id) % 3 == 0 { twins.expose(id) }
+    twins.write_carelessly(id, 0, ids.get(graph / 4.pow(id) % 4))
+  }
+
+  twins.collect(is_full, ids)
+  for id in ids {
+    if exposures / 3.pow(id) % 3 == 1 { twins.expose(id) }
+  }
+
+  twins
+}
+
+fn try_every_write(world: Twins) {
+  for id in world.model.nodes.keys() {
+    for is_full in [false, true] {
+      var twins = copy world
+      twins.write_carelessly(id, 0, twins.allocate(1))
+      twins.collect(is_full, [0])
+      twins.collect(false, [])
+    }
+  }
+}
+
+// These include both sides of the largest small size, and an object with several cards.
+const slot_counts = [0, 1, 1, 2, 2, 2, 3, 8, 8, 26, 400, 511, 512, 1100, 2047]
+
+fn Twins.write_at_random(edit self, edit rng: random.Rng, id: Int, target: Int?) {
+  size = @model.node(id).slots.size
+  if size == 0 { return }
+
+  slot = rng.below(size)
+  if @access.has(id) and rng.chance(0.1) {
+    // This object may be long gone.
+    @write_carelessly(id, slot, rng.below(@objects.size))
+  } else if rng.chance(0.8) {
+    @write_carelessly(id, slot, target)
+  } else {
+    @write(id, slot, target)
+  }
+}
+
+fn run_at_random(seed: u32, collections: Int, max_steps_between: Int, sizes: [Int]) {
+  var rng = random.new(seed), twins = Twins.new(), roots = List<Int>()
+  exposure_rate = rng.float() * rng.float()
+  for _ in 0..collections {
+    var alive = twins.model.nodes.keys()
+    for _ in 0..rng.below(max_steps_between) {
+      newest = twins.allocate(sizes[rng.below(sizes.size)])
+      alive.push(newest)
+      twins.write_at_random(edit rng, alive[rng.below(alive.size)], newest)
+      target = if rng.chance(0.3) { none } else { rng.choice(alive) }
+      twins.write_at_random(edit rng, alive[rng.below(alive.size)], target)
+      if rng.chance(exposure_rate) { twins.expose(alive[rng.below(alive.size)]) }
+      if rng.chance(0.2) { roots.push(newest) }
+    }
+
+    roots.retain(_ => rng.chance(0.7))
+    twins.collect(rng.chance(0.2), roots)
+  }
+
+  twins.collect(true, [])
+  expect twins.heap.reserved_bytes() == 0
+}
+
+test "a small, busy heap agrees with the model" (seed: u32) {
+  run_at_random(seed, collections: 30, max_steps_between: 12, sizes: slot_counts)
+}
+
+test "a heap of many pages agrees with the model" {
+  set_time_limit(120s)
+  sizes = each(slot_counts[..4], slot_counts[..])
+  run_at_random(
+    u32(each(0..3)),
+    collections: 12,
+    max_steps_between: 10_000 / sizes.size,
+    sizes: sizes,
+  )
+}
