@@ -3,6 +3,7 @@
 // An address is a page's number and then a cell's. A page's words are never resized while it has
 // an object in it, so objects don't move.
 
+import hint
 import ./layout { Header, SizeClass, TypeNumber, cell_sizes, class_count, page_words }
 import ./value { Epoch, Object, Value }
 
@@ -103,6 +104,16 @@ internal inline fn Space.has(self, object: Object) -> Bool {
     and layout.birth_epoch(@header(object.address)) == object.born
 }
 
+// This tests the mark first, which saves reading the header of an old object.
+internal inline fn Space.has_unmarked(self, object: Object) -> Bool {
+  group_of(object.address) < @groups.size and not @is_marked(object.address) and @has(object)
+}
+
+internal inline fn Space.prefetch(self, address: u32) {
+  page = @pages[page_of(address)]
+  page.words.prefetch(page.cell_start(address))
+}
+
 internal fn Space.is_marked(self, address: u32) -> Bool {
   (@group(address).marked & bit_of(address)) != 0
 }
@@ -152,6 +163,7 @@ fn Space.take_cell(edit self, class: SizeClass) -> u32 {
 }
 
 fn Space.next_run(edit self, class: SizeClass) -> Run {
+  hint.no_inline()
   loop {
     number = @open_pages[class].last() else {
       @open(@add_page(class, cell_sizes[class]), class)
@@ -191,6 +203,7 @@ fn Space.first_run(self, page_number: Size) -> Run? {
 
 // Returns the number of an empty page. With no class, it has just one cell.
 fn Space.add_page(edit self, class: SizeClass?, cell_words: Size) -> Size {
+  hint.no_inline()
   number = @new_page_number()
   size = if class is none { cell_words } else { page_words }
   edit page = @pages[number]

@@ -12,6 +12,9 @@ import ./layout
 import ./space as spaces { Card, Group, Space, bit_of, card_slots, group_of, page_of }
 import ./value { Epoch, Object, Value }
 
+// Objects are fetched this many at a time, so that their cache misses overlap.
+const batch_size = 32
+
 internal type Tracer {
   // The objects that have been reached but not yet scanned.
   pending: List<u32> = [],
@@ -116,25 +119,37 @@ fn Tracer.scan_dirty_cards(edit self, edit space: Space) -> Size {
 
 // Tells on_exposed the header and the size in words of each exposed object that it scans.
 fn Tracer.scan_pending(edit self, edit space: Space, on_exposed: fn(Value, Size)) -> Size {
-  var words_scanned = 0
-  while @pending.pop() is some(address) {
-    slots = space.pages[page_of(address)].slots(address)
-    words_scanned += slots.size + 1
-    if not space.is_exposed(address) {
-      @follow_protected(edit space.groups, slots)
-      continue
+  var words_scanned = 0, batch = [u32(0); batch_size]
+  while not @pending.is_empty() {
+    var count = 0
+    while count < batch_size and @pending.pop() is some(address) {
+      space.prefetch(address)
+      batch[count] = address
+      count += 1
     }
 
-    on_exposed(space.header(address), slots.size + 1)
-    for slot in slots {
-      // An extension may have stored a link to an object that was already reclaimed.
-      if slot.to_object() is some(target) and space.has(target) {
-        @follow_unprotected(edit space.groups, target)
+    for address in batch[..count] {
+      slots = space.pages[page_of(address)].slots(address)
+      words_scanned += slots.size + 1
+      if space.is_exposed(address) {
+        on_exposed(space.header(address), slots.size + 1)
+        @scan_exposed(edit space, address)
+      } else {
+        @follow_protected(edit space.groups, slots)
       }
     }
   }
 
   words_scanned
+}
+
+inline fn Tracer.scan_exposed(edit self, edit space: Space, address: u32) {
+  for slot in space.pages[page_of(address)].slots(address) {
+    // An extension may have stored a link to an object that was already reclaimed.
+    if slot.to_object() is some(target) and space.has_unmarked(target) {
+      @follow_unprotected(edit space.groups, target)
+    }
+  }
 }
 
 fn Tracer.follow_roots(edit self, edit groups: [Group], roots: [Value]) {
