@@ -119,8 +119,7 @@ pub fn Collector.raw_slots(self, exposed: Exposed) -> edit [Value] {
 
 // Reclaims the young objects that can't be reached from the roots or from an old object.
 pub fn Collector.collect_young(edit self, roots: [Value]) -> Report {
-  require not roots.any(root => @is_dangling(root))
-
+  @check_roots(roots)
   count_before = @object_count()
   words_scanned = @tracer.mark_young(edit @space, edit @costs, roots)
   @space.sweep_nursery()
@@ -129,12 +128,18 @@ pub fn Collector.collect_young(edit self, roots: [Value]) -> Report {
 
 // Reclaims every object that can't be reached from the roots.
 pub fn Collector.collect_full(edit self, roots: [Value]) -> Report {
-  require not roots.any(root => @is_dangling(root))
-
+  @check_roots(roots)
   count_before = @object_count()
   words_scanned = @tracer.mark_all(edit @space, roots)
   @space.sweep_all()
   Report { objects_reclaimed: count_before - @object_count(), words_scanned }
+}
+
+// This isn't a `require`, since no caller could prove it, and each would be warned about its loop.
+fn Collector.check_roots(self, roots: [Value]) {
+  if roots.any(root => @is_dangling(root)) {
+    panic("a root was already reclaimed, so an earlier collection wasn't told about it")
+  }
 }
 
 // Ranks the types that have had an object exposed, with the most words rescanned first.

@@ -21,10 +21,11 @@ test "a reclaimed object isn't mistaken for the one that takes its cell" {
 
   heir = heap.allocate(node, slot_count)
   expect heir != dead and not heap.has(dead) and heap.slots(heir)[0].is_nil()
-  expect match each(0..4) {
+  expect match each(0..5) {
     0 => panics(heap, (edit scratch) => { _ = scratch.slots(dead) })
     1 => panics(heap, (edit scratch) => scratch.write(dead, 0, Value.nil()))
     2 => panics(heap, (edit scratch) => scratch.write(heir, 0, Value.link(dead)))
+    3 => panics(heap, (edit scratch) => { _ = scratch.collect_young(links([dead])) })
     else => panics(heap, (edit scratch) => { _ = scratch.collect_full(links([dead])) })
   }
 }
