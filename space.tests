@@ -32,3 +32,32 @@ test "a sweep makes room in a full space, for objects of any size" {
   if each(true, false) { space.sweep_all() } else { space.sweep_nursery() }
   expect space.allocate(0, each(1, 511, page_words - 1, 5000)) succeeds
 }
+
+test "a cell's objects are told apart when the epochs start over" {
+  var space = Space { ..Space.new(), epoch: (1 << 31) - 1 }
+  dead = space.allocate(0, 1)
+  space.sweep_nursery()
+  heir = space.allocate(0, 1)
+  expect heir.address == dead.address and space.has(heir) and not space.has(dead)
+}
+
+test "an address beyond the last page has no object" {
+  stranger = Object { address: u32.max_value(), born: 1 }
+  expect not Space.new().has(stranger) and not Space.new().has_unmarked(stranger)
+}
+
+test "the gaps between survivors are filled before a page is added" {
+  var space = Space.new(max_pages: 3)
+  for at in 0..3 * addresses_per_page {
+    address = space.allocate(0, 1).address
+    if at % 3 != 0 { space.group(address).marked |= bit_of(address) }
+  }
+
+  if each(true, false) { space.sweep_all() } else { space.sweep_nursery() }
+  for _ in 0..addresses_per_page {
+    address = space.allocate(0, 1).address
+    expect not space.is_marked(address)
+  }
+
+  expect space.allocate(0, 1) fails HeapFull {}
+}
