@@ -3,7 +3,6 @@
 // An address is a page's number and then a cell's. A page's words are never resized while it has
 // an object in it, so objects don't move.
 
-import hint
 import ./layout { Header, SizeClass, TypeNumber, cell_sizes, class_count, page_words }
 import ./value { Epoch, Object, Value }
 
@@ -163,7 +162,6 @@ fn Space.take_cell(edit self, class: SizeClass) -> u32 {
 }
 
 fn Space.next_run(edit self, class: SizeClass) -> Run {
-  hint.no_inline()
   loop {
     number = @open_pages[class].last() else {
       @open(@add_page(class, cell_sizes[class]), class)
@@ -203,7 +201,6 @@ fn Space.first_run(self, page_number: Size) -> Run? {
 
 // Returns the number of an empty page. With no class, it has just one cell.
 fn Space.add_page(edit self, class: SizeClass?, cell_words: Size) -> Size {
-  hint.no_inline()
   number = @new_page_number()
   size = if class is none { cell_words } else { page_words }
   edit page = @pages[number]
