@@ -14,3 +14,8 @@
 6. The ranking charges each type for just the scanning that its exposure caused, with the costliest first.
 
 ## Other rules
+- Two types may have the same name, and are ranked separately.
+- A type is in the ranking from its first exposure, even at no cost, and its totals outlast its objects.
+- A reported write is remembered for a stretch of 512 slots. A young collection scans that stretch, and its report counts the stretch's slots and one header.
+- A young collection keeps the memory of emptied pages for the next objects. It frees an object of 512 slots or more at once, and a full collection frees every empty page.
+- A `Collector` is a value, so a copy of one is a separate heap with the same objects.
