@@ -47,7 +47,7 @@ pub fn Collector.declare_type(edit self, take name: Text) -> ObjectType {
 
 // Makes a young, protected object whose slots are nil. It never starts a collection, so the objects
 // that the caller is still building are safe.
-pub fn Collector.allocate(edit self, object_type: ObjectType, slot_count: Size) -> Object
+pub inline fn Collector.allocate(edit self, object_type: ObjectType, slot_count: Size) -> Object
     fails HeapFull {
   require object_type.number < @costs.size
 

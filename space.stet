@@ -134,7 +134,7 @@ internal fn Space.set_dirty(edit self, card: Card, is_dirty: Bool) {
 
 internal fn Space.reserved_bytes(self) -> Int { 8 * @pages.sum(page => page.words.size) }
 
-internal fn Space.allocate(edit self, type_number: TypeNumber, slot_count: Size) -> Object {
+internal inline fn Space.allocate(edit self, type_number: TypeNumber, slot_count: Size) -> Object {
   words = slot_count + 1
   address = if layout.size_class(words) is some(class) {
     @take_cell(class)
@@ -152,7 +152,7 @@ internal fn Space.allocate(edit self, type_number: TypeNumber, slot_count: Size)
   Object { address, born: @epoch }
 }
 
-fn Space.take_cell(edit self, class: SizeClass) -> u32 {
+inline fn Space.take_cell(edit self, class: SizeClass) -> u32 {
   if @runs[class].free == 0 { @runs[class] = @next_run(class) }
 
   edit run = @runs[class]
