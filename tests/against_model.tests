@@ -1,6 +1,6 @@
-import generations { Collector, Exposed, Object, ObjectType, Value }
+import generations { Collector, Exposed, ExposureCost, Object, ObjectType, Report, Value }
 import random
-import ./model { Model, Node }
+import ./model { Cost, Model, Node }
 
 // Takes each step in both the collector and the model, and compares them after each collection.
 type Twins {
@@ -33,14 +33,14 @@ fn Twins.value(self, target: Int?) -> Value {
 
 fn Twins.write(edit self, id: Int, slot: Size, target: Int?) {
   @heap.write(@objects[id], slot, @value(target))
-  @model.node(id).slots[slot] = target
+  @model.write(id, slot, target)
 }
 
 // Reports the write only if the object is protected.
 fn Twins.write_carelessly(edit self, id: Int, slot: Size, target: Int?) {
   access = @access.get(id) else return @write(id, slot, target)
   @heap.raw_slots(access)[slot] = @value(target)
-  @model.node(id).slots[slot] = target
+  @model.write(id, slot, target)
 }
 
 fn Twins.expose(edit self, id: Int) {
@@ -52,13 +52,13 @@ fn Twins.collect(edit self, is_full: Bool, root_ids: [Int]) {
   roots = root_ids.map(id => @value(id))
   count_before = @model.nodes.size
   report = if is_full { @heap.collect_full(roots) } else { @heap.collect_young(roots) }
-  if is_full { @model.collect_full(root_ids) } else { @model.collect_young(root_ids) }
-
-  expect report.objects_reclaimed == count_before - @model.nodes.size
-  if is_full {
-    expect report.words_scanned == @model.nodes.values().sum(node => node.slots.size + 1)
+  words_scanned = if is_full {
+    @model.collect_full(root_ids)
+  } else {
+    @model.collect_young(root_ids)
   }
 
+  expect report == Report { objects_reclaimed: count_before - @model.nodes.size, words_scanned }
   @expect_agreement()
 }
 
@@ -72,8 +72,12 @@ fn Twins.expect_agreement(self) {
     expect @heap.is_old(object) == node.is_old and @heap.is_exposed(object) == node.is_exposed
   }
 
-  costs = @model.costs.entry_list().sorted_by(entry => (-entry.value, entry.key))
-  ranking = @heap.exposure_costs().map(cost => (cost.object_type, Int(cost.words_rescanned)))
+  costs = @model.costs.entry_list().sorted_by(entry => (-entry.value.words_rescanned, entry.key))
+  ranking = @heap.exposure_costs().map(cost => {
+    ExposureCost { object_type, objects_exposed, rescans, words_rescanned, .. } = cost
+    (object_type, Cost { objects_exposed, rescans, words_rescanned })
+  })
+
   expect ranking == costs.map(entry => (@types[entry.key], entry.value))
 }
 

@@ -1,5 +1,7 @@
 // A slow, plain collector to compare the real one with. It has no marks or lists of things to
-// rescan, and doesn't care whether a write was reported. It searches the whole graph each time.
+// rescan, and searches the whole graph each time. It notes writes only to count the words scanned.
+
+const card_slots = 512
 
 pub data Node {
   type_index: Int,
@@ -10,35 +12,61 @@ pub data Node {
   has_survived: Bool = false,
 }
 
+pub data Cost { objects_exposed: Int = 0, rescans: Int = 0, words_rescanned: Int = 0 }
+
 pub data Model {
   // An id is never used again, so a link to a reclaimed node leads nowhere.
   nodes: Map<Int, Node> = Map(),
-  // The words rescanned, for each type that has had a node exposed.
-  costs: Map<Int, Int> = Map(),
+  // Has each type that has had a node exposed.
+  costs: Map<Int, Cost> = Map(),
+  // The id and the first slot of each stretch of an old node that was given a link to a young one.
+  cards: Set<(Int, Int)> = Set(),
 }
 
 pub fn Model.node(self, id: Int) -> edit Node { @nodes.get(id) else panic("the node is alive") }
 
-pub fn Model.expose(edit self, id: Int) {
-  @node(id).is_exposed = true
-  _ = @costs.get_or_insert(@node(id).type_index, 0)
+pub fn Model.write(edit self, id: Int, slot: Size, target: Int?) {
+  @node(id).slots[slot] = target
+  target_node = @nodes.get(target else return) else return
+  if @node(id).is_old and not target_node.is_old { @cards.add((id, slot - slot % card_slots)) }
 }
 
-pub fn Model.collect_young(edit self, roots: [Int]) {
+pub fn Model.expose(edit self, id: Int) {
+  if @node(id).is_exposed { return }
+
+  @node(id).is_exposed = true
+  @costs.get_or_insert(@node(id).type_index, Cost {}).objects_exposed += 1
+}
+
+// Returns the number of words that the real collector should scan, as collect_full does too.
+pub fn Model.collect_young(edit self, roots: [Int]) -> Int {
   @keep_reachable(roots + @nodes.keys().filter(id => @node(id).is_old))
+  var words_scanned = 0
   for _, node in @nodes {
+    if node.is_exposed or not node.is_old { words_scanned += node.slots.size + 1 }
     if node.is_exposed and node.has_survived {
-      @costs.get_or_insert(node.type_index, 0) += node.slots.size + 1
+      edit cost = @costs.get_or_insert(node.type_index, Cost {})
+      cost.rescans += 1
+      cost.words_rescanned += node.slots.size + 1
+    }
+  }
+
+  for (id, first_slot) in @cards {
+    node = @node(id)
+    if not node.is_exposed {
+      words_scanned += min(node.slots.size - first_slot, card_slots) + 1
     }
   }
 
   @age_survivors()
+  words_scanned
 }
 
-pub fn Model.collect_full(edit self, roots: [Int]) {
+pub fn Model.collect_full(edit self, roots: [Int]) -> Int {
   @keep_reachable(roots)
   for id in @nodes.keys() { @node(id).is_old = false }
   @age_survivors()
+  @nodes.values().sum(node => node.slots.size + 1)
 }
 
 fn Model.keep_reachable(edit self, starts: [Int]) {
@@ -55,6 +83,7 @@ fn Model.keep_reachable(edit self, starts: [Int]) {
 
 // A protected survivor is old, and so is whatever it links to.
 fn Model.age_survivors(edit self) {
+  @cards.clear()
   for id in @nodes.keys() {
     @node(id).has_survived = true
     if @node(id).is_exposed { continue }
