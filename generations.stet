@@ -65,20 +65,20 @@ pub fn Collector.is_dangling(self, value: Value) -> Bool {
 pub fn Collector.type_of(self, object: Object) -> ObjectType {
   require @has(object)
 
-  ObjectType { number: layout.type_number(@space.header(object.address)) }
+  ObjectType { number: layout.type_number(@space.memory.header(object.address)) }
 }
 
 // Whether young collections will keep the object without asking if it's reachable.
 pub fn Collector.is_old(self, object: Object) -> Bool {
   require @has(object)
 
-  @space.is_marked(object.address)
+  @space.marked.has(object.address)
 }
 
 pub fn Collector.is_exposed(self, object: Object) -> Bool {
   require @has(object)
 
-  @space.is_exposed(object.address)
+  @space.exposed.has(object.address)
 }
 
 // Lends an object's slots for reading.
@@ -89,7 +89,7 @@ pub fn Collector.slots(self, object: Object) -> [Value] {
 }
 
 // Stores a value in a slot, and reports the write.
-pub fn Collector.write(edit self, object: Object, slot: Size, value: Value) {
+pub inline fn Collector.write(edit self, object: Object, slot: Size, value: Value) {
   require @has(object), not @is_dangling(value)
 
   @space.slots(object.address)[slot] = value
@@ -101,8 +101,8 @@ pub fn Collector.write(edit self, object: Object, slot: Size, value: Value) {
 pub fn Collector.expose(edit self, object: Object) -> Exposed {
   require @has(object)
 
-  claim result.object == object and @has(object) and @is_exposed(object)
-  claim if (old self).is_old(object) and not (old self).is_exposed(object) {
+  tested claim result.object == object and @has(object) and @is_exposed(object)
+  tested claim if (old self).is_old(object) and not (old self).is_exposed(object) {
     @tracer.rescans(object.address)
   }
 
@@ -149,4 +149,4 @@ pub fn Collector.exposure_costs(self) -> List<ExposureCost> { costs.ranked(@cost
 pub fn Collector.object_count(self) -> Size { @space.object_count }
 
 // The memory that's held for objects, including the free cells. It looks at every page.
-pub fn Collector.reserved_bytes(self) -> Int { @space.reserved_bytes() }
+pub fn Collector.reserved_bytes(self) -> Int { @space.memory.reserved_bytes() }

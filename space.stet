@@ -1,14 +1,20 @@
-// The memory that objects live in: pages of cells, and the bits that give each cell's state.
+// Hands out the heap's cells, and takes back those of the objects that a collection didn't reach.
 //
-// An address is a page's number and then a cell's. A page's words are never resized while it has
-// an object in it, so objects don't move.
+// New objects go side by side into the gaps between survivors, so those that are made together are
+// read together. Their state is kept in bitmaps, so that a sweep never touches them.
 
-import ./layout { Header, SizeClass, TypeNumber, cell_sizes, class_count, page_words }
+import ./bitmap { Bitmap, groups_per_page }
+import ./layout { Header, TypeNumber, cell_words, max_small_words, page_cells, page_of }
+import ./memory { Memory }
+import ./open_pages { OpenPages }
 import ./value { Epoch, Object, Value }
 
-const addresses_per_page = page_words / cell_sizes[0]
-const group_size = 64
-const groups_per_page = addresses_per_page / group_size
+// An object with more cells than this doesn't end a gap that it's too large for, since the next few
+// objects may well fit.
+const max_tiny_cells = 4
+
+// A page with fewer free cells than this isn't worth sweeping again for them.
+const min_free_cells = page_cells / 8
 
 // All 2^32 addresses belong to pages that are in use.
 pub data HeapFull {}
@@ -17,271 +23,270 @@ pub HeapFull is Shown {
   fn text(self) -> Text { "the heap has no addresses left" }
 }
 
-// The state of 64 neighboring cells, with a bit for each. It's kept apart from the objects, so
-// that a sweep never touches them.
-internal data Group {
-  allocated: u64 = 0,
-  // A mark stays set until the next full collection, and is what makes an object old.
-  marked: u64 = 0,
-  // An extension may change these objects without telling anyone.
-  exposed: u64 = 0,
-  // The exposed objects that this collection has reached without marking. The sweep clears it.
-  visited: u64 = 0,
-}
+// The addresses of some free cells in one page.
+type Gap { start: Size = 0, end: Size = 0 }
 
-internal fn page_of(address: u32) -> Size { address / addresses_per_page }
-internal fn group_of(address: u32) -> Size { address / group_size }
-
-// Selects an address's bit in its Group.
-internal fn bit_of(address: u32) -> u64 { u64(1) << (address % group_size) }
-
-internal type Page {
-  words: List<Value> = [],
-  cell_words: Size = 0,
-  cell_count: Size = 0,
-  class: SizeClass? = none,
-  // A bit for each card that's waiting to be scanned.
-  dirty_cards: List<u64> = [],
-  // Whether the page is in its class's open_pages.
-  is_open: Bool = false,
-  is_in_nursery: Bool = false,
-}
+fn Gap.cells(self) -> Int { @end - @start }
 
 // A stretch of an object's slots. Writes are remembered by card, so that one write to a huge array
 // doesn't cost a scan of all of it.
 internal data Card { address: u32, index: Size }
 
 // A small object is a single card.
-internal const card_slots = layout.max_small_words
-
-// Either a page has one cell or its objects have one card each, so this is unique in the page.
-fn Card.position(self) -> Int { @address % addresses_per_page + @index }
-
-// The free cells of one group, which a size class is handing out.
-type Run { first_address: u32 = 0, free: u64 = 0 }
+internal const card_slots = max_small_words
 
 internal type Space {
-  // A tracer reaches these two directly, so that it can set marks while it borrows slots.
-  internal readonly pages: List<Page> = [],
-  internal groups: List<Group> = [],
-  runs: [Run; class_count] = [Run {}; class_count],
-  // For each size class, the pages that may have a free cell. The last is filled first.
-  open_pages: List<List<Size>>,
+  internal memory: Memory = Memory.new(),
+  // Each of these four has a bit at the first cell of an object.
+  allocated: Bitmap = Bitmap.new(),
+  // A mark stays set until the next full collection, and is what makes an object old.
+  internal marked: Bitmap = Bitmap.new(),
+  // An extension may change these objects without telling anyone.
+  internal exposed: Bitmap = Bitmap.new(),
+  // The objects that were queued for scanning with no change to their marks: old ones whose first
+  // card is dirty, and exposed ones that this collection has reached and is leaving young.
+  internal queued: Bitmap = Bitmap.new(),
+  // The first cell of each gap, which shows where the object before it ends.
+  gap_starts: Bitmap = Bitmap.new(),
+  // For each page, which of a large object's later cards are dirty.
+  dirty_cards: List<List<Bool>> = [],
+  // These two are being filled, and are all nil. The second takes what the first has no room for.
+  gap: Gap = Gap {},
+  overflow: Gap = Gap {},
+  open_pages: OpenPages = OpenPages.new(),
+  // The pages that have no memory.
   vacant_pages: List<Size> = [],
   // The pages that may have an unmarked object. A young collection sweeps only these.
   nursery: List<Size> = [],
+  is_in_nursery: List<Bool> = [],
   max_pages: Size,
   internal readonly epoch: Epoch = 1,
   internal readonly object_count: Size = 0,
 }
 
-internal fn Space.new(max_pages: Size = (1 << 32) / addresses_per_page) -> Space {
-  Space { open_pages: List.filled(class_count, List<Size>()), max_pages }
-}
+internal fn Space.new(max_pages: Size = (1 << 32) / page_cells) -> Space { Space { max_pages } }
 
-internal fn Space.group(self, address: u32) -> edit Group { @groups[group_of(address)] }
-
-internal fn Space.header(self, address: u32) -> Value {
-  page = @pages[page_of(address)]
-  page.words[page.cell_start(address)]
-}
-
-internal inline fn Space.slots(self, address: u32) -> edit [Value] {
-  @pages[page_of(address)].slots(address)
-}
-
-internal inline fn Page.slots(self, address: u32) -> edit [Value] {
-  start = @cell_start(address)
-  @words[start + 1..start + @cell_words - layout.spare_words(@words[start])]
-}
-
-fn Page.cell_start(self, address: u32) -> Int { Int(address % addresses_per_page) * @cell_words }
+internal inline fn Space.slots(self, address: u32) -> edit [Value] { @memory.slots(address) }
 
 internal inline fn Space.has(self, object: Object) -> Bool {
-  group = @groups.get(group_of(object.address)) else return false
-  (group.allocated & bit_of(object.address)) != 0
-    and layout.birth_epoch(@header(object.address)) == object.born
+  @allocated.covers(object.address)
+    and @allocated.has(object.address)
+    and layout.birth_epoch(@memory.header(object.address)) == object.born
 }
 
 // This tests the mark first, which saves reading the header of an old object.
 internal inline fn Space.has_unmarked(self, object: Object) -> Bool {
-  group_of(object.address) < @groups.size and not @is_marked(object.address) and @has(object)
-}
-
-internal inline fn Space.prefetch(self, address: u32) {
-  page = @pages[page_of(address)]
-  page.words.prefetch(page.cell_start(address))
-}
-
-internal fn Space.is_marked(self, address: u32) -> Bool {
-  (@group(address).marked & bit_of(address)) != 0
-}
-
-internal fn Space.is_exposed(self, address: u32) -> Bool {
-  (@group(address).exposed & bit_of(address)) != 0
+  @marked.covers(object.address) and not @marked.has(object.address) and @has(object)
 }
 
 internal fn Space.is_dirty(self, card: Card) -> Bool {
-  bits = @pages[page_of(card.address)].dirty_cards[card.position() / 64]
-  ((bits >> (card.position() % 64)) & 1) == 1
+  if card.index == 0 { return @queued.has(card.address) }
+  @dirty_cards[page_of(card.address)][card.index - 1]
 }
 
 internal fn Space.set_dirty(edit self, card: Card, is_dirty: Bool) {
-  edit bits = @pages[page_of(card.address)].dirty_cards[card.position() / 64]
-  bit = u64(1) << (card.position() % 64)
-  if is_dirty { bits |= bit } else { bits &= ~bit }
+  if card.index > 0 {
+    @dirty_cards[page_of(card.address)][card.index - 1] = is_dirty
+  } else if is_dirty {
+    @queued.add(card.address)
+  } else {
+    @queued.remove(card.address)
+  }
 }
-
-internal fn Space.reserved_bytes(self) -> Int { 8 * @pages.sum(page => page.words.size) }
 
 internal inline fn Space.allocate(edit self, type_number: TypeNumber, slot_count: Size) -> Object {
-  words = slot_count + 1
-  address = if layout.size_class(words) is some(class) {
-    @take_cell(class)
-  } else {
-    u32(@add_page(none, words) * addresses_per_page)
-  }
+  if slot_count >= max_small_words { return @allocate_large(type_number, slot_count) }
 
-  edit page = @pages[page_of(address)]
-  start = page.cell_start(address)
-  spare_words = u8(page.cell_words - words)
-  page.words[start] = Header { born: @epoch, type_number, spare_words }.pack()
-  page.words[start + 1..start + words].fill(Value.nil())
-  @group(address).allocated |= bit_of(address)
-  @object_count += 1
-  Object { address, born: @epoch }
+  cells = layout.cells_for(slot_count)
+  address = if cells <= @gap.cells() { @gap.take_cells(cells) } else { @find_cells(cells) }
+  @add_object(address, Header { born: @epoch, type_number, slot_count })
 }
 
-inline fn Space.take_cell(edit self, class: SizeClass) -> u32 {
-  if @runs[class].free == 0 { @runs[class] = @next_run(class) }
+fn Space.allocate_large(edit self, type_number: TypeNumber, slot_count: Size) -> Object {
+  page = @take_vacant_page()
+  @memory.reserve_large(page, slot_count)
+  @dirty_cards[page] = List.filled((slot_count - 1) / card_slots, false)
+  @add_to_nursery(page)
+  @add_object(u32(page * page_cells), Header { born: @epoch, type_number, slot_count: 0 })
+}
 
-  edit run = @runs[class]
-  address = run.first_address + u32(run.free.trailing_zeros())
-  run.free &= run.free - 1
+inline fn Space.add_object(edit self, address: u32, header: Header) -> Object {
+  @memory.header(address) = header.pack()
+  @allocated.add(address)
+  @object_count += 1
+  Object { address, born: header.born }
+}
+
+inline fn Gap.take_cells(edit self, cells: Size) -> u32 {
+  address = u32(@start)
+  @start += cells
   address
 }
 
-fn Space.next_run(edit self, class: SizeClass) -> Run {
-  loop {
-    number = @open_pages[class].last() else {
-      @open(@add_page(class, cell_sizes[class]), class)
-      continue
-    }
-
-    if @first_run(number) is some(run) {
-      @add_to_nursery(number)
-      return run
-    }
-
-    _ = @open_pages[class].pop()
-    @pages[number].is_open = false
+// Finds room for an object that doesn't fit in the current gap.
+fn Space.find_cells(edit self, cells: Size) -> u32 {
+  if cells <= max_tiny_cells {
+    @gap = @next_gap(@gap, cells)
+    return @gap.take_cells(cells)
   }
+
+  if cells > @overflow.cells() { @overflow = @next_gap(@overflow, cells) }
+  @overflow.take_cells(cells)
 }
 
-fn Space.open(edit self, page_number: Size, class: SizeClass) {
-  @pages[page_number].is_open = true
-  @open_pages[class].push(page_number)
+// Leaves what remains of one gap, and clears another that has at least this many cells.
+fn Space.next_gap(edit self, previous: Gap, cells: Size) -> Gap {
+  later = if previous.end % page_cells == 0 { none } else { @fitting_gap(previous.end, cells) }
+  reused = later else @gap_in_open_page(cells)
+  gap = reused else @gap_in_new_page()
+  if reused is not none {
+    @memory.words(u32(gap.start))[..gap.cells() * cell_words].fill(Value.nil())
+  }
+
+  @leave(previous)
+  gap
 }
 
-fn Space.add_to_nursery(edit self, page_number: Size) {
-  if not replace(edit @pages[page_number].is_in_nursery, true) { @nursery.push(page_number) }
+fn Space.leave(edit self, gap: Gap) {
+  if gap.cells() > 0 { @gap_starts.add(u32(gap.start)) }
 }
 
-fn Space.first_run(self, page_number: Size) -> Run? {
-  cell_count = @pages[page_number].cell_count
-  for first_cell in 0..cell_count by group_size {
-    first_address = u32(page_number * addresses_per_page + first_cell)
-    cells = u64.max_value() >> max(first_cell + group_size - cell_count, 0)
-    free = cells & ~@group(first_address).allocated
-    if free != 0 { return Run { first_address, free } }
+fn Space.gap_in_open_page(edit self, cells: Size) -> Gap? {
+  page = try @open_pages.take_fitting(cells)
+  @add_to_nursery(page)
+  @fitting_gap(page * page_cells, cells)
+}
+
+fn Space.gap_in_new_page(edit self) -> Gap {
+  page = @take_vacant_page()
+  @memory.reserve_small(page)
+  @add_to_nursery(page)
+  Gap { start: page * page_cells, end: (page + 1) * page_cells }
+}
+
+// Looks from this address to the end of its page.
+inline fn Space.fitting_gap(self, from: Size, cells: Size) -> Gap? {
+  page_end = (from / page_cells + 1) * page_cells
+  var end = from
+  while end < page_end {
+    start = @gap_starts.next_in_page(u32(end))
+    if start == page_end { break }
+
+    end = @allocated.next_in_page(u32(start))
+    if end - start >= cells { return Gap { start, end } }
   }
 
   none
 }
 
-// Returns the number of an empty page. With no class, it has just one cell.
-fn Space.add_page(edit self, class: SizeClass?, cell_words: Size) -> Size {
-  number = @new_page_number()
-  size = if class is none { cell_words } else { page_words }
-  edit page = @pages[number]
-
-  // A page that a young collection emptied still has its memory, and allocate clears each cell.
-  if page.words.size != size { page.words = List.filled(size, Value.nil()) }
-  page.class = class
-  page.cell_words = cell_words
-  page.cell_count = size / cell_words
-  page.dirty_cards.grow_to((page.cell_count * cell_words.ceil_div(card_slots)).ceil_div(64), 0)
-  @add_to_nursery(number)
-  number
+fn Space.add_to_nursery(edit self, page: Size) {
+  if not replace(edit @is_in_nursery[page], true) { @nursery.push(page) }
 }
 
-fn Space.new_page_number(edit self) -> Size {
-  if @vacant_pages.pop() is some(number) { return number }
-  if @pages.size == @max_pages { fail HeapFull {} }
+fn Space.take_vacant_page(edit self) -> Size {
+  if @vacant_pages.pop() is some(page) { return page }
+  if @memory.page_count() == @max_pages {
+    page = @open_pages.take_empty() else fail HeapFull {}
+    @memory.release(page)
+    return page
+  }
 
-  @pages.push(Page {})
-  @groups.grow_by(groups_per_page, Group {})
-  @pages.size - 1
+  @memory.add_page()
+  @allocated.add_page()
+  @marked.add_page()
+  @exposed.add_page()
+  @queued.add_page()
+  @gap_starts.add_page()
+  @dirty_cards.push([])
+  @is_in_nursery.push(false)
+  @memory.page_count() - 1
 }
 
 internal fn Space.clear_marks(edit self) {
-  for edit group in @groups { group.marked = 0 }
+  for page in 0..@memory.page_count() { @marked.page(page).fill(0) }
 }
 
 // Frees every object that wasn't reached, and gives back the memory of the pages that are empty.
 internal fn Space.sweep_all(edit self) {
-  for edit open in @open_pages { open.clear() }
+  @start_epoch()
   @vacant_pages.clear()
   @nursery.clear()
-
-  // The lowest pages are listed last, so that they're filled first and the highest can drain.
-  for number in reverse 0..@pages.size {
-    @pages[number].is_open = false
-    @sweep_page(number)
-  }
-
-  for number in @vacant_pages { @pages[number] = Page {} }
-  @start_epoch()
+  for page in reverse 0..@memory.page_count() { @sweep_page(page) }
+  while @open_pages.take_empty() is some(page) { @vacate(page) }
 }
 
 // Frees the young objects that weren't reached. Empty pages keep their memory for the next ones.
 internal fn Space.sweep_nursery(edit self) {
-  for number in replace(edit @nursery, []) { @sweep_page(number) }
   @start_epoch()
-}
-
-fn Space.sweep_page(edit self, number: Size) {
-  first = number * groups_per_page
-  var survivors = 0, freed = 0, has_young = false
-  for edit group in @groups[first..first + @pages[number].cell_count.ceil_div(group_size)] {
-    reached = group.marked | group.visited
-    survivors += reached.count_ones()
-    freed += (group.allocated & ~reached).count_ones()
-    if reached != group.marked { has_young = true }
-    group = Group { allocated: reached, marked: group.marked, exposed: group.exposed & reached }
-  }
-
-  @object_count -= freed
-  @pages[number].is_in_nursery = false
-  if has_young { @add_to_nursery(number) }
-  @offer_free_cells(number, survivors)
-}
-
-// Lists a page that was swept where allocation will find it.
-fn Space.offer_free_cells(edit self, number: Size, survivors: Size) {
-  edit page = @pages[number]
-  if page.is_open { return }
-
-  if survivors == 0 {
-    // A large object's memory is unlikely to be the right size for another.
-    if page.class is none { page = Page {} }
-    @vacant_pages.push(number)
-  } else if page.class is some(class) and survivors < page.cell_count {
-    @open(number, class)
-  }
+  for page in @nursery.take() { @sweep_page(page) }
 }
 
 fn Space.start_epoch(edit self) {
-  @runs.fill(Run {})
+  @leave(replace(edit @gap, Gap {}))
+  @leave(replace(edit @overflow, Gap {}))
   @epoch = value.next_epoch(@epoch)
+}
+
+fn Space.sweep_page(edit self, page: Size) {
+  edit allocated = @allocated.page(page)
+  edit exposed = @exposed.page(page)
+  edit queued = @queued.page(page)
+  marked = @marked.page(page)
+  var reached = [u64(0); groups_per_page], freed = 0, young: u64 = 0
+  for at in 0..groups_per_page {
+    reached[at] = marked[at] | queued[at]
+    freed += (allocated[at] & ~reached[at]).count_ones()
+    young |= reached[at] & ~marked[at]
+    exposed[at] &= reached[at]
+    queued[at] = 0
+  }
+
+  free_cells = find_gaps(edit @gap_starts.page(page), allocated, reached)
+  allocated.copy_from(reached)
+  @object_count -= freed
+  @is_in_nursery[page] = false
+  if young != 0 { @add_to_nursery(page) }
+  @offer_gaps(page, free_cells)
+}
+
+// Updates a page's gaps to take in the objects that weren't reached, and counts their cells.
+inline fn find_gaps(edit gap_starts: [u64], allocated: [u64], reached: [u64]) -> Size {
+  var free_cells = 0, continues: u64 = 0
+  for at in 0..groups_per_page {
+    // Adding 1 just after a survivor's first cell carries through the rest of its cells.
+    inner = ~(allocated[at] | gap_starts[at])
+    carried = inner +% ((reached[at] <<% 1) | continues)
+    used = reached[at] | (inner & ~carried)
+    gap_starts[at] = ~used & ((used <<% 1) | continues | u64(at == 0))
+    continues = used >> 63
+    free_cells += (~used).count_ones()
+  }
+
+  free_cells
+}
+
+// Lists a page that was swept where allocation will find it.
+fn Space.offer_gaps(edit self, page: Size, free_cells: Size) {
+  @open_pages.remove(page)
+  if not @memory.is_small(page) {
+    // A large object's memory is unlikely to be the right size for another.
+    if free_cells == page_cells { @vacate(page) }
+  } else if free_cells >= min_free_cells {
+    @open_pages.add(page, @largest_gap(page))
+  }
+}
+
+fn Space.largest_gap(self, page: Size) -> Size {
+  var largest = Gap { start: page * page_cells, end: page * page_cells }
+  while largest.end < (page + 1) * page_cells {
+    largest = @fitting_gap(largest.end, largest.cells() + 1) else break
+  }
+
+  largest.cells()
+}
+
+fn Space.vacate(edit self, page: Size) {
+  @memory.release(page)
+  @dirty_cards[page] = []
+  @vacant_pages.push(page)
 }

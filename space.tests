@@ -1,7 +1,7 @@
 test "objects of every size keep their own slots, across several pages" {
   var space = Space.new(), objects = List<Object>(), sizes = List<Int>()
   for slot_count in 0..layout.max_small_words + 3 {
-    for _ in 0..page_words / (slot_count + 1) + 2 {
+    for _ in 0..layout.page_words / (slot_count + 1) + 2 {
       object = space.allocate(0, slot_count)
       space.slots(object.address).fill(Value.int(objects.size))
       objects.push(object)
@@ -30,7 +30,7 @@ test "a sweep makes room in a full space, for objects of any size" {
   for _ in 0..4 { _ = space.allocate(0, 511) }
   expect space.allocate(0, 511) fails HeapFull {}
   if each(true, false) { space.sweep_all() } else { space.sweep_nursery() }
-  expect space.allocate(0, each(1, 511, page_words - 1, 5000)) succeeds
+  expect space.allocate(0, each(1, 511, layout.page_words - 1, 5000)) succeeds
 }
 
 test "a cell's objects are told apart when the epochs start over" {
@@ -48,15 +48,15 @@ test "an address beyond the last page has no object" {
 
 test "the gaps between survivors are filled before a page is added" {
   var space = Space.new(max_pages: 3)
-  for at in 0..3 * addresses_per_page {
+  for at in 0..3 * page_cells {
     address = space.allocate(0, 1).address
-    if at % 3 != 0 { space.group(address).marked |= bit_of(address) }
+    if at % 3 != 0 { space.marked.add(address) }
   }
 
   if each(true, false) { space.sweep_all() } else { space.sweep_nursery() }
-  for _ in 0..addresses_per_page {
+  for _ in 0..page_cells {
     address = space.allocate(0, 1).address
-    expect not space.is_marked(address)
+    expect not space.marked.has(address)
   }
 
   expect space.allocate(0, 1) fails HeapFull {}

@@ -7,9 +7,10 @@
 // An exposed object is only marked when a protected object links to it, since that link won't be
 // scanned again. Otherwise it stays young, and the first collection after it's dropped reclaims it.
 
+import ./bitmap { Bitmap }
 import ./costs { ExposureCost }
 import ./layout
-import ./space as spaces { Card, Group, Space, bit_of, card_slots, group_of, page_of }
+import ./space as spaces { Card, Space, card_slots }
 import ./value { Epoch, Object, Value }
 
 // Objects are fetched this many at a time, so that their cache misses overlap.
@@ -34,8 +35,8 @@ internal inline fn Tracer.record_write(
   value: Value,
 ) {
   target = value.to_object() else return
-  if not space.is_marked(address) or space.is_marked(target.address) { return }
-  if space.is_exposed(address) { return }
+  if not space.marked.has(address) or space.marked.has(target.address) { return }
+  if space.exposed.has(address) { return }
 
   card = Card { address, index: slot / card_slots }
   if space.is_dirty(card) { return }
@@ -50,13 +51,13 @@ internal fn Tracer.record_exposure(
   edit costs: [ExposureCost],
   address: u32,
 ) {
-  if space.is_exposed(address) { return }
+  if space.exposed.has(address) { return }
 
-  space.group(address).exposed |= bit_of(address)
-  costs[layout.type_number(space.header(address))].objects_exposed += 1
+  space.exposed.add(address)
+  costs[layout.type_number(space.memory.header(address))].objects_exposed += 1
 
   // An old object can't be made young again, since nothing records which old objects link to it.
-  if space.is_marked(address) { @old_exposed.push(address) }
+  if space.marked.has(address) { @old_exposed.push(address) }
 }
 
 // Whether the object is on the list that every young collection scans.
@@ -73,7 +74,7 @@ internal fn Tracer.mark_young(
   // This comes first, since scanning adds to old_exposed and queues what it adds.
   @pending.extend(@old_exposed)
   card_words = @scan_dirty_cards(edit space)
-  @follow_roots(edit space.groups, roots)
+  @follow_roots(edit space.marked, edit space.queued, space.exposed, roots)
   epoch = space.epoch
   card_words
     + @scan_pending(edit space, (header, words) => charge(edit costs, epoch, header, words))
@@ -94,7 +95,7 @@ internal fn Tracer.mark_all(edit self, edit space: Space, roots: [Value]) -> Siz
   space.clear_marks()
   @old_exposed.clear()
   while @dirty_cards.pop() is some(card) { space.set_dirty(card, false) }
-  @follow_roots(edit space.groups, roots)
+  @follow_roots(edit space.marked, edit space.queued, space.exposed, roots)
 
   // Everything is scanned here, so exposure costs nothing extra.
   @scan_pending(edit space, (_, _) => {})
@@ -106,12 +107,12 @@ fn Tracer.scan_dirty_cards(edit self, edit space: Space) -> Size {
     space.set_dirty(card, false)
 
     // If the object was exposed after the write, all of it gets scanned, and its links checked.
-    if space.is_exposed(card.address) { continue }
+    if space.exposed.has(card.address) { continue }
 
-    slots = space.pages[page_of(card.address)].slots(card.address)
+    slots = space.memory.slots(card.address)
     written = slots[card.index * card_slots..].first_items(card_slots)
     words_scanned += written.size + 1
-    @follow_protected(edit space.groups, written)
+    @follow_protected(edit space.marked, edit space.queued, space.exposed, written)
   }
 
   words_scanned
@@ -123,19 +124,19 @@ fn Tracer.scan_pending(edit self, edit space: Space, on_exposed: fn(Value, Size)
   while not @pending.is_empty() {
     var count = 0
     while count < batch_size and @pending.pop() is some(address) {
-      space.prefetch(address)
+      space.memory.words(address).prefetch(0)
       batch[count] = address
       count += 1
     }
 
     for address in batch[..count] {
-      slots = space.pages[page_of(address)].slots(address)
+      slots = space.memory.slots(address)
       words_scanned += slots.size + 1
-      if space.is_exposed(address) {
-        on_exposed(space.header(address), slots.size + 1)
+      if space.exposed.has(address) {
+        on_exposed(space.memory.header(address), slots.size + 1)
         @scan_exposed(edit space, address)
       } else {
-        @follow_protected(edit space.groups, slots)
+        @follow_protected(edit space.marked, edit space.queued, space.exposed, slots)
       }
     }
   }
@@ -144,41 +145,57 @@ fn Tracer.scan_pending(edit self, edit space: Space, on_exposed: fn(Value, Size)
 }
 
 inline fn Tracer.scan_exposed(edit self, edit space: Space, address: u32) {
-  for slot in space.pages[page_of(address)].slots(address) {
+  for slot in space.memory.slots(address) {
     // An extension may have stored a link to an object that was already reclaimed.
     if slot.to_object() is some(target) and space.has_unmarked(target) {
-      @follow_unprotected(edit space.groups, target)
+      @follow_unprotected(edit space.marked, edit space.queued, space.exposed, target)
     }
   }
 }
 
-fn Tracer.follow_roots(edit self, edit groups: [Group], roots: [Value]) {
+fn Tracer.follow_roots(
+  edit self,
+  edit marked: Bitmap,
+  edit queued: Bitmap,
+  exposed: Bitmap,
+  roots: [Value],
+) {
   for root in roots {
-    if root.to_object() is some(target) { @follow_unprotected(edit groups, target) }
+    if root.to_object() is some(target) {
+      @follow_unprotected(edit marked, edit queued, exposed, target)
+    }
   }
 }
 
 // Follows links that later young collections will skip, so all of their targets become old.
-inline fn Tracer.follow_protected(edit self, edit groups: [Group], slots: [Value]) {
+inline fn Tracer.follow_protected(
+  edit self,
+  edit marked: Bitmap,
+  edit queued: Bitmap,
+  exposed: Bitmap,
+  slots: [Value],
+) {
   for slot in slots {
     target = slot.to_object() else continue
-    edit group = groups[group_of(target.address)]
-    bit = bit_of(target.address)
-    if (group.marked & bit) != 0 { continue }
+    if marked.has(target.address) { continue }
 
-    group.marked |= bit
-    if (group.exposed & bit) != 0 { @old_exposed.push(target.address) }
-    if (group.visited & bit) == 0 { @pending.push(target.address) }
+    marked.add(target.address)
+    if exposed.has(target.address) { @old_exposed.push(target.address) }
+    if not queued.has(target.address) { @pending.push(target.address) }
   }
 }
 
 // Follows a link from a root or an exposed object. Every collection reads those again, so an
 // exposed target can stay young.
-inline fn Tracer.follow_unprotected(edit self, edit groups: [Group], target: Object) {
-  edit group = groups[group_of(target.address)]
-  bit = bit_of(target.address)
-  if ((group.marked | group.visited) & bit) != 0 { return }
+inline fn Tracer.follow_unprotected(
+  edit self,
+  edit marked: Bitmap,
+  edit queued: Bitmap,
+  exposed: Bitmap,
+  target: Object,
+) {
+  if marked.has(target.address) or queued.has(target.address) { return }
 
-  if (group.exposed & bit) != 0 { group.visited |= bit } else { group.marked |= bit }
+  if exposed.has(target.address) { queued.add(target.address) } else { marked.add(target.address) }
   @pending.push(target.address)
 }

@@ -38,7 +38,7 @@ pub fn Value.int(number: SmallInt) -> Value {
   claim result.to_int() == number
   claim result.to_object() is none and not result.is_nil()
 
-  Value { bits: u64.wrap(number * 2 + 1) }
+  Value { bits: (u64.wrap(number) <<% 1) | 1 }
 }
 
 pub fn Value.link(object: Object) -> Value {

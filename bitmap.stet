@@ -1,0 +1,45 @@
+// A bit for each cell of the heap.
+
+import ./layout { page_cells }
+
+internal const group_size = 64
+internal const groups_per_page = page_cells / group_size
+
+internal type Bitmap { groups: List<u64> = [] }
+
+internal fn Bitmap.new() -> Bitmap { Bitmap {} }
+
+internal fn Bitmap.add_page(edit self) { @groups.grow_by(groups_per_page, 0) }
+
+internal inline fn Bitmap.page(self, number: Size) -> edit [u64] {
+  @groups.chunk(number, groups_per_page)
+}
+
+fn bit_of(address: u32) -> u64 { u64(1) << (address % group_size) }
+
+internal inline fn Bitmap.covers(self, address: u32) -> Bool { address / group_size < @groups.size }
+
+internal inline fn Bitmap.has(self, address: u32) -> Bool {
+  (@groups[address / group_size] & bit_of(address)) != 0
+}
+
+internal inline fn Bitmap.add(edit self, address: u32) {
+  @groups[address / group_size] |= bit_of(address)
+}
+
+internal inline fn Bitmap.remove(edit self, address: u32) {
+  @groups[address / group_size] &= ~bit_of(address)
+}
+
+// Returns the first address from this one on whose bit is set, or else the end of its page.
+internal inline fn Bitmap.next_in_page(self, address: u32) -> Size {
+  var at = Int(address / group_size)
+  var bits = @groups[at] & ~(bit_of(address) - 1)
+  while bits == 0 {
+    at += 1
+    if at % groups_per_page == 0 { return at * group_size }
+    bits = @groups[at]
+  }
+
+  at * group_size + bits.trailing_zeros()
+}
