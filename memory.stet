@@ -16,6 +16,11 @@ internal fn Memory.page_count(self) -> Size { @small.size }
 
 internal fn Memory.is_small(self, page: Size) -> Bool { @small[page] is not none }
 
+// Whether the object at this address is large. Most addresses show that it isn't.
+internal inline fn Memory.is_large(self, address: u32) -> Bool {
+  first_word(address) == 0 and not @is_small(page_of(address))
+}
+
 // Adds a page that has no words yet.
 internal fn Memory.add_page(edit self) {
   @small.push(none)
@@ -63,4 +68,10 @@ internal inline fn Memory.slots(self, address: u32) -> edit [Value] {
   } else {
     @large[page_of(address)][1..]
   }
+}
+
+// Returns no slots for a large object.
+internal inline fn Memory.small_slots(self, address: u32) -> [Value] {
+  words = @words(address)
+  words[1..][..layout.slot_count(words[0])]
 }

@@ -79,6 +79,14 @@ internal inline fn Space.has_unmarked(self, object: Object) -> Bool {
   @marked.covers(object.address) and not @marked.has(object.address) and @has(object)
 }
 
+internal inline fn Space.may_be_unmarked(self, address: u32) -> Bool {
+  @is_in_nursery.get(page_of(address)) else false
+}
+
+internal inline fn Space.slots_in(self, card: Card) -> [Value] {
+  @slots(card.address)[card.index * card_slots..].first_items(card_slots)
+}
+
 internal fn Space.is_dirty(self, card: Card) -> Bool {
   if card.index == 0 { return @queued.has(card.address) }
   @dirty_cards[page_of(card.address)][card.index - 1]
@@ -204,6 +212,7 @@ fn Space.take_vacant_page(edit self) -> Size {
 
 internal fn Space.clear_marks(edit self) {
   for page in 0..@memory.page_count() { @marked.page(page).fill(0) }
+  @is_in_nursery.fill(true)
 }
 
 // Frees every object that wasn't reached, and gives back the memory of the pages that are empty.

@@ -59,3 +59,9 @@ pub fn Value.to_object(self) -> Object? {
   if (low & 1) == 1 or low == 0 { return none }
   Object { address: u32(@bits >> 32), born: low >> 1 }
 }
+
+// Has no branch, so that it can test many values at once.
+internal inline fn Value.is_link(self) -> Bool { ((@bits & 1) == 0) & (@bits != 0) }
+
+// Only means something for a link.
+internal inline fn Value.address(self) -> u32 { u32(@bits >> 32) }

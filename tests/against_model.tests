@@ -174,3 +174,21 @@ test "a heap of many pages agrees with the model" {
     sizes: sizes,
   )
 }
+
+test "a heap that's wide enough to scan in several parts agrees with the model" {
+  set_time_limit(120s)
+  var rng = random.new(1), twins = Twins.new()
+  table = twins.allocate(20_000)
+  if each(false, true) { twins.expose(table) }
+  for is_full in [false, false, true, false] {
+    ids = List.filled_by(6000, _ => twins.allocate(rng.below(12)))
+    alive = twins.model.nodes.keys()
+    for id in ids {
+      if rng.chance(0.25) { twins.expose(id) }
+      if rng.chance(0.5) { twins.write_at_random(edit rng, table, id) }
+      for _ in 0..2 { twins.write_at_random(edit rng, id, rng.choice(alive)) }
+    }
+
+    twins.collect(is_full, [table])
+  }
+}

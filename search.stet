@@ -1,0 +1,144 @@
+// One collection's search for the unmarked objects that can be reached.
+//
+// An exposed object is only marked when a protected object links to it, since that link won't be
+// scanned again. Otherwise it stays young, and the first collection after it's dropped reclaims it.
+
+import ./scanner
+import ./space { Card, Space, card_slots }
+import ./value { Value }
+
+// Fewer objects than this, as in a long chain, are quicker to read without the scanner.
+const min_scanned_objects = 32
+
+// These bound the memory that one scan's findings take.
+const max_scanned_objects = 1 << 16
+const max_scanned_cards = 1 << 9
+
+// Some objects to scan. A large one has all of its cards listed too.
+internal data Worklist { objects: List<u32> = [], cards: List<Card> = [] }
+
+internal inline fn Worklist.add(edit self, space: Space, address: u32) {
+  @objects.push(address)
+  if space.memory.is_large(address) { @add_cards(address, space.slots(address).size) }
+}
+
+fn Worklist.add_cards(edit self, address: u32, slot_count: Size) {
+  for index in 0..slot_count.ceil_div(card_slots) { @cards.push(Card { address, index }) }
+}
+
+fn Worklist.is_empty(self) -> Bool { @objects.is_empty() and @cards.is_empty() }
+
+// Removes and scans some of the list, and returns the number of words that it read. It leaves at
+// least their links to unmarked objects in `links`.
+inline fn Worklist.scan_some(edit self, space: Space, edit links: List<Value>) -> Size {
+  links.clear()
+  if @objects.size >= min_scanned_objects or not @cards.is_empty() {
+    return @scan_many(space, edit links)
+  }
+
+  var words_scanned = 0
+  for address in @objects {
+    slots = space.memory.small_slots(address)
+    words_scanned += slots.size + 1
+    for slot in slots {
+      if slot.is_link() { links.push(slot) }
+    }
+  }
+
+  @objects.clear()
+  words_scanned
+}
+
+fn Worklist.scan_many(edit self, space: Space, edit links: List<Value>) -> Size {
+  objects_left = max(@objects.size - max_scanned_objects, 0)
+  cards_left = max(@cards.size - max_scanned_cards, 0)
+  var words_scanned = 0
+  for found in scanner.scan(space, @objects[objects_left..], @cards[cards_left..]) {
+    links.extend(found.links)
+    words_scanned += found.words_scanned
+  }
+
+  @objects.truncate(objects_left)
+  @cards.truncate(cards_left)
+  words_scanned
+}
+
+internal type Search {
+  // These two have been reached but not yet scanned.
+  protected: Worklist,
+  exposed: Worklist = Worklist {},
+  // The exposed objects that it has reached, and those of them that it has made old.
+  internal readonly exposed_reached: List<u32> = [],
+  internal readonly exposed_marked: List<u32> = [],
+  internal readonly words_scanned: Size,
+}
+
+// A dirty card counts as its slots and one header.
+internal fn Search.new(take dirty_cards: List<Card> = []) -> Search {
+  Search { words_scanned: dirty_cards.size, protected: Worklist { cards: dirty_cards } }
+}
+
+// Follows the links of exposed objects that are already old.
+internal fn Search.rescan(edit self, edit space: Space, exposed: Worklist) {
+  for found in scanner.scan(space, exposed.objects, exposed.cards) {
+    @words_scanned += found.words_scanned
+    @follow_unprotected(edit space, found.links)
+  }
+}
+
+internal fn Search.finish(edit self, edit space: Space, roots: [Value]) {
+  @follow_unprotected(edit space, roots)
+  var links = List<Value>()
+  loop {
+    if not @exposed.is_empty() {
+      @words_scanned += @exposed.scan_some(space, edit links)
+      @follow_unprotected(edit space, links)
+    } else if @protected.is_empty() {
+      return
+    }
+
+    @words_scanned += @protected.scan_some(space, edit links)
+    @follow_protected(edit space, links)
+  }
+}
+
+// Follows links that later young collections will skip, so all of their targets become old.
+inline fn Search.follow_protected(edit self, edit space: Space, links: [Value]) {
+  for link in links {
+    if space.marked.has(link.address()) { continue }
+
+    space.marked.add(link.address())
+    @add_marked(space, link.address())
+  }
+}
+
+inline fn Search.add_marked(edit self, space: Space, address: u32) {
+  if not space.exposed.has(address) { return @protected.add(space, address) }
+
+  @exposed_marked.push(address)
+  if not space.queued.has(address) { @add_exposed(space, address) }
+}
+
+// Follows links from roots or exposed objects. Every collection reads those again, so an exposed
+// target can stay young.
+fn Search.follow_unprotected(edit self, edit space: Space, values: [Value]) {
+  for item in values {
+    target = item.to_object() else continue
+
+    // An extension may have stored a link to an object that was already reclaimed.
+    if not space.has_unmarked(target) or space.queued.has(target.address) { continue }
+
+    if space.exposed.has(target.address) {
+      space.queued.add(target.address)
+      @add_exposed(space, target.address)
+    } else {
+      space.marked.add(target.address)
+      @protected.add(space, target.address)
+    }
+  }
+}
+
+fn Search.add_exposed(edit self, space: Space, address: u32) {
+  @exposed_reached.push(address)
+  @exposed.add(space, address)
+}
