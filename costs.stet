@@ -18,6 +18,11 @@ pub data ExposureCost {
   words_rescanned: Size = 0,
 }
 
+internal fn ExposureCost.charge(edit self, rescans: Size, words: Size) {
+  @rescans += rescans
+  @words_rescanned += words
+}
+
 // A tie goes to the type that was declared first.
 internal fn ranked(costs: [ExposureCost]) -> List<ExposureCost> {
   claim is_permutation(result, costs.filter(cost => cost.objects_exposed > 0))

@@ -53,6 +53,8 @@ internal inline fn Memory.words(self, address: u32) -> edit [Value] {
   }
 }
 
+internal inline fn Memory.prefetch(self, address: u32) { @words(address).prefetch(0) }
+
 internal inline fn Memory.header(self, address: u32) -> edit Value {
   if edit @small[page_of(address)] is some(page) {
     page[first_word(address)]

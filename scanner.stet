@@ -78,9 +78,9 @@ simd fn scan_cards(space: Space, cards: [Card]) -> Findings {
 internal inline fn read_links(memory: Memory, objects: [u32], on_links: fn(edit [Value])) -> Size {
   var slots = [Value.nil(); batch_size], links = [Value.nil(); batch_size]
   var size = 0, words_scanned = objects.size
-  for address in objects.first_items(2 * lookahead) { memory.words(address).prefetch(0) }
+  for address in objects.first_items(2 * lookahead) { memory.prefetch(address) }
   for at, address in objects {
-    if objects.get(at + 2 * lookahead) is some(later) { memory.words(later).prefetch(0) }
+    if objects.get(at + 2 * lookahead) is some(later) { memory.prefetch(later) }
     if objects.get(at + lookahead) is some(later) { prefetch_slots(memory.words(later)) }
     size += copy_slots(memory.words(address), edit slots[size..])
     if size > batch_size - max_small_words or at == objects.size - 1 {

@@ -6,15 +6,12 @@
 
 import ./costs { ExposureCost }
 import ./layout
-import ./search { Search, Worklist }
+import ./rescans { Rescans }
+import ./search { Search }
 import ./space as spaces { Card, Space, card_slots }
 import ./value { Epoch, Object, Value }
 
-internal type Tracer {
-  dirty_cards: List<Card> = [],
-  // The objects that are both marked and exposed. Every young collection scans them all.
-  old_exposed: List<u32> = [],
-}
+internal type Tracer { dirty_cards: List<Card> = [], old_exposed: Rescans = Rescans.new() }
 
 internal fn Tracer.new() -> Tracer { Tracer {} }
 
@@ -49,11 +46,11 @@ internal fn Tracer.record_exposure(
   costs[layout.type_number(space.memory.header(address))].objects_exposed += 1
 
   // An old object can't be made young again, since nothing records which old objects link to it.
-  if space.marked.has(address) { @old_exposed.push(address) }
+  if space.marked.has(address) { @old_exposed.add(address) }
 }
 
-// Whether the object is on the list that every young collection scans.
-internal spec fn Tracer.rescans(self, address: u32) -> Bool { @old_exposed.has(address) }
+// Whether the object has been added to those that young collections scan, since the last one.
+internal spec fn Tracer.rescans(self, address: u32) -> Bool { @old_exposed.has_arrival(address) }
 
 // Marks the young objects that the roots or old objects reach, and returns the number of words that
 // it scanned.
@@ -63,30 +60,27 @@ internal fn Tracer.mark_young(
   edit costs: [ExposureCost],
   roots: [Value],
 ) -> Size {
-  var cards = @take_dirty_cards(edit space), rescans = Worklist {}
-  for address in @old_exposed { rescans.add(space, address) }
+  var cards = @take_dirty_cards(edit space)
 
   // If an object was exposed after the write, all of it gets scanned, and its links checked.
   cards.retain(card => not space.exposed.has(card.address))
   var search = Search.new(cards)
-  search.rescan(edit space, rescans)
+  @old_exposed.begin_scan(space, edit costs)
+  search.rescan(edit space, @old_exposed.worklist)
   search.finish(edit space, roots)
-  for address in @old_exposed { charge(edit costs, space, address) }
   for address in search.exposed_reached { charge(edit costs, space, address) }
-  @old_exposed.extend(search.exposed_marked)
+  for address in search.exposed_marked { @old_exposed.add(address) }
   search.words_scanned
 }
 
-// Charges a young collection's scan of an exposed object to its type.
+// Charges a young collection's scan of an exposed object that was still young to its type.
 fn charge(edit costs: [ExposureCost], space: Space, address: u32) {
   header = space.memory.header(address)
 
   // A new object would have been scanned even if it were protected.
   if layout.birth_epoch(header) == space.epoch { return }
 
-  edit cost = costs[layout.type_number(header)]
-  cost.rescans += 1
-  cost.words_rescanned += space.slots(address).size + 1
+  costs[layout.type_number(header)].charge(1, space.slots(address).size + 1)
 }
 
 // Marks exactly what the roots reach, and returns the number of words that it scanned.
@@ -97,7 +91,7 @@ internal fn Tracer.mark_all(edit self, edit space: Space, roots: [Value]) -> Siz
   // Everything is scanned here, so exposure costs nothing extra.
   var search = Search.new()
   search.finish(edit space, roots)
-  @old_exposed = search.exposed_marked.sorted()
+  @old_exposed = Rescans.new(search.exposed_marked)
   search.words_scanned
 }
 
