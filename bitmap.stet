@@ -1,13 +1,16 @@
 // A bit for each cell of the heap.
 
+import masks
 import ./layout { page_cells }
 
 internal const group_size = 64
 internal const groups_per_page = page_cells / group_size
 
-internal type Bitmap { groups: List<u64> = [] }
+internal type Bitmap { internal groups: List<u64> }
 
-internal fn Bitmap.new() -> Bitmap { Bitmap {} }
+internal fn Bitmap.new(page_count: Size = 0) -> Bitmap {
+  Bitmap { groups: List.filled(page_count * groups_per_page, 0) }
+}
 
 internal fn Bitmap.add_page(edit self) { @groups.grow_by(groups_per_page, 0) }
 
@@ -42,4 +45,24 @@ internal inline fn Bitmap.next_in_page(self, address: u32) -> Size {
   }
 
   at * group_size + bits.trailing_zeros()
+}
+
+// Appends the addresses whose bits are set, in a range of groups.
+internal inline fn Bitmap.list(
+  self,
+  first_group: Size,
+  end_group: Size,
+  edit addresses: List<u32>,
+) {
+  for at, bits in @groups[first_group..end_group] {
+    list_group(first_group + at, bits, edit addresses)
+  }
+}
+
+internal inline fn list_group(number: Size, bits: u64, edit addresses: List<u32>) {
+  var rest = bits
+  while rest != 0 {
+    addresses.push(u32(number * group_size + masks.first_set_bit(rest)))
+    rest = masks.clear_first_set_bit(rest)
+  }
 }

@@ -3,6 +3,7 @@
 // An exposed object is only marked when a protected object links to it, since that link won't be
 // scanned again. Otherwise it stays young, and the first collection after it's dropped reclaims it.
 
+import ./flood
 import ./scanner
 import ./space { Card, Space, card_slots }
 import ./value { Value }
@@ -97,9 +98,16 @@ internal fn Search.finish(edit self, edit space: Space, roots: [Value]) {
       return
     }
 
+    if flood.is_worthwhile(space, @protected.objects.size) { @flood(edit space) }
     @words_scanned += @protected.scan_some(space, edit links)
     @follow_protected(edit space, links)
   }
+}
+
+fn Search.flood(edit self, edit space: Space) {
+  outcome = flood.mark_from(edit space, @protected.objects.take())
+  @words_scanned += outcome.words_scanned
+  for address in outcome.remaining { @add_marked(space, address) }
 }
 
 // Follows links that later young collections will skip, so all of their targets become old.

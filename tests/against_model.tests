@@ -180,11 +180,15 @@ test "a heap that's wide enough to scan in several parts agrees with the model" 
   var rng = random.new(1), twins = Twins.new()
   table = twins.allocate(20_000)
   if each(false, true) { twins.expose(table) }
+  exposure_rate = each(0.02, 0.25)
   for is_full in [false, false, true, false] {
-    ids = List.filled_by(6000, _ => twins.allocate(rng.below(12)))
+    ids = List.filled_by(
+      9000,
+      at => twins.allocate(if at % 500 == 0 { 600 } else { rng.below(12) }),
+    )
     alive = twins.model.nodes.keys()
     for id in ids {
-      if rng.chance(0.25) { twins.expose(id) }
+      if rng.chance(exposure_rate) { twins.expose(id) }
       if rng.chance(0.5) { twins.write_at_random(edit rng, table, id) }
       for _ in 0..2 { twins.write_at_random(edit rng, id, rng.choice(alive)) }
     }
