@@ -50,6 +50,8 @@ internal type Space {
   gap_starts: Bitmap = Bitmap.new(),
   // For each page, which of a large object's later cards are dirty.
   dirty_cards: List<List<Bool>> = [],
+  // For each page, the epoch in which all of its objects were born, or 0 if they may differ.
+  shared_births: List<u32> = [],
   // These two are being filled, and are all nil. The second takes what the first has no room for.
   gap: Gap = Gap {},
   overflow: Gap = Gap {},
@@ -69,9 +71,15 @@ internal fn Space.new(max_pages: Size = (1 << 32) / page_cells) -> Space { Space
 internal inline fn Space.slots(self, address: u32) -> edit [Value] { @memory.slots(address) }
 
 internal inline fn Space.has(self, object: Object) -> Bool {
-  @allocated.covers(object.address)
-    and @allocated.has(object.address)
-    and layout.birth_epoch(@memory.header(object.address)) == object.born
+  if not @is_allocated(object.address) { return false }
+
+  // The first test saves a cache miss, if nothing else is about to read the object.
+  @shared_births[page_of(object.address)] == object.born
+    or layout.birth_epoch(@memory.header(object.address)) == object.born
+}
+
+inline fn Space.is_allocated(self, address: u32) -> Bool {
+  @allocated.covers(address) and @allocated.has(address)
 }
 
 // This tests the mark first, which saves reading the header of an old object.
@@ -114,7 +122,7 @@ fn Space.allocate_large(edit self, type_number: TypeNumber, slot_count: Size) ->
   page = @take_vacant_page()
   @memory.reserve_large(page, slot_count)
   @dirty_cards[page] = List.filled((slot_count - 1) / card_slots, false)
-  @add_to_nursery(page)
+  @start_filling(page, is_empty: true)
   @add_object(u32(page * page_cells), Header { born: @epoch, type_number, slot_count: 0 })
 }
 
@@ -161,14 +169,15 @@ fn Space.leave(edit self, gap: Gap) {
 
 fn Space.gap_in_open_page(edit self, cells: Size) -> Gap? {
   page = try @open_pages.take_fitting(cells)
-  @add_to_nursery(page)
-  @fitting_gap(page * page_cells, cells)
+  gap = @fitting_gap(page * page_cells, cells) else panic("the page was listed by its largest gap")
+  @start_filling(page, is_empty: gap.cells() == page_cells)
+  gap
 }
 
 fn Space.gap_in_new_page(edit self) -> Gap {
   page = @take_vacant_page()
   @memory.reserve_small(page)
-  @add_to_nursery(page)
+  @start_filling(page, is_empty: true)
   Gap { start: page * page_cells, end: (page + 1) * page_cells }
 }
 
@@ -185,6 +194,11 @@ inline fn Space.fitting_gap(self, from: Size, cells: Size) -> Gap? {
   }
 
   none
+}
+
+fn Space.start_filling(edit self, page: Size, is_empty: Bool) {
+  @shared_births[page] = if is_empty { @epoch } else { 0 }
+  @add_to_nursery(page)
 }
 
 fn Space.add_to_nursery(edit self, page: Size) {
@@ -206,6 +220,7 @@ fn Space.take_vacant_page(edit self) -> Size {
   @queued.add_page()
   @gap_starts.add_page()
   @dirty_cards.push([])
+  @shared_births.push(0)
   @is_in_nursery.push(false)
   @memory.page_count() - 1
 }
