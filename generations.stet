@@ -82,18 +82,24 @@ pub fn Collector.is_exposed(self, object: Object) -> Bool {
 }
 
 // Lends an object's slots for reading.
-pub fn Collector.slots(self, object: Object) -> [Value] {
-  require @has(object)
-
-  @space.slots(object.address)
-}
+pub inline fn Collector.slots(self, object: Object) -> [Value] { @space.live_slots(object) }
 
 // Stores a value in a slot, and reports the write.
 pub inline fn Collector.write(edit self, object: Object, slot: Size, value: Value) {
-  require @has(object), not @is_dangling(value)
+  if value.to_object() is some(target) {
+    @write_link(object, slot, target)
+  } else {
+    @space.live_slots(object)[slot] = value
+  }
+}
 
-  @space.slots(object.address)[slot] = value
-  @tracer.record_write(edit @space, object.address, slot, value)
+fn Collector.write_link(edit self, object: Object, slot: Size, target: Object) {
+  if not @has(target) { panic("the link's target was already reclaimed") }
+
+  @space.live_slots(object)[slot] = Value.link(target)
+  if @space.marked.has(object.address) {
+    @tracer.record_write(edit @space, object.address, slot, target)
+  }
 }
 
 // Makes an object unprotected for the rest of its life, and returns the access to give to an

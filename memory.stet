@@ -1,7 +1,7 @@
 // The words of each page. They're never resized, so objects don't move.
 
 import ./layout { first_word, page_of, page_words }
-import ./value { Value }
+import ./value { Epoch, Value }
 
 internal type Memory {
   // Both are by page number, and a page is in at most one of them. Nearly every access reads just
@@ -69,6 +69,19 @@ internal inline fn Memory.slots(self, address: u32) -> edit [Value] {
     page[start + 1..][..layout.slot_count(page[start])]
   } else {
     @large[page_of(address)][1..]
+  }
+}
+
+internal inline fn Memory.slots_if_born(self, address: u32, born: Epoch) -> edit [Value]? {
+  if edit @small[page_of(address)] is some(page) {
+    start = first_word(address)
+    header = page[start]
+    if layout.birth_epoch(header) != born { return none }
+    page[start + 1..][..layout.slot_count(header)]
+  } else {
+    edit words = @large[page_of(address)]
+    if layout.birth_epoch(words[0]) != born { return none }
+    words[1..]
   }
 }
 

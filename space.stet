@@ -82,6 +82,13 @@ inline fn Space.is_allocated(self, address: u32) -> Bool {
   @allocated.covers(address) and @allocated.has(address)
 }
 
+// Panics if the object has been reclaimed. This looks up its page just once, unlike `has` and then
+// `slots`.
+internal inline fn Space.live_slots(self, object: Object) -> edit [Value] {
+  if not @is_allocated(object.address) { panic("the object was already reclaimed") }
+  @memory.slots_if_born(object.address, object.born) else panic("the object was already reclaimed")
+}
+
 // This tests the mark first, which saves reading the header of an old object.
 internal inline fn Space.has_unmarked(self, object: Object) -> Bool {
   @marked.covers(object.address) and not @marked.has(object.address) and @has(object)

@@ -15,17 +15,15 @@ internal type Tracer { dirty_cards: List<Card> = [], old_exposed: Rescans = Resc
 
 internal fn Tracer.new() -> Tracer { Tracer {} }
 
-// The write barrier.
-internal inline fn Tracer.record_write(
+// The write barrier, for a link that was stored in an old object.
+internal fn Tracer.record_write(
   edit self,
   edit space: Space,
   address: u32,
   slot: Size,
-  value: Value,
+  target: Object,
 ) {
-  target = value.to_object() else return
-  if not space.marked.has(address) or space.marked.has(target.address) { return }
-  if space.exposed.has(address) { return }
+  if space.marked.has(target.address) or space.exposed.has(address) { return }
 
   card = Card { address, index: slot / card_slots }
   if space.is_dirty(card) { return }

@@ -56,7 +56,7 @@ pub fn Value.to_int(self) -> SmallInt? {
 
 pub fn Value.to_object(self) -> Object? {
   low = u32.wrap(@bits)
-  if (low & 1) == 1 or low == 0 { return none }
+  if (@bits & 1) != 0 or low == 0 { return none }
   Object { address: u32(@bits >> 32), born: low >> 1 }
 }
 
