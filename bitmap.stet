@@ -34,17 +34,9 @@ internal inline fn Bitmap.remove(edit self, address: u32) {
   @groups[address / group_size] &= ~bit_of(address)
 }
 
-// Returns the first address from this one on whose bit is set, or else the end of its page.
-internal inline fn Bitmap.next_in_page(self, address: u32) -> Size {
-  var at = Int(address / group_size)
-  var bits = @groups[at] & ~(bit_of(address) - 1)
-  while bits == 0 {
-    at += 1
-    if at % groups_per_page == 0 { return at * group_size }
-    bits = @groups[at]
-  }
-
-  at * group_size + bits.trailing_zeros()
+// A page's groups can span three cache lines.
+internal inline fn Bitmap.prefetch_page(self, number: Size) {
+  for at in [0, 8, 15] { @groups.prefetch(number * groups_per_page + at) }
 }
 
 // Appends the addresses whose bits are set, in a range of groups.

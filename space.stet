@@ -4,6 +4,7 @@
 // read together. Their state is kept in bitmaps, so that a sweep never touches them.
 
 import ./bitmap { Bitmap, groups_per_page }
+import ./gaps { Gap }
 import ./layout { Header, TypeNumber, cell_words, max_small_words, page_cells, page_of }
 import ./memory { Memory }
 import ./open_pages { OpenPages }
@@ -14,7 +15,7 @@ import ./value { Epoch, Object, Value }
 const max_tiny_cells = 4
 
 // A page with fewer free cells than this isn't worth sweeping again for them.
-const min_free_cells = page_cells / 8
+const min_free_cells = page_cells / 4
 
 // All 2^32 addresses belong to pages that are in use.
 pub data HeapFull {}
@@ -23,10 +24,13 @@ pub HeapFull is Shown {
   fn text(self) -> Text { "the heap has no addresses left" }
 }
 
-// The addresses of some free cells in one page.
-type Gap { start: Size = 0, end: Size = 0 }
-
-fn Gap.cells(self) -> Int { @end - @start }
+// Hands out the gaps of one page in turn.
+type Cursor {
+  // What's left of the gap that's being filled, which is all nil.
+  gap: Gap = Gap {},
+  // The next one is last.
+  later: List<Gap> = [],
+}
 
 // A stretch of an object's slots. Writes are remembered by card, so that one write to a huge array
 // doesn't cost a scan of all of it.
@@ -52,9 +56,8 @@ internal type Space {
   dirty_cards: List<List<Bool>> = [],
   // For each page, the epoch in which all of its objects were born, or 0 if they may differ.
   shared_births: List<u32> = [],
-  // These two are being filled, and are all nil. The second takes what the first has no room for.
-  gap: Gap = Gap {},
-  overflow: Gap = Gap {},
+  // The second takes the larger objects that the first has no room for.
+  cursors: [Cursor; 2] = [Cursor {}, Cursor {}],
   open_pages: OpenPages = OpenPages.new(),
   // The pages that have no memory.
   vacant_pages: List<Size> = [],
@@ -121,7 +124,8 @@ internal inline fn Space.allocate(edit self, type_number: TypeNumber, slot_count
   if slot_count >= max_small_words { return @allocate_large(type_number, slot_count) }
 
   cells = layout.cells_for(slot_count)
-  address = if cells <= @gap.cells() { @gap.take_cells(cells) } else { @find_cells(cells) }
+  edit gap = @cursors[0].gap
+  address = if cells <= gap.cells() { gap.take_cells(cells) } else { @find_cells(cells) }
   @add_object(address, Header { born: @epoch, type_number, slot_count })
 }
 
@@ -140,67 +144,45 @@ inline fn Space.add_object(edit self, address: u32, header: Header) -> Object {
   Object { address, born: header.born }
 }
 
-inline fn Gap.take_cells(edit self, cells: Size) -> u32 {
-  address = u32(@start)
-  @start += cells
-  address
-}
-
-// Finds room for an object that doesn't fit in the current gap.
+// Finds room for an object that doesn't fit in the first cursor's gap.
 fn Space.find_cells(edit self, cells: Size) -> u32 {
-  if cells <= max_tiny_cells {
-    @gap = @next_gap(@gap, cells)
-    return @gap.take_cells(cells)
+  cursor = Int(cells > max_tiny_cells)
+  if @cursors[cursor].gap.cells() < cells { @advance(cursor, cells) }
+  @cursors[cursor].gap.take_cells(cells)
+}
+
+// Moves a cursor to a gap that has at least this many cells.
+fn Space.advance(edit self, cursor: Size, cells: Size) {
+  loop {
+    while @cursors[cursor].later.pop() is some(gap) {
+      if gap.cells() < cells { continue }
+
+      if @cursors[cursor].later.last() is some(next) { @memory.prefetch(u32(next.start)) }
+      @memory.words(u32(gap.start))[..gap.cells() * cell_words].fill(Value.nil())
+      return @set_gap(cursor, gap)
+    }
+
+    page = @open_pages.take_fitting(cells) else return @set_gap(cursor, @new_small_page())
+    @list_gaps(cursor, page)
   }
-
-  if cells > @overflow.cells() { @overflow = @next_gap(@overflow, cells) }
-  @overflow.take_cells(cells)
 }
 
-// Leaves what remains of one gap, and clears another that has at least this many cells.
-fn Space.next_gap(edit self, previous: Gap, cells: Size) -> Gap {
-  later = if previous.end % page_cells == 0 { none } else { @fitting_gap(previous.end, cells) }
-  reused = later else @gap_in_open_page(cells)
-  gap = reused else @gap_in_new_page()
-  if reused is not none {
-    @memory.words(u32(gap.start))[..gap.cells() * cell_words].fill(Value.nil())
-  }
-
-  @leave(previous)
-  gap
+fn Space.set_gap(edit self, cursor: Size, gap: Gap) {
+  rest = replace(edit @cursors[cursor].gap, gap)
+  if rest.cells() > 0 { @gap_starts.add(u32(rest.start)) }
 }
 
-fn Space.leave(edit self, gap: Gap) {
-  if gap.cells() > 0 { @gap_starts.add(u32(gap.start)) }
+simd fn Space.list_gaps(edit self, cursor: Size, page: Size) {
+  edit later = @cursors[cursor].later
+  gaps.visit(page, @gap_starts.page(page), @allocated.page(page), gap => later.push(gap))
+  @start_filling(page, is_empty: later[0].cells() == page_cells)
 }
 
-fn Space.gap_in_open_page(edit self, cells: Size) -> Gap? {
-  page = try @open_pages.take_fitting(cells)
-  gap = @fitting_gap(page * page_cells, cells) else panic("the page was listed by its largest gap")
-  @start_filling(page, is_empty: gap.cells() == page_cells)
-  gap
-}
-
-fn Space.gap_in_new_page(edit self) -> Gap {
+fn Space.new_small_page(edit self) -> Gap {
   page = @take_vacant_page()
   @memory.reserve_small(page)
   @start_filling(page, is_empty: true)
   Gap { start: page * page_cells, end: (page + 1) * page_cells }
-}
-
-// Looks from this address to the end of its page.
-inline fn Space.fitting_gap(self, from: Size, cells: Size) -> Gap? {
-  page_end = (from / page_cells + 1) * page_cells
-  var end = from
-  while end < page_end {
-    start = @gap_starts.next_in_page(u32(end))
-    if start == page_end { break }
-
-    end = @allocated.next_in_page(u32(start))
-    if end - start >= cells { return Gap { start, end } }
-  }
-
-  none
 }
 
 fn Space.start_filling(edit self, page: Size, is_empty: Bool) {
@@ -249,16 +231,31 @@ internal fn Space.sweep_all(edit self) {
 // Frees the young objects that weren't reached. Empty pages keep their memory for the next ones.
 internal fn Space.sweep_nursery(edit self) {
   @start_epoch()
-  for page in @nursery.take() { @sweep_page(page) }
+  pages = @nursery.take()
+  for at, page in pages {
+    if pages.get(at + 2) is some(later) { @prefetch_bitmaps(later) }
+    @sweep_page(page)
+  }
+}
+
+inline fn Space.prefetch_bitmaps(self, page: Size) {
+  @allocated.prefetch_page(page)
+  @marked.prefetch_page(page)
+  @exposed.prefetch_page(page)
+  @queued.prefetch_page(page)
+  @gap_starts.prefetch_page(page)
 }
 
 fn Space.start_epoch(edit self) {
-  @leave(replace(edit @gap, Gap {}))
-  @leave(replace(edit @overflow, Gap {}))
+  for cursor in 0..@cursors.size {
+    @set_gap(cursor, Gap {})
+    @cursors[cursor].later.clear()
+  }
+
   @epoch = value.next_epoch(@epoch)
 }
 
-fn Space.sweep_page(edit self, page: Size) {
+simd fn Space.sweep_page(edit self, page: Size) {
   edit allocated = @allocated.page(page)
   edit exposed = @exposed.page(page)
   edit queued = @queued.page(page)
@@ -297,7 +294,7 @@ inline fn find_gaps(edit gap_starts: [u64], allocated: [u64], reached: [u64]) ->
 }
 
 // Lists a page that was swept where allocation will find it.
-fn Space.offer_gaps(edit self, page: Size, free_cells: Size) {
+inline fn Space.offer_gaps(edit self, page: Size, free_cells: Size) {
   @open_pages.remove(page)
   if not @memory.is_small(page) {
     // A large object's memory is unlikely to be the right size for another.
@@ -307,13 +304,13 @@ fn Space.offer_gaps(edit self, page: Size, free_cells: Size) {
   }
 }
 
-fn Space.largest_gap(self, page: Size) -> Size {
-  var largest = Gap { start: page * page_cells, end: page * page_cells }
-  while largest.end < (page + 1) * page_cells {
-    largest = @fitting_gap(largest.end, largest.cells() + 1) else break
-  }
+inline fn Space.largest_gap(self, page: Size) -> Size {
+  var cells = 0
+  gaps.visit(page, @gap_starts.page(page), @allocated.page(page), gap => {
+    cells = max(cells, gap.cells())
+  })
 
-  largest.cells()
+  cells
 }
 
 fn Space.vacate(edit self, page: Size) {
