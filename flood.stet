@@ -17,8 +17,13 @@ const stripe_pages = 64
 const stripe_groups = stripe_pages * groups_per_page
 
 // Each level costs a pass over the bitmaps, however few objects it has.
-internal inline fn is_worthwhile(space: Space, objects: Size) -> Bool {
+inline fn is_worthwhile(space: Space, objects: Size) -> Bool {
   objects >= 2048 and objects >= space.memory.page_count()
+}
+
+// Making the bitmaps would slow down a small collection of a huge heap.
+internal inline fn is_worth_starting(space: Space, objects: Size, words_so_far: Size) -> Bool {
+  is_worthwhile(space, objects) and words_so_far >= 64 * space.memory.page_count()
 }
 
 type Worker { reached: Bitmap = Bitmap.new(), words_scanned: Size = 0 }

@@ -8,12 +8,13 @@ import ./scanner
 import ./space { Card, Space, card_slots }
 import ./value { Value }
 
-// Fewer objects than this, as in a long chain, are quicker to read without the scanner.
+// Fewer than these, as in a long chain, are quicker to read without the scanner.
 const min_scanned_objects = 32
+const min_scanned_cards = 8
 
 // These bound the memory that one scan's findings take.
-const max_scanned_objects = 1 << 16
-const max_scanned_cards = 1 << 9
+const max_scanned_objects = 1 << 14
+const max_scanned_cards = 1 << 8
 
 // Some objects to scan. A large one has all of its cards listed too.
 internal data Worklist { objects: List<u32> = [], cards: List<Card> = [] }
@@ -29,25 +30,39 @@ fn Worklist.add_cards(edit self, address: u32, slot_count: Size) {
 
 fn Worklist.is_empty(self) -> Bool { @objects.is_empty() and @cards.is_empty() }
 
+inline fn Worklist.is_short(self) -> Bool {
+  @objects.size < min_scanned_objects and @cards.size < min_scanned_cards
+}
+
 // Removes and scans some of the list, and returns the number of words that it read. It leaves at
 // least their links to unmarked objects in `links`.
 inline fn Worklist.scan_some(edit self, space: Space, edit links: List<Value>) -> Size {
   links.clear()
-  if @objects.size >= min_scanned_objects or not @cards.is_empty() {
-    return @scan_many(space, edit links)
-  }
+  if not @is_short() { return @scan_many(space, edit links) }
 
-  var words_scanned = 0
-  for address in @objects {
-    slots = space.memory.small_slots(address)
-    words_scanned += slots.size + 1
-    for slot in slots {
-      if slot.is_link() { links.push(slot) }
-    }
-  }
-
+  words_scanned = @read_links(space, edit links)
   @objects.clear()
+  @cards.clear()
   words_scanned
+}
+
+// Appends all of the list's links, and returns the number of words that it read.
+inline fn Worklist.read_links(self, space: Space, edit links: List<Value>) -> Size {
+  var words_scanned = @objects.size
+  for address in @objects {
+    words_scanned += add_links(space.memory.small_slots(address), edit links)
+  }
+
+  for card in @cards { words_scanned += add_links(space.slots_in(card), edit links) }
+  words_scanned
+}
+
+inline fn add_links(slots: [Value], edit links: List<Value>) -> Size {
+  for slot in slots {
+    if slot.is_link() { links.push(slot) }
+  }
+
+  slots.size
 }
 
 fn Worklist.scan_many(edit self, space: Space, edit links: List<Value>) -> Size {
@@ -81,6 +96,12 @@ internal fn Search.new(take dirty_cards: List<Card> = []) -> Search {
 
 // Follows the links of exposed objects that are already old.
 internal fn Search.rescan(edit self, edit space: Space, exposed: Worklist) {
+  if exposed.is_short() {
+    var links = List<Value>()
+    @words_scanned += exposed.read_links(space, edit links)
+    return @follow_unprotected(edit space, links)
+  }
+
   for found in scanner.scan(space, exposed.objects, exposed.cards) {
     @words_scanned += found.words_scanned
     @follow_unprotected(edit space, found.links)
@@ -98,7 +119,10 @@ internal fn Search.finish(edit self, edit space: Space, roots: [Value]) {
       return
     }
 
-    if flood.is_worthwhile(space, @protected.objects.size) { @flood(edit space) }
+    if flood.is_worth_starting(space, @protected.objects.size, @words_scanned) {
+      @flood(edit space)
+    }
+
     @words_scanned += @protected.scan_some(space, edit links)
     @follow_protected(edit space, links)
   }
