@@ -14,8 +14,10 @@ import ./value { Epoch, Object, Value }
 // objects may well fit.
 const max_tiny_cells = 4
 
-// A page with fewer free cells than this isn't worth sweeping again for them.
+// A page is only worth filling and sweeping again if it has this many free cells in all, or this
+// many in one gap, or if no page can be added.
 const min_free_cells = page_cells / 4
+const min_gap_cells = 64
 
 // All 2^32 addresses belong to pages that are in use.
 pub data HeapFull {}
@@ -299,9 +301,14 @@ inline fn Space.offer_gaps(edit self, page: Size, free_cells: Size) {
   if not @memory.is_small(page) {
     // A large object's memory is unlikely to be the right size for another.
     if free_cells == page_cells { @vacate(page) }
-  } else if free_cells >= min_free_cells {
-    @open_pages.add(page, @largest_gap(page))
+    return
   }
+
+  is_wanted = free_cells >= (if @memory.page_count() == @max_pages { 1 } else { min_free_cells })
+  if not is_wanted and free_cells < min_gap_cells { return }
+
+  largest_gap = @largest_gap(page)
+  if is_wanted or largest_gap >= min_gap_cells { @open_pages.add(page, largest_gap) }
 }
 
 inline fn Space.largest_gap(self, page: Size) -> Size {

@@ -61,3 +61,15 @@ test "the gaps between survivors are filled before a page is added" {
 
   expect space.allocate(0, 1) fails HeapFull {}
 }
+
+test "a full space hands out even its last free cell" {
+  var space = Space.new(max_pages: 1)
+  for at in 0..page_cells {
+    address = space.allocate(0, 1).address
+    if at != 700 { space.marked.add(address) }
+  }
+
+  space.sweep_all()
+  expect space.allocate(0, 2) fails HeapFull {}
+  expect space.allocate(0, 1).address == 700
+}
