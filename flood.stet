@@ -35,7 +35,7 @@ internal data Outcome {
 }
 
 // Scans these marked objects, and the small, protected ones that they lead to, for as long as
-// that's worthwhile.
+// that's worthwhile. The caller has to scan the cards of any of these that are large.
 internal fn mark_from(edit space: Space, take objects: List<u32>) -> Outcome {
   var level = Bitmap.new(space.memory.page_count()), level_size = objects.size
   for address in take objects { level.add(address) }

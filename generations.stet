@@ -81,10 +81,11 @@ pub fn Collector.is_exposed(self, object: Object) -> Bool {
   @space.exposed.has(object.address)
 }
 
-// Lends an object's slots for reading.
+// Lends an object's slots for reading. Panics if it has been reclaimed.
 pub inline fn Collector.slots(self, object: Object) -> [Value] { @space.live_slots(object) }
 
-// Stores a value in a slot, and reports the write.
+// Stores a value in a slot, and reports the write. Panics if the object, or the one that the value
+// links to, has been reclaimed.
 pub inline fn Collector.write(edit self, object: Object, slot: Size, value: Value) {
   if value.to_object() is some(target) {
     @write_link(object, slot, target)

@@ -99,6 +99,7 @@ internal inline fn Space.has_unmarked(self, object: Object) -> Bool {
   @marked.covers(object.address) and not @marked.has(object.address) and @has(object)
 }
 
+// An extension's link may lead beyond the last page.
 internal inline fn Space.may_be_unmarked(self, address: u32) -> Bool {
   @is_in_nursery.get(page_of(address)) else false
 }
@@ -216,6 +217,7 @@ fn Space.take_vacant_page(edit self) -> Size {
   @memory.page_count() - 1
 }
 
+// sweep_all has to follow this, and puts the nursery right.
 internal fn Space.clear_marks(edit self) {
   for page in 0..@memory.page_count() { @marked.page(page).fill(0) }
   @is_in_nursery.fill(true)
@@ -271,28 +273,12 @@ simd fn Space.sweep_page(edit self, page: Size) {
     queued[at] = 0
   }
 
-  free_cells = find_gaps(edit @gap_starts.page(page), allocated, reached)
+  free_cells = gaps.widen(edit @gap_starts.page(page), allocated, reached)
   allocated.copy_from(reached)
   @object_count -= freed
   @is_in_nursery[page] = false
   if young != 0 { @add_to_nursery(page) }
   @offer_gaps(page, free_cells)
-}
-
-// Updates a page's gaps to take in the objects that weren't reached, and counts their cells.
-inline fn find_gaps(edit gap_starts: [u64], allocated: [u64], reached: [u64]) -> Size {
-  var free_cells = 0, continues: u64 = 0
-  for at in 0..groups_per_page {
-    // Adding 1 just after a survivor's first cell carries through the rest of its cells.
-    inner = ~(allocated[at] | gap_starts[at])
-    carried = inner +% ((reached[at] <<% 1) | continues)
-    used = reached[at] | (inner & ~carried)
-    gap_starts[at] = ~used & ((used <<% 1) | continues | u64(at == 0))
-    continues = used >> 63
-    free_cells += (~used).count_ones()
-  }
-
-  free_cells
 }
 
 // Lists a page that was swept where allocation will find it.
