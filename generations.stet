@@ -59,7 +59,7 @@ pub fn Collector.has(self, object: Object) -> Bool { @space.has(object) }
 
 // Whether the value is a link to an object that has been reclaimed.
 pub fn Collector.is_dangling(self, value: Value) -> Bool {
-  value.to_object() is some(target) and not @has(target)
+  value.to_object() is some(target) and not @space.has_target(target)
 }
 
 pub fn Collector.type_of(self, object: Object) -> ObjectType {
@@ -95,7 +95,7 @@ pub inline fn Collector.write(edit self, object: Object, slot: Size, value: Valu
 }
 
 fn Collector.write_link(edit self, object: Object, slot: Size, target: Object) {
-  if not @has(target) { panic("the link's target was already reclaimed") }
+  if not @space.has_target(target) { panic("the link's target was already reclaimed") }
 
   @space.live_slots(object)[slot] = Value.link(target)
   if @space.marked.has(object.address) {
@@ -108,8 +108,8 @@ fn Collector.write_link(edit self, object: Object, slot: Size, target: Object) {
 pub fn Collector.expose(edit self, object: Object) -> Exposed {
   require @has(object)
 
-  tested claim result.object == object and @has(object) and @is_exposed(object)
-  tested claim if (old self).is_old(object) and not (old self).is_exposed(object) {
+  claim result.object == object and @has(object) and @is_exposed(object)
+  claim if not (old self).is_exposed(object) and (old self).is_old(object) {
     @tracer.rescans(object.address)
   }
 

@@ -76,11 +76,18 @@ internal fn Space.new(max_pages: Size = (1 << 32) / page_cells) -> Space { Space
 internal inline fn Space.slots(self, address: u32) -> edit [Value] { @memory.slots(address) }
 
 internal inline fn Space.has(self, object: Object) -> Bool {
-  if not @is_allocated(object.address) { return false }
+  @is_allocated(object.address) and @header_matches(object)
+}
 
-  // The first test saves a cache miss, if nothing else is about to read the object.
-  @shared_births[page_of(object.address)] == object.born
-    or layout.birth_epoch(@memory.header(object.address)) == object.born
+// Gives the same answer as `has`, but often saves a cache miss if nothing else will read the
+// object.
+internal inline fn Space.has_target(self, object: Object) -> Bool {
+  @is_allocated(object.address)
+    and (@shared_births[page_of(object.address)] == object.born or @header_matches(object))
+}
+
+inline fn Space.header_matches(self, object: Object) -> Bool {
+  layout.birth_epoch(@memory.header(object.address)) == object.born
 }
 
 inline fn Space.is_allocated(self, address: u32) -> Bool {
@@ -96,7 +103,7 @@ internal inline fn Space.live_slots(self, object: Object) -> edit [Value] {
 
 // This tests the mark first, which saves reading the header of an old object.
 internal inline fn Space.has_unmarked(self, object: Object) -> Bool {
-  @marked.covers(object.address) and not @marked.has(object.address) and @has(object)
+  @marked.covers(object.address) and not @marked.has(object.address) and @has_target(object)
 }
 
 // An extension's link may lead beyond the last page.

@@ -64,7 +64,11 @@ fn Twins.collect(edit self, is_full: Bool, root_ids: [Int]) {
 
 fn Twins.expect_agreement(self) {
   expect @heap.object_count() == @model.nodes.size
-  for id, object in @objects { expect @heap.has(object) == @model.nodes.has(id) }
+  for id, object in @objects {
+    expect @heap.has(object) == @model.nodes.has(id)
+    expect @heap.is_dangling(Value.link(object)) != @model.nodes.has(id)
+  }
+
   for id, node in @model.nodes {
     object = @objects[id]
     expect @heap.slots(object) == node.slots.map(target => @value(target))
