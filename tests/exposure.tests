@@ -92,3 +92,13 @@ test "access from another collector doesn't reach a protected object" {
   foreign = other.expose(object)
   expect panics(heap, (edit scratch) => { scratch.raw_slots(foreign)[0] = Value.int(1) })
 }
+
+test "an extension's link beyond the heap is ignored, however much there is to scan" {
+  var (heap, node) = new_heap()
+  access = heap.expose(heap.allocate(node, each(1, 20_000)))
+  var other = copy heap
+  heap.raw_slots(access).fill(Value.link(other.allocate(node, 600)))
+  roots = links([access.object])
+  _ = if each(true, false) { heap.collect_young(roots) } else { heap.collect_full(roots) }
+  expect heap.object_count() == 1 and heap.is_dangling(heap.slots(access.object)[0])
+}

@@ -43,3 +43,20 @@ test "a long chain is traced without recursion, and its memory is given back" {
   expect heap.collect_full([]).objects_reclaimed == 200_000
   expect heap.object_count() == 0 and heap.reserved_bytes() == 0
 }
+
+test "a link to a reclaimed object is refused once a larger one covers its cell" {
+  var (heap, node) = new_heap()
+  _ = heap.allocate(node, 1)
+  dead = heap.allocate(node, 1)
+  _ = if each(true, false) { heap.collect_young([]) } else { heap.collect_full([]) }
+
+  // This integer has the bits of the dead object's birth epoch.
+  heir = heap.allocate(node, 5)
+  for slot in 0..5 { heap.write(heir, slot, Value.int(0)) }
+  expect not heap.has(dead)
+  expect match each(0..3) {
+    0 => panics(heap, (edit scratch) => { _ = scratch.slots(dead) })
+    1 => panics(heap, (edit scratch) => scratch.write(dead, 0, Value.link(heir)))
+    else => panics(heap, (edit scratch) => scratch.write(heir, 0, Value.link(dead)))
+  }
+}
