@@ -21,9 +21,10 @@ inline fn is_worthwhile(space: Space, objects: Size) -> Bool {
   objects >= 2048 and objects >= space.memory.page_count()
 }
 
-// Making the bitmaps would slow down a small collection of a huge heap.
-internal inline fn is_worth_starting(space: Space, objects: Size, words_so_far: Size) -> Bool {
-  is_worthwhile(space, objects) and words_so_far >= 64 * space.memory.page_count()
+// Making the bitmaps takes a while in a huge heap, so it waits until about as long has been spent
+// scanning without them.
+internal inline fn is_worth_starting(space: Space, objects: Size, words_scanned: Size) -> Bool {
+  is_worthwhile(space, objects) and words_scanned >= 64 * space.memory.page_count()
 }
 
 type Worker { reached: Bitmap = Bitmap.new(), words_scanned: Size = 0 }

@@ -13,8 +13,8 @@ const min_scanned_objects = 32
 const min_scanned_cards = 8
 
 // These bound the memory that one scan's findings take.
-const max_scanned_objects = 1 << 14
-const max_scanned_cards = 1 << 8
+const objects_per_scan = 1 << 14
+const cards_per_scan = 1 << 8
 
 // Some objects to scan. A large one has all of its cards listed too.
 internal data Worklist { objects: List<u32> = [], cards: List<Card> = [] }
@@ -66,8 +66,9 @@ inline fn add_links(slots: [Value], edit links: List<Value>) -> Size {
 }
 
 fn Worklist.scan_many(edit self, space: Space, edit links: List<Value>) -> Size {
-  objects_left = max(@objects.size - max_scanned_objects, 0)
-  cards_left = max(@cards.size - max_scanned_cards, 0)
+  // In a huge heap, smaller scans would keep the list from ever growing long enough for a flood.
+  objects_left = max(@objects.size - max(objects_per_scan, space.memory.page_count()), 0)
+  cards_left = max(@cards.size - cards_per_scan, 0)
   var words_scanned = 0
   for found in scanner.scan(space, @objects[objects_left..], @cards[cards_left..]) {
     links.extend(found.links)
@@ -108,19 +109,23 @@ internal fn Search.rescan(edit self, edit space: Space, exposed: Worklist) {
   }
 }
 
+// Follows the roots, and then scans until nothing more can be reached.
 internal fn Search.finish(edit self, edit space: Space, roots: [Value]) {
   @follow_unprotected(edit space, roots)
-  var links = List<Value>()
-  loop {
-    if not @exposed.is_empty() {
+  var links = List<Value>(), words_at_last_flood: Size = 0
+  while not @exposed.is_empty() or not @protected.is_empty() {
+    while not @exposed.is_empty() {
       @words_scanned += @exposed.scan_some(space, edit links)
       @follow_unprotected(edit space, links)
-    } else if @protected.is_empty() {
-      return
     }
 
-    if flood.is_worth_starting(space, @protected.objects.size, @words_scanned) {
+    if flood.is_worth_starting(
+      space,
+      @protected.objects.size,
+      @words_scanned - words_at_last_flood,
+    ) {
       @flood(edit space)
+      words_at_last_flood = @words_scanned
     }
 
     @words_scanned += @protected.scan_some(space, edit links)

@@ -73,3 +73,10 @@ test "a full space hands out even its last free cell" {
   expect space.allocate(0, 2) fails HeapFull {}
   expect space.allocate(0, 1).address == 700
 }
+
+test "a survivor doesn't keep the free cells that followed it" {
+  var space = Space.new(max_pages: 1)
+  for _ in 1..page_cells { space.marked.add(space.allocate(0, 1).address) }
+  space.sweep_nursery()
+  expect space.allocate(0, 1).address == page_cells - 1
+}

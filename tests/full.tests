@@ -60,3 +60,10 @@ test "a link to a reclaimed object is refused once a larger one covers its cell"
     else => panics(heap, (edit scratch) => scratch.write(heir, 0, Value.link(dead)))
   }
 }
+
+test "more objects than one scan takes are all scanned" {
+  var (heap, node) = new_heap()
+  parents = List.filled_by(20_000, _ => heap.expose(heap.allocate(node, 1)).object)
+  for parent in parents { heap.write(parent, 0, Value.link(heap.allocate(node, 0))) }
+  expect heap.collect_full(links(parents)) == Report { objects_reclaimed: 0, words_scanned: 60_000 }
+}
