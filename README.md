@@ -55,18 +55,24 @@ demo/main.stet is a small interpreter with two careless extensions. Build it wit
 
 ## Speed and limits
 
-Build the benchmark with `stet build bench/main.stet -o tmp/bench`, and run `tmp/bench 10000000`. These times are rough. Objects have three slots, and each young collection follows 100,000 allocations, of which 1,000 survive.
+bench/requests/main.stet is an interpreter that serves requests over 5 million old objects, with 500 rounds of 100,000 allocations. Build it with `stet build bench/requests/main.stet -o tmp/requests`. On four cores it takes about 8.5 s and 595 MB, and on one about 12 s. Most of that time is spent making, writing and reading objects. A young collection takes 2.5 ms, and a full one 0.12 s. All of these times are rough.
+
+bench/main.stet shows how collections grow with the heap. Build it with `stet build bench/main.stet -o tmp/bench`, and run `tmp/bench 10000000`. Objects have three slots, and each young collection follows 100,000 allocations, of which 1,000 survive.
 
 | Old objects | Young collection | The same, with 1% of the old objects exposed | Full collection, with random links |
 |-|-|-|-|
-| 100,000 (3 MiB) | 0.07 ms | 0.14 ms | 2 ms |
-| 10 million (305 MiB) | 0.1 ms | 11 ms | 0.7 s |
-| 60 million (1.8 GiB) | 0.1 ms | 70 ms | 6 s |
+| 100,000 (3 MiB) | 0.07 ms | 0.08 ms | 1 ms |
+| 10 million (305 MiB) | 0.1 ms | 0.7 ms | 0.1 s |
+| 60 million (1.8 GiB) | 0.15 ms | 5 ms | 0.7 s |
+
+A collection with much to scan uses several threads, and gives the same answers on any number. `STET_CORES=1` keeps it to one.
+
+An object takes 8 bytes for its header and 8 for each slot, rounded up to a multiple of 16. The collector's bitmaps add 4% to that, and a large collection takes another 4% while it marks. Scattered gaps in a page that's over three-quarters full aren't reused until more of it dies, or a collection finds that no page can be added.
 
 The limits come from packing a link, and an object's header, into one word each.
 - A heap has at most 2^22 pages. A page holds 16 KiB of small objects, or one object of 512 slots or more. Past that, `allocate` fails with `HeapFull`. Running out of the machine's memory is a panic.
 - A collector has at most 2^24 types.
-- A reference to a reclaimed object could be taken for an object that's made at the same address a multiple of 2^31 − 1 collections later. An exposed object of exactly such an age isn't charged for that one rescan.
+- A reference to a reclaimed object could be taken for an object that's made at the same address a multiple of 2^31 − 1 collections later. An exposed object that's still young at exactly such an age isn't charged for that one rescan.
 
 ## What's proved, and what's tested
 
@@ -77,4 +83,4 @@ The limits come from packing a link, and an object's header, into one word each.
 
 **Checked on every call:** an object or a root hasn't been reclaimed, and `raw_slots` lends only an exposed object. The compiler also stops callers from making an access themselves, or writing through `slots`.
 
-**Only tested:** allocation, the write barrier, marking and sweeping. So it's tested, and not proved, that an unreported write never loses live data, that a full collection leaves exactly the reachable objects, that young collections skip old objects, and that objects don't overlap. Besides examples, the tests compare the survivors, their contents, their ages and the ranking with those of a plain collector that searches the whole graph. They do so for every graph of three one-slot objects, exposed before or after a collection or never, and for random runs on larger heaps.
+**Only tested:** allocation, the write barrier, marking and sweeping. So it's tested, and not proved, that an unreported write never loses live data, that a full collection leaves exactly the reachable objects, that young collections skip old objects, and that objects don't overlap. Besides examples, the tests compare the survivors, their contents, their ages, the words scanned and the ranking with those of a plain collector that searches the whole graph. They do so for every graph of three one-slot objects, exposed before or after a collection or never, and for random runs on larger heaps. test/requests.sh runs the whole of the interpreter's load on several threads, and expects the answers that the collector gave before it was tuned.
