@@ -200,3 +200,40 @@ test "a heap that's wide enough to scan in several parts agrees with the model" 
     twins.collect(is_full, [table])
   }
 }
+
+// A flood's four workers take stripes of 64 pages in turn, so this gives each at least two.
+const stripe_count = 9
+const stripe_pages = 64
+
+// Returns the ids of some objects that are spread over every stripe, in a random order.
+fn Twins.allocate_in_stripes(edit self, edit rng: random.Rng, count: Size) -> List<Int> {
+  var ids = List<Int>()
+  for _ in 0..stripe_count {
+    for at in 0..count / stripe_count {
+      ids.push(@allocate(if at % 400 == 0 { 600 } else { 2 }))
+    }
+
+    // Each of these is garbage, and takes a page.
+    for _ in 0..stripe_pages { _ = @allocate(512) }
+  }
+
+  rng.shuffle(edit ids)
+  ids
+}
+
+test "a heap that needs every worker of a flood, twice over, agrees with the model" {
+  set_time_limit(120s)
+  var rng = random.new(1), twins = Twins.new()
+  width = 3000
+  table = twins.allocate(50_000)
+  ids = twins.allocate_in_stripes(edit rng, 4 * width)
+  for at, id in ids {
+    // Each object is the only way to one in the next level, so skipping any of them loses another.
+    if at < width { twins.write(table, at, id) } else { twins.write(ids[at - width], 0, id) }
+    if at > 0 and rng.chance(0.3) { twins.write(id, 1, ids[rng.below(at)]) }
+    if rng.chance(0.02) { twins.expose(id) }
+  }
+
+  twins.collect(each(false, true), [table])
+  expect twins.heap.object_count() == ids.size + 1
+}
