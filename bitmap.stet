@@ -8,11 +8,30 @@ internal const groups_per_page = page_cells / group_size
 
 internal type Bitmap { internal groups: List<u64> }
 
+// Whether a cell's bit is set. A cell beyond the groups has none.
+internal spec fn is_set(groups: [u64], cell: Int) -> Bool {
+  opaque
+
+  claim if result { 0 <= cell < groups.size * group_size }
+
+  0 <= cell < groups.size * group_size and has_bit(groups[cell / group_size], cell % group_size)
+}
+
+internal spec fn Bitmap.holds(self, address: Int) -> Bool { is_set(@groups, address) }
+
 internal fn Bitmap.new(page_count: Size = 0) -> Bitmap {
+  claim result.groups.size == page_count * groups_per_page
+  claim every address: Int { not result.holds(address) }
+
   Bitmap { groups: List.filled(page_count * groups_per_page, 0) }
 }
 
-internal fn Bitmap.add_page(edit self) { @groups.grow_by(groups_per_page, 0) }
+internal fn Bitmap.add_page(edit self) {
+  claim @groups.size == old @groups.size + groups_per_page
+  claim every address: Int { @holds(address) == (old self).holds(address) }
+
+  @groups.grow_by(groups_per_page, 0)
+}
 
 internal inline fn Bitmap.page(self, number: Size) -> edit [u64] {
   @groups.chunk(number, groups_per_page)
@@ -23,14 +42,26 @@ fn bit_of(address: u32) -> u64 { u64(1) << (address % group_size) }
 internal inline fn Bitmap.covers(self, address: u32) -> Bool { address / group_size < @groups.size }
 
 internal inline fn Bitmap.has(self, address: u32) -> Bool {
+  claim result == @holds(address)
+
   (@groups[address / group_size] & bit_of(address)) != 0
 }
 
 internal inline fn Bitmap.add(edit self, address: u32) {
+  claim @groups.size == old @groups.size
+  claim every other: Int {
+    @holds(other) == (other == address or (old self).holds(other))
+  }
+
   @groups[address / group_size] |= bit_of(address)
 }
 
 internal inline fn Bitmap.remove(edit self, address: u32) {
+  claim @groups.size == old @groups.size
+  claim every other: Int {
+    @holds(other) == (other != address and (old self).holds(other))
+  }
+
   @groups[address / group_size] &= ~bit_of(address)
 }
 
@@ -46,15 +77,45 @@ internal inline fn Bitmap.list(
   end_group: Size,
   edit addresses: List<u32>,
 ) {
+  claim every address: u32 {
+    addresses.has(address)
+      == ((old addresses).has(address)
+        or first_group <= address / group_size < end_group and @holds(address))
+  }
+
   for at, bits in @groups[first_group..end_group] {
+    invariant every address: u32 {
+      addresses.has(address)
+        == ((old addresses).has(address)
+          or first_group <= address / group_size < first_group + at and @holds(address))
+    }
+
     list_group(first_group + at, bits, edit addresses)
   }
 }
 
 internal inline fn list_group(number: Size, bits: u64, edit addresses: List<u32>) {
+  claim every address: u32 {
+    addresses.has(address)
+      == ((old addresses).has(address) or has_bit(bits, address - number * group_size))
+  }
+
   var rest = bits
+  spec var from = 0
   while rest != 0 {
+    invariant 0 <= from <= group_size
+    invariant every bit in 0..group_size {
+      has_bit(rest, bit) == (bit >= from and has_bit(bits, bit))
+    }
+
+    invariant every address: u32 {
+      addresses.has(address)
+        == ((old addresses).has(address)
+          or address - number * group_size < from and has_bit(bits, address - number * group_size))
+    }
+
     addresses.push(u32(number * group_size + masks.first_set_bit(rest)))
+    spec from = masks.first_set_bit(rest) + 1
     rest = masks.clear_first_set_bit(rest)
   }
 }
