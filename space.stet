@@ -184,7 +184,8 @@ fn Space.set_gap(edit self, cursor: Size, gap: Gap) {
 
 simd fn Space.list_gaps(edit self, cursor: Size, page: Size) {
   edit later = @cursors[cursor].later
-  gaps.visit(page, @gap_starts.page(page), @allocated.page(page), gap => later.push(gap))
+  var walk = gaps.Walk.new(page, @gap_starts.page(page), @allocated.page(page))
+  while walk.next() is some(gap) { later.push(gap) }
   @start_filling(page, is_empty: later[0].cells() == page_cells)
 }
 
@@ -305,11 +306,8 @@ inline fn Space.offer_gaps(edit self, page: Size, free_cells: Size) {
 }
 
 inline fn Space.largest_gap(self, page: Size) -> Size {
-  var cells = 0
-  gaps.visit(page, @gap_starts.page(page), @allocated.page(page), gap => {
-    cells = max(cells, gap.cells())
-  })
-
+  var cells = 0, walk = gaps.Walk.new(page, @gap_starts.page(page), @allocated.page(page))
+  while walk.next() is some(gap) { cells = max(cells, gap.cells()) }
   cells
 }
 
