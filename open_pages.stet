@@ -16,10 +16,48 @@ internal type OpenPages {
   // Where each page is listed, by its number.
   places: List<Place?> = [],
 }
+  claim @bins.size <= bin_count
+  // The bins and the places agree.
+  claim every page, listing in @places {
+    if listing is some(place) {
+      place.bin < @bins.size
+        and place.position < @bins[place.bin].size
+        and @bins[place.bin][place.position] == page
+    }
+  }
+  claim every bin, pages in @bins {
+    every position, page in pages {
+      page < @places.size
+        and @places[page] is some(place)
+        and place.bin == bin
+        and place.position == position
+    }
+  }
 
-internal fn OpenPages.new() -> OpenPages { OpenPages {} }
+// The bin that a page is in, or -1 if it isn't listed.
+spec fn OpenPages.bin_of(self, page: Int) -> Int {
+  if 0 <= page < @places.size and @places[page] is some(place) { Int(place.bin) } else { -1 }
+}
+
+internal spec fn OpenPages.lists(self, page: Int) -> Bool { @bin_of(page) >= 0 }
+
+internal spec fn OpenPages.lists_as_empty(self, page: Int) -> Bool { @bin_of(page) == empty_bin }
+
+internal spec fn OpenPages.differs_only_at(self, before: OpenPages, page: Int) -> Bool {
+  every other: Int { other == page or @bin_of(other) == before.bin_of(other) }
+}
+
+internal fn OpenPages.new() -> OpenPages {
+  claim every page: Int { not result.lists(page) }
+
+  OpenPages {}
+}
 
 internal fn OpenPages.add(edit self, page: Size, largest_gap: Size) {
+  proved require not @lists(page)
+  claim @lists(page) and @lists_as_empty(page) == (largest_gap == page_cells)
+  claim @differs_only_at(old self, page)
+
   bin = if largest_gap == page_cells { empty_bin } else { min(largest_gap, roomy_bin) }
   @bins.grow_to(bin_count, [])
   @places.grow_to(page + 1, none)
@@ -30,6 +68,8 @@ internal fn OpenPages.add(edit self, page: Size, largest_gap: Size) {
 
 // Does nothing if the page isn't listed.
 internal fn OpenPages.remove(edit self, page: Size) {
+  claim not @lists(page) and @differs_only_at(old self, page)
+
   if page >= @places.size { return }
 
   place = @places[page].take() else return
@@ -41,6 +81,12 @@ internal fn OpenPages.remove(edit self, page: Size) {
 
 // Removes the page that has the tightest fit for a small object, so an empty one comes last.
 internal fn OpenPages.take_fitting(edit self, cells: Size) -> Size? {
+  claim if result is some(page) {
+    (old self).bin_of(page) >= cells and not @lists(page) and @differs_only_at(old self, page)
+  } else {
+    identical(self, old self)
+  }
+
   for at in cells / 64..@occupied.size {
     fitting = @occupied[at] & (u64.max_value() <<% max(cells - at * 64, 0))
     if fitting == 0 { continue }
@@ -53,4 +99,12 @@ internal fn OpenPages.take_fitting(edit self, cells: Size) -> Size? {
   none
 }
 
-internal fn OpenPages.take_empty(edit self) -> Size? { @take_fitting(empty_bin) }
+internal fn OpenPages.take_empty(edit self) -> Size? {
+  claim if result is some(page) {
+    (old self).lists_as_empty(page) and not @lists(page) and @differs_only_at(old self, page)
+  } else {
+    identical(self, old self)
+  }
+
+  @take_fitting(empty_bin)
+}
