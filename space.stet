@@ -136,22 +136,23 @@ internal inline fn Space.allocate(edit self, type_number: TypeNumber, slot_count
   cells = layout.cells_for(slot_count)
   edit gap = @cursors[0].gap
   address = if cells <= gap.cells() { gap.take_cells(cells) } else { @find_cells(cells) }
-  @add_object(address, Header { born: @epoch, type_number, slot_count })
+  @memory.set_header(address, Header { born: @epoch, type_number, slot_count }.pack())
+  @add_object(address)
 }
 
 fn Space.allocate_large(edit self, type_number: TypeNumber, slot_count: Size) -> Object {
   page = @take_vacant_page()
-  @memory.reserve_large(page, slot_count)
+  header = Header { born: @epoch, type_number, slot_count: 0 }
+  @memory.reserve_large(page, header.pack(), slot_count)
   @dirty_cards[page] = List.filled((slot_count - 1) / card_slots, false)
   @start_filling(page, is_empty: true)
-  @add_object(u32(page * page_cells), Header { born: @epoch, type_number, slot_count: 0 })
+  @add_object(u32(page * page_cells))
 }
 
-inline fn Space.add_object(edit self, address: u32, header: Header) -> Object {
-  @memory.header(address) = header.pack()
+inline fn Space.add_object(edit self, address: u32) -> Object {
   @allocated.add(address)
   @object_count += 1
-  Object { address, born: header.born }
+  Object { address, born: @epoch }
 }
 
 // Finds room for an object that doesn't fit in the first cursor's gap.
@@ -168,7 +169,7 @@ fn Space.advance(edit self, cursor: Size, cells: Size) {
       if gap.cells() < cells { continue }
 
       if @cursors[cursor].later.last() is some(next) { @memory.prefetch(u32(next.start)) }
-      @memory.words(u32(gap.start))[..gap.cells() * cell_words].fill(Value.nil())
+      @memory.clear(u32(gap.start), gap.cells())
       return @set_gap(cursor, gap)
     }
 
