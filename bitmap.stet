@@ -19,6 +19,61 @@ internal spec fn is_set(groups: [u64], cell: Int) -> Bool {
 
 internal spec fn Bitmap.holds(self, address: Int) -> Bool { is_set(@groups, address) }
 
+internal spec fn Bitmap.is_within(self, other: Bitmap) -> Bool {
+  every address: Int {
+    if @holds(address) { other.holds(address) }
+  }
+}
+
+// What `page` lends.
+internal spec fn Bitmap.groups_of(self, page: Int) -> [u64] {
+  opaque
+
+  claim result.size == groups_per_page or result.size == 0
+
+  end = (page + 1) * groups_per_page
+  if page >= 0 and end <= @groups.size { @groups[end - groups_per_page..end] } else { [] }
+}
+
+internal spec fn Bitmap.differs_only_in_page(self, before: Bitmap, page: Int) -> Bool {
+  @groups.size == before.groups.size and every other: Int {
+    other == page or @groups_of(other) == before.groups_of(other)
+  }
+}
+
+// A page's groups have the bits of its cells.
+internal proof fn page_bits(bitmap: Bitmap, page: Int) {
+  require 0 <= page, (page + 1) * groups_per_page <= bitmap.groups.size
+  claim bitmap.groups_of(page)
+    == bitmap.groups[page * groups_per_page..(page + 1) * groups_per_page]
+  claim every cell in 0..page_cells {
+    is_set(bitmap.groups_of(page), cell) == bitmap.holds(page * page_cells + cell)
+  }
+
+  claim every address in page * page_cells..(page + 1) * page_cells {
+    bitmap.holds(address) == is_set(bitmap.groups_of(page), address - page * page_cells)
+  }
+}
+
+internal proof fn page_bit(bitmap: Bitmap, page: Int, address: Int) {
+  require 0 <= page, (page + 1) * groups_per_page <= bitmap.groups.size
+  require page * page_cells <= address < (page + 1) * page_cells
+  claim bitmap.holds(address) == is_set(bitmap.groups_of(page), address - page * page_cells)
+}
+
+// A change to one page's groups leaves the other pages alone.
+internal proof fn page_changed(before: Bitmap, after: Bitmap, page: Int) {
+  require after.groups.size == before.groups.size
+  require every at in 0..before.groups.size {
+    at / groups_per_page == page or after.groups[at] == before.groups[at]
+  }
+
+  claim after.differs_only_in_page(before, page)
+  claim every address: Int {
+    address / page_cells == page or after.holds(address) == before.holds(address)
+  }
+}
+
 internal fn Bitmap.new(page_count: Size = 0) -> Bitmap {
   claim result.groups.size == page_count * groups_per_page
   claim every address: Int { not result.holds(address) }
@@ -29,6 +84,9 @@ internal fn Bitmap.new(page_count: Size = 0) -> Bitmap {
 internal fn Bitmap.add_page(edit self) {
   claim @groups.size == old @groups.size + groups_per_page
   claim every address: Int { @holds(address) == (old self).holds(address) }
+  claim every page in 0..old @groups.size / groups_per_page {
+    @groups_of(page) == (old self).groups_of(page)
+  }
 
   @groups.grow_by(groups_per_page, 0)
 }
@@ -48,7 +106,7 @@ internal inline fn Bitmap.has(self, address: u32) -> Bool {
 }
 
 internal inline fn Bitmap.add(edit self, address: u32) {
-  claim @groups.size == old @groups.size
+  claim @differs_only_in_page(old self, address / page_cells)
   claim every other: Int {
     @holds(other) == (other == address or (old self).holds(other))
   }

@@ -19,6 +19,8 @@ internal inline fn Gap.take_cells(edit self, cells: Size) -> u32 {
 
 // No gap starts at an object, and there's an object between any two gaps.
 internal spec fn are_separate(gap_starts: [u64], allocated: [u64]) -> Bool {
+  opaque
+
   (every cell: Int { not (is_set(gap_starts, cell) and is_set(allocated, cell)) })
     and every first: Int {
       every second: Int {
@@ -27,6 +29,38 @@ internal spec fn are_separate(gap_starts: [u64], allocated: [u64]) -> Bool {
         }
       }
     }
+}
+
+// Whether these are the gaps that a sweep should leave.
+internal spec fn are_widened(
+  gap_starts: [u64],
+  before: [u64],
+  allocated: [u64],
+  reached: [u64],
+) -> Bool {
+  are_separate(gap_starts, reached)
+    // No gap starts in a survivor, which lasts until the next object or gap that there was.
+    and (every survivor: Int {
+      every gap: Int {
+        if survivor < gap and is_set(reached, survivor) and is_set(gap_starts, gap) {
+          any cell in survivor + 1..gap + 1 { is_set(allocated, cell) or is_set(before, cell) }
+        }
+      }
+    })
+    // A page with no survivor is one gap.
+    and every gap in 1..page_cells {
+      if is_set(gap_starts, gap) {
+        any cell in 0..gap { is_set(reached, cell) }
+      }
+    }
+}
+
+// Whether these cells of a page start where a gap does, and have no object or other gap in them.
+internal spec fn is_gap(gap_starts: [u64], allocated: [u64], start: Int, end: Int) -> Bool {
+  0 <= start < end <= page_cells
+    and is_set(gap_starts, start)
+    and (every cell in start..end { not is_set(allocated, cell) })
+    and every cell in start + 1..end { not is_set(gap_starts, cell) }
 }
 
 // Returns a bit for each cell from a chosen start up to the next start of any kind. `continues` is
@@ -49,22 +83,7 @@ internal inline fn widen(edit gap_starts: [u64], allocated: [u64], reached: [u64
     if is_set(reached, cell) { is_set(allocated, cell) }
   }
 
-  // No gap starts in a survivor, which lasts until the next object or gap that there was.
-  claim every survivor: Int {
-    every gap: Int {
-      if survivor < gap and is_set(reached, survivor) and is_set(gap_starts, gap) {
-        any cell in survivor + 1..gap + 1 {
-          is_set(allocated, cell) or is_set(old gap_starts, cell)
-        }
-      }
-    }
-  }
-
-  claim are_separate(gap_starts, reached)
-  claim if every cell: Int { not is_set(reached, cell) } {
-    every cell in 1..page_cells { not is_set(gap_starts, cell) }
-  }
-
+  claim are_widened(gap_starts, old gap_starts, allocated, reached)
   claim if result == page_cells {
     every cell: Int { not is_set(reached, cell) }
   }
@@ -100,18 +119,18 @@ internal inline fn widen(edit gap_starts: [u64], allocated: [u64], reached: [u64
 }
 
 // Gives a page's gaps, from the last to the first.
-internal type Walk {
+type Walk {
   page: Size,
   // The first and the last cell of each gap that's still to come.
   firsts: Cells,
   lasts: Cells,
   // What it was made from, and the cell that the gaps which it has given start at.
-  internal readonly gap_starts: ProofOnly<List<u64>>,
-  internal readonly allocated: ProofOnly<List<u64>>,
-  internal readonly limit: ProofOnly<Int>,
+  gap_starts: ProofOnly<List<u64>>,
+  allocated: ProofOnly<List<u64>>,
+  limit: ProofOnly<Int>,
 }
 
-internal spec fn Walk.is_valid(self, page: Int) -> Bool {
+spec fn Walk.is_valid(self, page: Int) -> Bool {
   @page == page
     and @gap_starts.size == groups_per_page
     and @allocated.size == groups_per_page
@@ -127,7 +146,7 @@ internal spec fn Walk.is_valid(self, page: Int) -> Bool {
     }
 }
 
-internal inline fn Walk.new(page: Size, gap_starts: [u64], allocated: [u64]) -> Walk {
+inline fn Walk.new(page: Size, gap_starts: [u64], allocated: [u64]) -> Walk {
   proved require gap_starts.size == groups_per_page and allocated.size == groups_per_page
   proved require are_separate(gap_starts, allocated)
   claim result.is_valid(page) and result.limit == page_cells
@@ -163,18 +182,15 @@ internal inline fn Walk.new(page: Size, gap_starts: [u64], allocated: [u64]) -> 
   }
 }
 
-internal inline fn Walk.next(edit self) -> Gap? {
+inline fn Walk.next(edit self) -> Gap? {
   proved require @is_valid(@page)
   spec first = old @page * page_cells
   claim @is_valid(old @page) and @gap_starts == old @gap_starts and @allocated == old @allocated
 
-  // A gap starts where the bits say, and has no object or other gap in it.
   claim if result is some(gap) {
     gap.start == first + @limit
-      and gap.start < gap.end <= first + old @limit
-      and is_set(@gap_starts, @limit)
-      and (every cell in @limit..gap.end - first { not is_set(@allocated, cell) })
-      and every cell in @limit + 1..gap.end - first { not is_set(@gap_starts, cell) }
+      and gap.end <= first + old @limit
+      and is_gap(@gap_starts, @allocated, @limit, gap.end - first)
   }
 
   if @firsts.occupied == 0 { return none }
@@ -184,6 +200,56 @@ internal inline fn Walk.next(edit self) -> Gap? {
   proof last_gap(@gap_starts, @allocated, @limit, start, last)
   @limit = proof_only(start)
   Gap { start: @page * page_cells + start, end: @page * page_cells + last + 1 }
+}
+
+// Adds a page's gaps to an empty list, from the last to the first.
+internal inline fn list(page: Size, gap_starts: [u64], allocated: [u64], edit gaps: List<Gap>) {
+  proved require gap_starts.size == groups_per_page and allocated.size == groups_per_page
+  proved require are_separate(gap_starts, allocated) and gaps.is_empty()
+  claim every gap in gaps {
+    is_gap(gap_starts, allocated, gap.start - page * page_cells, gap.end - page * page_cells)
+  }
+
+  claim every second in 0..gaps.size {
+    every first in 0..second { gaps[second].end <= gaps[first].start }
+  }
+
+  var walk = Walk.new(page, gap_starts, allocated)
+  while walk.next() is some(gap) {
+    invariant walk.is_valid(page) and walk.gap_starts == gap_starts and walk.allocated == allocated
+    invariant every listed in gaps { listed.start >= page * page_cells + walk.limit }
+    invariant every listed in gaps {
+      is_gap(
+        gap_starts,
+        allocated,
+        listed.start - page * page_cells,
+        listed.end - page * page_cells,
+      )
+    }
+
+    invariant every second in 0..gaps.size {
+      every first in 0..second { gaps[second].end <= gaps[first].start }
+    }
+
+    gaps.push(gap)
+  }
+}
+
+// Returns the number of cells in a page's largest gap.
+internal inline fn largest(gap_starts: [u64], allocated: [u64]) -> Size {
+  proved require gap_starts.size == groups_per_page and allocated.size == groups_per_page
+  proved require are_separate(gap_starts, allocated)
+  claim if result == page_cells { is_gap(gap_starts, allocated, 0, page_cells) }
+
+  var cells = 0, walk = Walk.new(0, gap_starts, allocated)
+  while walk.next() is some(gap) {
+    invariant walk.is_valid(0) and walk.gap_starts == gap_starts and walk.allocated == allocated
+    invariant if cells == page_cells { is_gap(gap_starts, allocated, 0, page_cells) }
+
+    cells = max(cells, gap.cells())
+  }
+
+  cells
 }
 
 // Some of a page's cells. `occupied` has a bit for each group that isn't empty, so that finding the

@@ -22,7 +22,8 @@ test "the gaps after a sweep are those that a walk over the page finds" (seed: u
   }
 
   expect widen(edit gap_starts, allocated, reached) == expected.sum(gap => gap.cells())
-  var found = List<Gap>(), walk = Walk.new(0, gap_starts, reached)
-  while walk.next() is some(gap) { found.push(gap) }
+  var found = List<Gap>()
+  list(0, gap_starts, reached, edit found)
+  expect largest(gap_starts, reached) == (expected.map(gap => gap.cells()).max() else 0)
   expect found.reversed() == expected
 }

@@ -3,11 +3,14 @@
 // New objects go side by side into the gaps between survivors, so those that are made together are
 // read together. Their state is kept in bitmaps, so that a sweep never touches them.
 
-import ./bitmap { Bitmap, groups_per_page }
+part proofs/space
+
+import ./bitmap { Bitmap, groups_per_page, is_set }
 import ./gaps { Gap }
 import ./layout { Header, TypeNumber, cell_words, max_small_words, page_cells, page_of }
-import ./memory { Memory }
+import ./memory { Body, Memory }
 import ./open_pages { OpenPages }
+import ./sweep
 import ./value { Epoch, Object, Value }
 
 // An object with more cells than this doesn't end a gap that it's too large for, since the next few
@@ -71,17 +74,101 @@ internal type Space {
   internal readonly object_count: Size = 0,
 }
 
-internal fn Space.new(max_pages: Size = (1 << 32) / page_cells) -> Space { Space { max_pages } }
+internal fn Space.new(max_pages: Size = (1 << 32) / page_cells) -> Space {
+  proved require max_pages * page_cells <= 1 << 32
+  claim result.is_valid()
+  claim every address: Int { not result.has_object_at(address) }
+  claim every card: Card { not result.has_dirty(card) }
+
+  Space { max_pages }
+}
+
+internal spec fn Space.has_object_at(self, address: Int) -> Bool { @allocated.holds(address) }
+
+internal spec fn Space.is_alive(self, object: Object) -> Bool {
+  @has_object_at(object.address)
+    and layout.birth_epoch(@memory.at(object.address).header) == object.born
+}
+
+internal spec fn Space.has_dirty(self, card: Card) -> Bool {
+  if card.index == 0 { return @queued.holds(card.address) }
+  page = card.address / page_cells
+  card.address % page_cells == 0
+    and page < @dirty_cards.size
+    and card.index <= @dirty_cards[page].size
+    and @dirty_cards[page][card.index - 1]
+}
+
+// Whether a change has left alone the objects that there were, and what's recorded about them.
+internal spec fn Space.keeps_objects_of(self, before: Space) -> Bool {
+  @epoch == before.epoch
+    and (every address: Int {
+      if before.has_object_at(address) { @memory.at(address) == before.memory.at(address) }
+    })
+    and (every address: Int { @marked.holds(address) == before.marked.holds(address) })
+    and (every address: Int { @exposed.holds(address) == before.exposed.holds(address) })
+    and (every address: Int { @queued.holds(address) == before.queued.holds(address) })
+    and (every card: Card {
+      if @has_dirty(card) { before.has_dirty(card) }
+    })
+}
+
+internal spec fn Space.has_same_objects(self, before: Space) -> Bool {
+  (every address: Int { @has_object_at(address) == before.has_object_at(address) })
+    and @keeps_objects_of(before)
+}
+
+// Whether a change has added just this object, whose slots are nil.
+internal spec fn Space.has_new(
+  self,
+  before: Space,
+  object: Object,
+  type_number: TypeNumber,
+  slot_count: Int,
+) -> Bool {
+  body = @memory.at(object.address)
+  @keeps_objects_of(before)
+    and not before.has_object_at(object.address)
+    and @is_alive(object)
+    and object.born == @epoch
+    and (every address: Int {
+      @has_object_at(address) == (address == object.address or before.has_object_at(address))
+    })
+    and layout.type_number(body.header) == type_number
+    and body.is_new(body.header, slot_count)
+}
+
+// Whether a collection has found that it has to keep the object at this address.
+internal spec fn Space.has_reached(self, address: Int) -> Bool {
+  @marked.holds(address) or @queued.holds(address)
+}
+
+// Whether a sweep has freed the objects that weren't reached, and left the others as they were.
+internal spec fn Space.keeps_just_reached(self, before: Space) -> Bool {
+  every address: Int { @has_swept(before, address) }
+}
+
+internal spec fn Space.has_swept(self, before: Space, address: Int) -> Bool {
+  is_kept = before.has_reached(address)
+  @has_object_at(address) == is_kept
+    and (not is_kept or @memory.at(address) == before.memory.at(address))
+    and @marked.holds(address) == before.marked.holds(address)
+    and @exposed.holds(address) == (is_kept and before.exposed.holds(address))
+    and not @queued.holds(address)
+}
 
 internal inline fn Space.slots(self, address: u32) -> edit [Value] { @memory.slots(address) }
 
 internal inline fn Space.has(self, object: Object) -> Bool {
+  claim if @objects_fit() { result == @is_alive(object) }
+
   @is_allocated(object.address) and @header_matches(object)
 }
 
-// Gives the same answer as `has`, but often saves a cache miss if nothing else will read the
-// object.
+// Often saves the cache miss that `has` takes, if nothing else will read the object.
 internal inline fn Space.has_target(self, object: Object) -> Bool {
+  claim if @objects_fit() and @births_agree() { result == @is_alive(object) }
+
   @is_allocated(object.address)
     and (@shared_births[page_of(object.address)] == object.born or @header_matches(object))
 }
@@ -91,6 +178,8 @@ inline fn Space.header_matches(self, object: Object) -> Bool {
 }
 
 inline fn Space.is_allocated(self, address: u32) -> Bool {
+  claim result == @has_object_at(address)
+
   @allocated.covers(address) and @allocated.has(address)
 }
 
@@ -131,16 +220,38 @@ internal fn Space.set_dirty(edit self, card: Card, is_dirty: Bool) {
 }
 
 internal inline fn Space.allocate(edit self, type_number: TypeNumber, slot_count: Size) -> Object {
+  proved require @is_valid()
+  claim @is_valid()
+  claim if fails { @has_same_objects(old self) }
+  claim if succeeds { @has_new(old self, result, type_number, slot_count) }
+
   if slot_count >= max_small_words { return @allocate_large(type_number, slot_count) }
 
   cells = layout.cells_for(slot_count)
-  edit gap = @cursors[0].gap
-  address = if cells <= gap.cells() { gap.take_cells(cells) } else { @find_cells(cells) }
-  @memory.set_header(address, Header { born: @epoch, type_number, slot_count }.pack())
+  address = if cells <= @cursors[0].gap.cells() {
+    @take_cells(0, cells)
+  } else {
+    @find_cells(cells)
+  }
+
+  @add_small(address, Header { born: @epoch, type_number, slot_count })
+}
+
+inline fn Space.add_small(edit self, address: u32, header: Header) -> Object {
+  spec cells = layout.cells_for(header.slot_count)
+  proved require @is_valid() and header.born == @epoch and @can_fill(address, address + cells)
+  claim @is_valid() and @has_new(old self, result, header.type_number, header.slot_count)
+
+  @memory.set_header(address, header.pack())
   @add_object(address)
 }
 
 fn Space.allocate_large(edit self, type_number: TypeNumber, slot_count: Size) -> Object {
+  proved require @is_valid() and slot_count >= max_small_words
+  claim @is_valid()
+  claim if fails { @has_same_objects(old self) }
+  claim if succeeds { @has_new(old self, result, type_number, slot_count) }
+
   page = @take_vacant_page()
   header = Header { born: @epoch, type_number, slot_count: 0 }
   @memory.reserve_large(page, header.pack(), slot_count)
@@ -155,42 +266,127 @@ inline fn Space.add_object(edit self, address: u32) -> Object {
   Object { address, born: @epoch }
 }
 
+inline fn Space.take_cells(edit self, cursor: Size, cells: Size) -> u32 {
+  proved require @is_valid()
+    and cursor < @cursors.size
+    and 0 < cells <= @cursors[cursor].gap.cells()
+  claim @is_valid() and @can_fill(result, result + cells)
+
+  spec gap = @cursors[cursor].gap
+  prove @held(cursor, -1) == gap
+  prove gap.start / page_cells == (gap.end - 1) / page_cells
+  prove every cell in gap.start..gap.end { cell / page_cells == gap.start / page_cells }
+  address = @cursors[cursor].gap.take_cells(cells)
+  prove (address + cells - 1) / page_cells == gap.start / page_cells
+  address
+}
+
 // Finds room for an object that doesn't fit in the first cursor's gap.
 fn Space.find_cells(edit self, cells: Size) -> u32 {
+  proved require @is_valid() and 0 < cells <= page_cells
+  claim @is_valid() and @has_same_objects(old self)
+  claim if succeeds { @can_fill(result, result + cells) }
+
   cursor = Int(cells > max_tiny_cells)
   if @cursors[cursor].gap.cells() < cells { @advance(cursor, cells) }
-  @cursors[cursor].gap.take_cells(cells)
+  @take_cells(cursor, cells)
 }
 
 // Moves a cursor to a gap that has at least this many cells.
 fn Space.advance(edit self, cursor: Size, cells: Size) {
+  proved require @is_valid() and cursor < @cursors.size and 0 < cells <= page_cells
+  claim @is_valid() and @has_same_objects(old self)
+  claim if succeeds { @cursors[cursor].gap.cells() >= cells }
+
   loop {
-    while @cursors[cursor].later.pop() is some(gap) {
+    invariant @is_valid() and @has_same_objects(old self)
+
+    while @take_later(cursor) is some(gap) {
+      invariant @is_valid() and @has_same_objects(old self)
+
       if gap.cells() < cells { continue }
 
       if @cursors[cursor].later.last() is some(next) { @memory.prefetch(u32(next.start)) }
-      @memory.clear(u32(gap.start), gap.cells())
+      @clear(gap)
       return @set_gap(cursor, gap)
     }
 
+    spec before = self
     page = @open_pages.take_fitting(cells) else return @set_gap(cursor, @new_small_page())
+    prove before.open_pages.lists(page)
     @list_gaps(cursor, page)
   }
 }
 
+inline fn Space.take_later(edit self, cursor: Size) -> Gap? {
+  proved require @is_valid() and cursor < @cursors.size
+  claim @is_valid()
+  claim if result is some(gap) {
+    gap.cells() <= 0 or @is_spare(gap.start, gap.end)
+  } else {
+    @cursors[cursor].later.is_empty()
+  }
+
+  spec last = @cursors[cursor].later.size - 1
+  prove if last >= 0 { @held(cursor, last) == @cursors[cursor].later[last] }
+  @cursors[cursor].later.pop()
+}
+
+inline fn Space.clear(edit self, gap: Gap) {
+  proved require @is_valid() and @is_spare(gap.start, gap.end)
+  claim @is_valid() and @has_same_objects(old self) and @can_fill(gap.start, gap.end)
+
+  @memory.clear(u32(gap.start), gap.cells())
+}
+
 fn Space.set_gap(edit self, cursor: Size, gap: Gap) {
+  proved require @is_consistent() and cursor < @cursors.size
+  proved require gap.cells() == 0 or @can_fill(gap.start, gap.end)
+  claim @is_consistent() and @cursors[cursor].gap == gap
+  claim every other in 0..@cursors.size {
+    other == cursor or @cursors[other] == old @cursors[other]
+  }
+
+  prove @held(cursor, -1) == @cursors[cursor].gap
   rest = replace(edit @cursors[cursor].gap, gap)
-  if rest.cells() > 0 { @gap_starts.add(u32(rest.start)) }
+  prove every other: Int {
+    every at: Int {
+      @held(other, at)
+        == if other == cursor and at == -1 { gap } else { (old self).held(other, at) }
+    }
+  }
+
+  if rest.cells() > 0 { @give_up(rest) }
+}
+
+// Records where the last object in a gap ends.
+inline fn Space.give_up(edit self, rest: Gap) {
+  proved require @is_consistent() and @is_spare(rest.start, rest.end)
+  claim @is_consistent()
+
+  @gap_starts.add(u32(rest.start))
 }
 
 simd fn Space.list_gaps(edit self, cursor: Size, page: Size) {
+  proved require @is_valid() and cursor < @cursors.size and @cursors[cursor].later.is_empty()
+  proved require @is_unlisted(page) and @is_swept(page)
+  claim @is_valid()
+
+  proof bitmap.page_bits(@gap_starts, page)
+  proof bitmap.page_bits(@allocated, page)
   edit later = @cursors[cursor].later
-  var walk = gaps.Walk.new(page, @gap_starts.page(page), @allocated.page(page))
-  while walk.next() is some(gap) { later.push(gap) }
+  gaps.list(page, @gap_starts.page(page), @allocated.page(page), edit later)
+  prove every gap in later { (old self).is_free(gap.start, gap.end) }
   @start_filling(page, is_empty: later[0].cells() == page_cells)
 }
 
 fn Space.new_small_page(edit self) -> Gap {
+  proved require @is_valid()
+  claim @is_valid() and @has_same_objects(old self)
+  claim if succeeds {
+    result.cells() == page_cells and @can_fill(result.start, result.end)
+  }
+
   page = @take_vacant_page()
   @memory.reserve_small(page)
   @start_filling(page, is_empty: true)
@@ -207,12 +403,26 @@ fn Space.add_to_nursery(edit self, page: Size) {
 }
 
 fn Space.take_vacant_page(edit self) -> Size {
+  proved require @is_valid()
+  claim @is_valid() and @has_same_objects(old self)
+  claim if succeeds {
+    @is_unlisted(result) and @is_unused(result) and not @memory.has_small(result)
+  }
+
   if @vacant_pages.pop() is some(page) { return page }
   if @memory.page_count() == @max_pages {
     page = @open_pages.take_empty() else fail HeapFull {}
     @memory.release(page)
     return page
   }
+
+  @add_page()
+}
+
+inline fn Space.add_page(edit self) -> Size {
+  proved require @is_valid() and @memory.page_count() < @max_pages
+  claim @is_valid() and @has_same_objects(old self)
+  claim @is_unlisted(result) and @is_unused(result) and not @memory.has_small(result)
 
   @memory.add_page()
   @allocated.add_page()
@@ -228,25 +438,88 @@ fn Space.take_vacant_page(edit self) -> Size {
 
 // sweep_all has to follow this, and puts the nursery right.
 internal fn Space.clear_marks(edit self) {
-  for page in 0..@memory.page_count() { @marked.page(page).fill(0) }
+  proved require @is_consistent()
+  claim @is_consistent()
+  claim every address: Int { not @marked.holds(address) }
+
+  for page in 0..@memory.page_count() {
+    invariant every at in 0..page * groups_per_page { @marked.groups[at] == 0 }
+
+    @marked.page(page).fill(0)
+  }
+
   @is_in_nursery.fill(true)
 }
 
 // Frees every object that wasn't reached, and gives back the memory of the pages that are empty.
 internal fn Space.sweep_all(edit self) {
+  proved require @is_consistent()
+  claim @is_valid() and @keeps_just_reached(old self)
+
   @start_epoch()
   @vacant_pages.clear()
   @nursery.clear()
-  for page in reverse 0..@memory.page_count() { @sweep_page(page) }
-  while @open_pages.take_empty() is some(page) { @vacate(page) }
+  spec before = self
+  for page in reverse 0..@memory.page_count() {
+    invariant @is_consistent() and @has_no_cursor()
+    invariant @memory.page_count() == before.memory.page_count()
+    invariant every other in @vacant_pages { other >= page }
+    invariant every other in @nursery { other >= page }
+    invariant every other: Int {
+      if other >= page and @is_nursery(other) { includes(@nursery, other) }
+    }
+
+    invariant every address: Int {
+      if address / page_cells >= page {
+        @has_swept(before, address)
+      } else {
+        @has_left(before, address)
+      }
+    }
+
+    @sweep_page(page)
+  }
+
+  while @open_pages.take_empty() is some(page) {
+    invariant @is_valid() and @has_no_cursor() and @keeps_just_reached(old self)
+
+    @vacate(page)
+  }
 }
 
 // Frees the young objects that weren't reached. Empty pages keep their memory for the next ones.
 internal fn Space.sweep_nursery(edit self) {
+  proved require @is_valid()
+  proved require every address: Int {
+    if @queued.holds(address) { @is_nursery(address / page_cells) }
+  }
+
+  claim @is_valid() and @keeps_just_reached(old self)
+
   @start_epoch()
+  spec before = self
   pages = @nursery.take()
   for at, page in pages {
+    invariant @is_consistent() and @has_no_cursor()
+    invariant @memory.page_count() == before.memory.page_count()
+    invariant every later in at..pages.size {
+      not includes(@vacant_pages, pages[later]) and not includes(@nursery, pages[later])
+    }
+
+    invariant every other: Int {
+      if @is_nursery(other) { includes(@nursery, other) or includes(pages[at..], other) }
+    }
+
+    invariant every address: Int {
+      if includes(pages[at..], address / page_cells) {
+        @has_left(before, address)
+      } else {
+        @has_swept(before, address)
+      }
+    }
+
     if pages.get(at + 2) is some(later) { @prefetch_bitmaps(later) }
+    prove not includes(pages[at + 1..], page)
     @sweep_page(page)
   }
 }
@@ -260,39 +533,120 @@ inline fn Space.prefetch_bitmaps(self, page: Size) {
 }
 
 fn Space.start_epoch(edit self) {
+  proved require @is_consistent()
+  claim @is_consistent() and @has_no_cursor()
+
   for cursor in 0..@cursors.size {
+    invariant @is_consistent()
+    invariant every earlier in 0..cursor {
+      @cursors[earlier].gap.cells() == 0 and @cursors[earlier].later.is_empty()
+    }
+
     @set_gap(cursor, Gap {})
+    spec before = self
     @cursors[cursor].later.clear()
+    prove every other: Int {
+      every at: Int {
+        @held(other, at) == Gap {} or @held(other, at) == before.held(other, at)
+      }
+    }
   }
 
   @epoch = value.next_epoch(@epoch)
 }
 
 simd fn Space.sweep_page(edit self, page: Size) {
-  edit allocated = @allocated.page(page)
-  edit exposed = @exposed.page(page)
-  edit queued = @queued.page(page)
-  marked = @marked.page(page)
-  var reached = [u64(0); groups_per_page], freed = 0, young: u64 = 0
-  for at in 0..groups_per_page {
-    reached[at] = marked[at] | queued[at]
-    freed += (allocated[at] & ~reached[at]).count_ones()
-    young |= reached[at] & ~marked[at]
-    exposed[at] &= reached[at]
-    queued[at] = 0
+  proved require @is_consistent() and @has_no_cursor() and page < @memory.page_count()
+  proved require not includes(@vacant_pages, page) and not includes(@nursery, page)
+  claim @is_consistent() and @memory.page_count() == (old self).memory.page_count()
+  claim every address: Int {
+    if address / page_cells == page {
+      @has_swept(old self, address)
+    } else {
+      @has_left(old self, address)
+    }
   }
 
-  free_cells = gaps.widen(edit @gap_starts.page(page), allocated, reached)
-  allocated.copy_from(reached)
-  @object_count -= freed
-  @is_in_nursery[page] = false
-  if young != 0 { @add_to_nursery(page) }
+  claim @is_nursery(page) == includes(@nursery, page)
+  claim every other: Int {
+    if other != page {
+      @is_nursery(other) == (old self).is_nursery(other)
+        and includes(@nursery, other) == includes(old @nursery, other)
+        and includes(@vacant_pages, other) == includes(old @vacant_pages, other)
+    }
+  }
+
+  @open_pages.remove(page)
+  spec before = self
+  prove before.is_consistent()
+  (free_cells, has_young) = @free_unreached(page)
+  proof sweep_is_consistent(before, self, page)
+  @set_nursery(page, has_young)
   @offer_gaps(page, free_cells)
+}
+
+// Returns the number of the page's cells that are free, and whether it still has a young object.
+inline fn Space.free_unreached(edit self, page: Size) -> (Size, Bool) {
+  proved require @sizes_agree() and @flags_agree() and page < @memory.page_count()
+  claim @has_sweep_of(old self, page)
+  claim if result.0 == page_cells { @is_empty(page) }
+  claim if result.1 { not @is_empty(page) } else { @is_all_old(page) }
+
+  proof bitmap.page_bits(@allocated, page)
+  proof bitmap.page_bits(@marked, page)
+  proof bitmap.page_bits(@exposed, page)
+  proof bitmap.page_bits(@queued, page)
+  proof bitmap.page_bits(@gap_starts, page)
+  swept = sweep.sweep_groups(
+    edit @allocated.page(page),
+    @marked.page(page),
+    edit @exposed.page(page),
+    edit @queued.page(page),
+    edit @gap_starts.page(page),
+  )
+
+  @object_count -= swept.objects_freed
+  proof bitmap.page_changed(old @allocated, @allocated, page)
+  proof bitmap.page_changed(old @exposed, @exposed, page)
+  proof bitmap.page_changed(old @queued, @queued, page)
+  proof bitmap.page_changed(old @gap_starts, @gap_starts, page)
+  proof bitmap.page_bits(@allocated, page)
+  proof bitmap.page_bits(@exposed, page)
+  proof bitmap.page_bits(@queued, page)
+  proof bitmap.page_bits(@gap_starts, page)
+  proof page_is_swept(old self, self, page)
+  proof gaps_are_widened(old self, self, page)
+  (swept.free_cells, swept.has_young)
+}
+
+inline fn Space.set_nursery(edit self, page: Size, has_young: Bool) {
+  proved require @is_consistent()
+    and @has_no_cursor()
+    and @is_unlisted(page)
+    and not includes(@nursery, page)
+  proved require has_young or @is_all_old(page)
+  claim @is_consistent() and @is_nursery(page) == has_young
+  claim @nursery == if has_young { old @nursery + [page] } else { old @nursery }
+  claim every other: Int {
+    other == page or @is_nursery(other) == (old self).is_nursery(other)
+  }
+
+  @is_in_nursery[page] = false
+  if has_young { @add_to_nursery(page) }
 }
 
 // Lists a page that was swept where allocation will find it.
 inline fn Space.offer_gaps(edit self, page: Size, free_cells: Size) {
-  @open_pages.remove(page)
+  proved require @is_consistent() and @has_no_cursor() and @is_unlisted(page)
+  proved require gaps.are_separate(@gap_starts.groups_of(page), @allocated.groups_of(page))
+  proved require if @is_empty(page) { @is_unused(page) and not includes(@nursery, page) }
+  proved require if free_cells == page_cells { @is_empty(page) }
+  claim @is_consistent() and @memory.page_count() == (old self).memory.page_count()
+  claim every address: Int { @has_left(old self, address) }
+  claim every other: Int {
+    other == page or includes(@vacant_pages, other) == includes(old @vacant_pages, other)
+  }
+
   if not @memory.is_small(page) {
     // A large object's memory is unlikely to be the right size for another.
     if free_cells == page_cells { @vacate(page) }
@@ -302,17 +656,19 @@ inline fn Space.offer_gaps(edit self, page: Size, free_cells: Size) {
   is_wanted = free_cells >= (if @memory.page_count() == @max_pages { 1 } else { min_free_cells })
   if not is_wanted and free_cells < min_gap_cells { return }
 
-  largest_gap = @largest_gap(page)
+  proof bitmap.page_bits(@gap_starts, page)
+  proof bitmap.page_bits(@allocated, page)
+  largest_gap = gaps.largest(@gap_starts.page(page), @allocated.page(page))
   if is_wanted or largest_gap >= min_gap_cells { @open_pages.add(page, largest_gap) }
 }
 
-inline fn Space.largest_gap(self, page: Size) -> Size {
-  var cells = 0, walk = gaps.Walk.new(page, @gap_starts.page(page), @allocated.page(page))
-  while walk.next() is some(gap) { cells = max(cells, gap.cells()) }
-  cells
-}
-
 fn Space.vacate(edit self, page: Size) {
+  proved require @is_consistent() and @has_no_cursor() and @is_unlisted(page)
+  proved require @is_unused(page) and not includes(@nursery, page)
+  claim @is_consistent() and @memory.page_count() == (old self).memory.page_count()
+  claim every address: Int { @has_left(old self, address) }
+  claim @vacant_pages == old @vacant_pages + [page]
+
   @memory.release(page)
   @dirty_cards[page] = []
   @vacant_pages.push(page)

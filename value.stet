@@ -61,7 +61,11 @@ pub fn Value.to_object(self) -> Object? {
 }
 
 // Has no branch, so that it can test many values at once.
-internal inline fn Value.is_link(self) -> Bool { ((@bits & 1) == 0) & (@bits != 0) }
+internal inline fn Value.is_link(self) -> Bool {
+  claim result == (@to_object() is not none)
+
+  ((@bits & 1) == 0) & (u32.wrap(@bits) != 0)
+}
 
 // Only means something for a link.
 internal inline fn Value.address(self) -> u32 { u32(@bits >> 32) }
