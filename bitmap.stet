@@ -136,16 +136,16 @@ internal inline fn Bitmap.list(
   edit addresses: List<u32>,
 ) {
   claim every address: u32 {
-    addresses.has(address)
-      == ((old addresses).has(address)
-        or first_group <= address / group_size < end_group and @holds(address))
+    addresses.count_of(address)
+      == (old addresses).count_of(address)
+        + Int(first_group <= address / group_size < end_group and @holds(address))
   }
 
   for at, bits in @groups[first_group..end_group] {
     invariant every address: u32 {
-      addresses.has(address)
-        == ((old addresses).has(address)
-          or first_group <= address / group_size < first_group + at and @holds(address))
+      addresses.count_of(address)
+        == (old addresses).count_of(address)
+          + Int(first_group <= address / group_size < first_group + at and @holds(address))
     }
 
     list_group(first_group + at, bits, edit addresses)
@@ -154,8 +154,8 @@ internal inline fn Bitmap.list(
 
 internal inline fn list_group(number: Size, bits: u64, edit addresses: List<u32>) {
   claim every address: u32 {
-    addresses.has(address)
-      == ((old addresses).has(address) or has_bit(bits, address - number * group_size))
+    addresses.count_of(address)
+      == (old addresses).count_of(address) + Int(has_bit(bits, address - number * group_size))
   }
 
   var rest = bits
@@ -167,9 +167,10 @@ internal inline fn list_group(number: Size, bits: u64, edit addresses: List<u32>
     }
 
     invariant every address: u32 {
-      addresses.has(address)
-        == ((old addresses).has(address)
-          or address - number * group_size < from and has_bit(bits, address - number * group_size))
+      addresses.count_of(address)
+        == (old addresses).count_of(address) + Int(
+          address - number * group_size < from and has_bit(bits, address - number * group_size)
+        )
     }
 
     addresses.push(u32(number * group_size + masks.first_set_bit(rest)))

@@ -3,11 +3,16 @@
 // The objects to scan are a bitmap, so they're read in the order of their addresses. Each worker
 // records its links' targets in a bitmap of its own, so it needs no lock and looks up no mark.
 
+part proofs/flood
+
 import parallel
 import ./bitmap { Bitmap, group_size, groups_per_page }
+import ./graph { Starts }
+import ./layout
 import ./memory { Memory }
 import ./scanner
 import ./space { Space }
+import ./value { Value }
 
 // Each worker's bitmap takes a 128th as much memory as the pages do.
 const worker_count = 4
@@ -35,35 +40,215 @@ internal data Outcome {
   words_scanned: Size,
 }
 
+// Whether all the marks that are new are on objects that can be reached, and none was cleared.
+internal spec fn has_marked_reachable(space: Space, before: Bitmap, starts: Starts) -> Bool {
+  before.is_within(space.marked) and every address: Int {
+    if space.marked.holds(address) and not before.holds(address) {
+      space.graph().reaches(starts, address)
+    }
+  }
+}
+
+internal spec fn has_marked_links(space: Space, address: Int) -> Bool {
+  every value in space.memory.at(address).small_slots() {
+    if value.is_link() { space.marked.holds(value.address()) }
+  }
+}
+
+// Whether an object is large or exposed, so that a flood leaves it to its caller.
+internal spec fn is_special(memory: Memory, exposed: Bitmap, address: Int) -> Bool {
+  exposed.holds(address) or not memory.has_small(address / layout.page_cells)
+}
+
 // Scans these marked objects, and the small, protected ones that they lead to, for as long as
 // that's worthwhile. The caller has to scan the cards of any of these that are large.
-internal fn mark_from(edit space: Space, take objects: List<u32>) -> Outcome {
-  var level = Bitmap.new(space.memory.page_count()), level_size = objects.size
-  for address in take objects { level.add(address) }
+internal fn mark_from(
+  edit space: Space,
+  take objects: List<u32>,
+  starts: ProofOnly<Starts>,
+) -> Outcome {
+  proved require space.can_be_marked()
+  proved require every address in objects {
+    space.marked.holds(address)
+      and not space.exposed.holds(address)
+      and space.graph().reaches(starts, address)
+  }
 
+  claim space.can_be_marked() and has_marked_reachable(space, old space.marked, starts)
+  claim every address: u32 {
+    is_new = space.marked.holds(address) and not (old space.marked).holds(address)
+    if result.remaining.has(address) {
+      is_new or objects.has(address)
+    } else {
+      (not is_new or not is_special(space.memory, space.exposed, address))
+        and (not (is_new or objects.has(address)) or has_marked_links(space, address))
+    }
+  }
+
+  claim every address: u32 {
+    if space.exposed.holds(address) { result.remaining.count_of(address) <= 1 }
+  }
+
+  var level = Bitmap.new(space.memory.page_count()), level_size = objects.size
+  for at, address in take objects {
+    invariant level.groups.size == space.marked.groups.size
+    invariant every other: Int {
+      level.holds(other) == any listed in (old objects)[..at] { listed == other }
+    }
+
+    level.add(address)
+  }
+
+  spec first = level
   var workers = List.filled(worker_count, Worker {}), remaining = List<u32>()
   while is_worthwhile(space, level_size) {
-    workers.parallel_each((number, edit worker) => worker.scan(space, level, number))
-    stripes = mark_reached(edit space, workers, edit level)
-    level_size = stripes.sum(stripe => stripe.level_size)
-    for stripe in stripes { remaining.extend(stripe.set_aside) }
+    invariant space.can_be_marked() and has_marked_reachable(space, old space.marked, starts)
+    invariant workers.size == worker_count and level.groups.size == space.marked.groups.size
+    invariant every worker in workers { worker.reached.is_within(space.marked) }
+    invariant is_under_way(space, old space.marked, first, level, remaining)
+
+    spec (before, level_before, remaining_before) = (space, level, remaining)
+    level_size = mark_level(edit space, edit workers, edit level, edit remaining)
+    proof level_is_done(
+      before,
+      space,
+      old space.marked,
+      starts,
+      first,
+      level_before,
+      level,
+      remaining_before,
+      remaining,
+    )
   }
 
   level.list(0, level.groups.size, edit remaining)
   Outcome { remaining, words_scanned: workers.sum(worker => worker.words_scanned) }
 }
 
+// Marks what a level links to, which becomes the next level or is set aside. Returns the size of
+// the next level.
+inline fn mark_level(
+  edit space: Space,
+  edit workers: [Worker],
+  edit level: Bitmap,
+  edit set_aside: List<u32>,
+) -> Size {
+  proved require space.can_be_marked() and workers.size == worker_count
+  proved require level.groups.size == space.marked.groups.size
+  proved require every address: Int {
+    if level.holds(address) {
+      space.has_object_at(address) and not space.exposed.holds(address)
+    }
+  }
+
+  proved require every worker in workers { worker.reached.is_within(space.marked) }
+  claim every worker in workers { worker.reached.is_within(space.marked) }
+  claim has_marked_level(old space, space, old level, level, old set_aside, set_aside)
+
+  workers.parallel_each((number, edit worker) => {
+    invariant every done in 0..number {
+      workers[done].has_scanned((old workers)[done], space.memory, level, done)
+    }
+
+    invariant every later in number..workers.size {
+      identical(workers[later], (old workers)[later])
+    }
+
+    worker.scan(space, level, number)
+  })
+
+  proof workers_cover_level(space, level, old workers, workers)
+  stripes = mark_reached(edit space, workers, edit level)
+  for at, stripe in stripes {
+    invariant every address: u32 {
+      set_aside.count_of(address)
+        == (old set_aside).count_of(address)
+          + Int(stripe_of(address) < at and is_set_aside(old space, workers, address))
+    }
+
+    set_aside.extend(stripe.set_aside)
+  }
+
+  stripes.sum(stripe => stripe.level_size)
+}
+
 simd fn Worker.scan(edit self, space: Space, level: Bitmap, number: Size) {
+  proved require space.sizes_agree() and space.objects_fit() and number < worker_count
+  proved require every address: Int {
+    if level.holds(address) { space.has_object_at(address) }
+  }
+
+  claim @has_scanned(old self, space.memory, level, number)
+
   @reached.groups.grow_to(level.groups.size, 0)
+  prove every address: Int { @reached.holds(address) == (old @reached).holds(address) }
   var objects = List<u32>()
   for first in number * stripe_groups..level.groups.size by worker_count * stripe_groups {
+    invariant @has_scanned_below(old self, space.memory, level, number, first * group_size)
+
     objects.clear()
     level.list(first, min(first + stripe_groups, level.groups.size), edit objects)
-    words_scanned = scanner.read_links(space.memory, objects, (edit links) => {
-      for link in links { @reached.add(link.address()) }
-    })
+    prove first / stripe_groups % worker_count == number and first % stripe_groups == 0
+    prove every address in objects {
+      level.holds(address) and stripe_of(address) == first / stripe_groups
+    }
 
-    @words_scanned += words_scanned
+    prove every address in first * group_size..(first + worker_count * stripe_groups) * group_size {
+      if level.holds(address) and stripe_of(address) % worker_count == number {
+        objects.has(u32(address))
+      }
+    }
+
+    @scan_objects(space.memory, objects)
+    prove @has_scanned_below(
+      old self,
+      space.memory,
+      level,
+      number,
+      (first + worker_count * stripe_groups) * group_size,
+    )
+  }
+}
+
+inline fn Worker.scan_objects(edit self, memory: Memory, objects: [u32]) {
+  proved require scanner.can_scan(memory, objects, [])
+  claim every target: Int {
+    @reached.holds(target)
+      == ((old @reached).holds(target)
+        or any address in objects { has_link(memory.at(address).small_slots(), target) })
+  }
+
+  var reader = scanner.Reader.new(memory, objects)
+  while reader.done < objects.size {
+    invariant reader.done <= objects.size
+    invariant every target: Int {
+      @reached.holds(target)
+        == ((old @reached).holds(target) or any address in objects[..reader.done] {
+          has_link(memory.at(address).small_slots(), target)
+        })
+    }
+
+    count = reader.read_links(memory, objects)
+    @add_targets(reader.links[..count])
+  }
+
+  @words_scanned += reader.words_scanned
+}
+
+inline fn Worker.add_targets(edit self, links: [Value]) {
+  claim every target: Int {
+    @reached.holds(target)
+      == ((old @reached).holds(target) or any link in links { link.address() == target })
+  }
+
+  for at, link in links {
+    invariant every target: Int {
+      @reached.holds(target)
+        == ((old @reached).holds(target) or any done in links[..at] { done.address() == target })
+    }
+
+    @reached.add(link.address())
   }
 }
 
@@ -73,24 +258,78 @@ type Stripe { level_size: Size = 0, set_aside: List<u32> = [] }
 
 // Marks what the workers have reached, and makes the next level.
 fn mark_reached(edit space: Space, workers: [Worker], edit level: Bitmap) -> List<Stripe> {
+  proved require space.sizes_agree() and level.groups.size == space.marked.groups.size
+  proved require every address: Int {
+    if is_reached(workers, address) { space.has_object_at(address) }
+  }
+
+  claim result.size == level.groups.size.ceil_div(stripe_groups)
+  claim every address: Int {
+    space.marked.holds(address)
+      == ((old space.marked).holds(address) or is_reached(workers, address))
+  }
+
+  claim every address: Int {
+    level.holds(address)
+      == (is_reached(workers, address)
+        and not (old space.marked).holds(address)
+        and not is_special(space.memory, space.exposed, address))
+  }
+
+  claim every number, stripe in result {
+    every address: u32 {
+      stripe.set_aside.count_of(address)
+        == Int(stripe_of(address) == number and is_set_aside(old space, workers, address))
+    }
+  }
+
+  spec before = space
   var stripes = List.filled(level.groups.size.ceil_div(stripe_groups), Stripe {})
   edit marked = space.marked.groups[..]
   edit next = level.groups[..]
   memory = space.memory
   exposed = space.exposed
   parallel.each_index(stripes.size, number => {
+    invariant every group in 0..marked.size {
+      if group / stripe_groups < number {
+        marked[group] == before.marked.groups[group] | reached_bits(workers, group)
+          and next[group]
+            == new_bits(before, workers, group) & ~special_bits(memory, exposed, group)
+      } else {
+        marked[group] == before.marked.groups[group]
+      }
+    }
+
+    invariant every done in 0..number {
+      every address: u32 {
+        stripes[done].set_aside.count_of(address)
+          == Int(stripe_of(address) == done and has_set_aside_bit(before, workers, address))
+      }
+    }
+
     edit found = next.chunk_up_to(number, stripe_groups)
     mark_stripe(workers, number, edit marked.chunk_up_to(number, stripe_groups), edit found)
     stripes[number] = set_aside(memory, exposed, number, edit found)
   })
 
+  proof bits_agree(before, workers)
   stripes
 }
 
 // Leaves the objects that it marks in `found`.
 simd fn mark_stripe(workers: [Worker], number: Size, edit marked: [u64], edit found: [u64]) {
+  proved require marked.size == found.size
+  claim every at in 0..found.size {
+    bits = reached_bits(workers, number * stripe_groups + at)
+    marked[at] == (old marked)[at] | bits and found[at] == bits & ~(old marked)[at]
+  }
+
   found.fill(0)
-  for worker in workers {
+  for done, worker in workers {
+    invariant every at in 0..found.size {
+      found[at] == reached_bits(workers[..done], number * stripe_groups + at)
+    }
+
     reached = worker.reached.groups[number * stripe_groups..][..found.size]
     for at, edit bits in found { bits |= reached[at] }
   }
@@ -102,10 +341,44 @@ simd fn mark_stripe(workers: [Worker], number: Size, edit marked: [u64], edit fo
 }
 
 simd fn set_aside(memory: Memory, exposed: Bitmap, number: Size, edit found: [u64]) -> Stripe {
+  spec first = number * stripe_groups
+  claim every at in 0..found.size {
+    found[at] == (old found)[at] & ~special_bits(memory, exposed, first + at)
+  }
+
+  claim every address: u32 {
+    group = address / group_size
+    result.set_aside.count_of(address) == Int(
+      first <= group < first + found.size
+        and has_bit(
+          (old found)[group - first] & special_bits(memory, exposed, group),
+          address % group_size,
+        )
+    )
+  }
+
   var stripe = Stripe {}
   for at, edit bits in found {
+    invariant every done in 0..at {
+      found[done] == (old found)[done] & ~special_bits(memory, exposed, first + done)
+    }
+
+    invariant every later in at..found.size { found[later] == (old found)[later] }
+    invariant every address: u32 {
+      group = address / group_size
+      stripe.set_aside.count_of(address) == Int(
+        first <= group < first + at
+          and has_bit(
+            (old found)[group - first] & special_bits(memory, exposed, group),
+            address % group_size,
+          )
+      )
+    }
+
     group = number * stripe_groups + at
     special = if memory.is_small(group / groups_per_page) { exposed.groups[group] } else { bits }
+    prove bits & special == bits & special_bits(memory, exposed, group)
+      and bits & ~special == bits & ~special_bits(memory, exposed, group)
     bitmap.list_group(group, bits & special, edit stripe.set_aside)
     bits &= ~special
     stripe.level_size += bits.count_ones()

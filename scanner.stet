@@ -5,9 +5,11 @@
 // So each stage here handles many objects or slots, in a loop that hardly branches on what it
 // reads.
 
+part proofs/scanner
+
 import masks
 import parallel
-import ./layout { max_small_words }
+import ./layout { max_small_words, page_cells }
 import ./memory { Memory }
 import ./space { Card, Space }
 import ./value { Value }
@@ -32,34 +34,105 @@ internal data Findings {
   words_scanned: Size = 0,
 }
 
+// Whether these can all be read as objects.
+internal spec fn can_scan(memory: Memory, objects: [u32], cards: [Card]) -> Bool {
+  (every address in objects { memory.at(address).cells > 0 })
+    and every card in cards { memory.at(card.address).cells > 0 }
+}
+
+internal spec fn objects_hold(memory: Memory, objects: [u32], value: Value) -> Bool {
+  any address in objects { memory.at(address).small_slots().has(value) }
+}
+
+internal spec fn cards_hold(memory: Memory, cards: [Card], value: Value) -> Bool {
+  any card in cards { card.slots(memory).has(value) }
+}
+
+// Whether a value is a link that could lead to an unmarked object.
+internal spec fn is_sought(space: Space, value: Value) -> Bool {
+  value.is_link()
+    and space.is_nursery(value.address() / page_cells)
+    and not space.marked.holds(value.address())
+}
+
 // Scans just the header of a large object, whose slots have to be given as cards.
 internal fn scan(space: Space, objects: [u32], cards: [Card]) -> List<Findings> {
+  proved require space.sizes_agree() and can_scan(space.memory, objects, cards)
+  claim every value: Value {
+    (any found in result { found.links.has(value) })
+      == (is_sought(space, value)
+        and (objects_hold(space.memory, objects, value) or cards_hold(space.memory, cards, value)))
+  }
+
   if objects.size <= objects_per_part and cards.size <= cards_per_part {
-    return [scan_cards(space, cards), scan_objects(space, objects)]
+    parts: List<Findings> = [scan_cards(space, cards), scan_objects(space, objects)]
+    prove every value: Value {
+      (any found in parts { found.links.has(value) })
+        == (parts[0].links.has(value) or parts[1].links.has(value))
+    }
+
+    return parts
   }
 
   card_parts = cards.size.ceil_div(cards_per_part)
-  parallel.filled_by(card_parts + objects.size.ceil_div(objects_per_part), part => {
-    if part < card_parts {
-      return scan_cards(space, cards.chunk_up_to(part, cards_per_part))
-    }
+  parts = parallel.filled_by(
+    card_parts + objects.size.ceil_div(objects_per_part),
+    part => scan_part(space, objects, cards, part),
+  )
 
-    scan_objects(space, objects.chunk_up_to(part - card_parts, objects_per_part))
-  })
+  prove every part, found in parts { has_links_of_part(space, objects, cards, part, found.links) }
+  proof parts_cover_all(space, objects, cards, parts)
+  parts
+}
+
+// The parts have the cards first, and then the objects.
+inline fn scan_part(space: Space, objects: [u32], cards: [Card], part: Int) -> Findings {
+  proved require space.sizes_agree() and can_scan(space.memory, objects, cards)
+  claim has_links_of_part(space, objects, cards, part, result.links)
+
+  card_parts = cards.size.ceil_div(cards_per_part)
+  if part < card_parts {
+    return scan_cards(space, cards.chunk_up_to(part, cards_per_part))
+  }
+
+  scan_objects(space, objects.chunk_up_to(part - card_parts, objects_per_part))
 }
 
 simd fn scan_objects(space: Space, objects: [u32]) -> Findings {
-  var links = List<Value>()
-  words_scanned = read_links(space.memory, objects, (edit batch) => {
-    add_unmarked(space, edit batch, edit links)
-  })
+  proved require space.sizes_agree() and can_scan(space.memory, objects, [])
+  claim every value: Value {
+    result.links.has(value)
+      == (is_sought(space, value) and objects_hold(space.memory, objects, value))
+  }
 
-  Findings { links, words_scanned }
+  var links = List<Value>(), reader = Reader.new(space.memory, objects)
+  while reader.done < objects.size {
+    invariant reader.done <= objects.size
+    invariant every value: Value {
+      links.has(value)
+        == (is_sought(space, value) and objects_hold(space.memory, objects[..reader.done], value))
+    }
+
+    count = reader.read_links(space.memory, objects)
+    add_unmarked(space, edit reader.links[..count], edit links)
+  }
+
+  Findings { links, words_scanned: reader.words_scanned }
 }
 
 simd fn scan_cards(space: Space, cards: [Card]) -> Findings {
+  proved require space.sizes_agree() and can_scan(space.memory, [], cards)
+  claim every value: Value {
+    result.links.has(value) == (is_sought(space, value) and cards_hold(space.memory, cards, value))
+  }
+
   var found = Findings {}, batch = [Value.nil(); batch_size]
   for at, card in cards {
+    invariant every value: Value {
+      found.links.has(value)
+        == (is_sought(space, value) and cards_hold(space.memory, cards[..at], value))
+    }
+
     if cards.get(at + 1) is some(next) {
       upcoming = space.slots_in(next)
       for slot in 0..upcoming.size by line_words { upcoming.prefetch(slot) }
@@ -74,23 +147,49 @@ simd fn scan_cards(space: Space, cards: [Card]) -> Findings {
   found
 }
 
-// Passes on the objects' links in batches, and returns the number of words that it scanned.
-internal inline fn read_links(memory: Memory, objects: [u32], on_links: fn(edit [Value])) -> Size {
-  var slots = [Value.nil(); batch_size], links = [Value.nil(); batch_size]
-  var size = 0, words_scanned = objects.size
+// Reads the links of a list of objects, a batch at a time.
+internal type Reader {
+  slots: [Value; batch_size] = [Value.nil(); batch_size],
+  internal links: [Value; batch_size] = [Value.nil(); batch_size],
+  // The number of objects that it has read.
+  internal readonly done: Size = 0,
+  internal readonly words_scanned: Size,
+}
+
+internal inline fn Reader.new(memory: Memory, objects: [u32]) -> Reader {
+  claim result.done == 0
+
   for address in objects.first_items(2 * lookahead) { memory.prefetch(address) }
-  for at, address in objects {
-    if objects.get(at + 2 * lookahead) is some(later) { memory.prefetch(later) }
-    if objects.get(at + lookahead) is some(later) { prefetch_slots(memory.words(later)) }
-    size += copy_slots(memory.words(address), edit slots[size..])
-    if size > batch_size - max_small_words or at == objects.size - 1 {
-      count = copy_links(slots[..size], edit links)
-      on_links(edit links[..count])
-      words_scanned += replace(edit size, 0)
-    }
+  Reader { words_scanned: objects.size }
+}
+
+// Leaves the next batch at the start of `links`, and returns its size.
+internal inline fn Reader.read_links(edit self, memory: Memory, objects: [u32]) -> Size {
+  proved require can_scan(memory, objects, []) and @done <= objects.size
+  claim old @done <= @done <= objects.size and result <= batch_size
+  claim every value: Value {
+    @links[..result].has(value)
+      == (value.is_link() and objects_hold(memory, objects[old @done..@done], value))
   }
 
-  words_scanned
+  var size = 0, at = @done
+  while at < objects.size and size <= batch_size - max_small_words {
+    invariant @done <= at <= objects.size and 0 <= size <= batch_size
+    invariant every value: Value {
+      @slots[..size].has(value) == objects_hold(memory, objects[@done..at], value)
+    }
+
+    if objects.get(at + 2 * lookahead) is some(later) { memory.prefetch(later) }
+    if objects.get(at + lookahead) is some(later) { prefetch_slots(memory.words(later)) }
+    spec before = @slots[..size]
+    size += copy_slots(memory, objects[at], edit @slots[size..])
+    prove @slots[..size] == before + memory.at(objects[at]).small_slots()
+    at += 1
+  }
+
+  @done = at
+  @words_scanned += size
+  copy_links(@slots[..size], edit @links)
 }
 
 inline fn prefetch_slots(words: [Value]) {
@@ -100,7 +199,11 @@ inline fn prefetch_slots(words: [Value]) {
 }
 
 // Returns the number of slots, and may write past them.
-inline fn copy_slots(words: [Value], edit copies: [Value]) -> Size {
+inline fn copy_slots(memory: Memory, address: u32, edit copies: [Value]) -> Size {
+  proved require memory.at(address).cells > 0
+  claim result <= copies.size and copies[..result] == memory.at(address).small_slots()
+
+  words = memory.words(address)
   slot_count = layout.slot_count(words[0])
   object = words[..slot_count + 1]
   if slot_count <= tiny_slots {
@@ -114,20 +217,46 @@ inline fn copy_slots(words: [Value], edit copies: [Value]) -> Size {
 
 // Returns the number of links, and may write past them.
 simd fn copy_links(values: [Value], edit links: [Value]) -> Size {
+  claim result <= links.size
+  claim every value: Value {
+    links[..result].has(value) == (value.is_link() and values.has(value))
+  }
+
   var count = 0, at = 0
   while at + 64 <= values.size {
+    invariant 0 <= count <= links.size and 0 <= at <= values.size
+    invariant every value: Value {
+      links[..count].has(value) == (value.is_link() and values[..at].has(value))
+    }
+
     block = values[at..at + 64]
     var mask = masks.bitmask_x64(lane => block[lane].is_link())
+    spec var from = 0
     while mask != 0 {
+      invariant 0 <= count <= links.size and 0 <= from <= 64
+      invariant every lane in 0..64 {
+        has_bit(mask, lane) == (lane >= from and block[lane].is_link())
+      }
+
+      invariant every value: Value {
+        links[..count].has(value) == (value.is_link() and values[..at + from].has(value))
+      }
+
       links[count] = block[masks.first_set_bit(mask)]
       count += 1
+      spec from = masks.first_set_bit(mask) + 1
       mask = masks.clear_first_set_bit(mask)
     }
 
     at += 64
   }
 
-  for item in values[at..] {
+  for done, item in values[at..] {
+    invariant 0 <= count <= links.size
+    invariant every value: Value {
+      links[..count].has(value) == (value.is_link() and values[..at + done].has(value))
+    }
+
     links[count] = item
     count += Int(item.is_link())
   }
@@ -137,6 +266,12 @@ simd fn copy_links(values: [Value], edit links: [Value]) -> Size {
 
 // The first test rules out most links, and reads a far smaller table than the second.
 inline fn add_unmarked(space: Space, edit batch: [Value], edit links: List<Value>) {
+  proved require space.sizes_agree() and every value in batch { value.is_link() }
+  claim every value: Value {
+    links.has(value)
+      == ((old links).has(value) or (old batch).has(value) and is_sought(space, value))
+  }
+
   in_nursery = move_to_front(edit batch, link => space.may_be_unmarked(link.address()))
   unmarked = move_to_front(edit batch[..in_nursery], link => not space.marked.has(link.address()))
   links.extend(batch[..unmarked])
@@ -144,8 +279,20 @@ inline fn add_unmarked(space: Space, edit batch: [Value], edit links: List<Value
 
 // Returns the number of links that it kept.
 inline fn move_to_front(edit links: [Value], keep: fn(Value) -> Bool) -> Size {
+  claim result <= links.size
+  claim every link: Value {
+    links[..result].has(link) == ((old links).has(link) and keep(link))
+  }
+
   var count = 0
   for at in 0..links.size {
+    invariant 0 <= count <= at
+    invariant every link: Value {
+      links[..count].has(link) == ((old links)[..at].has(link) and keep(link))
+    }
+
+    invariant every later in at..links.size { links[later] == (old links)[later] }
+
     link = links[at]
     links[count] = link
     count += Int(keep(link))

@@ -4,6 +4,7 @@
 // scanned again. Otherwise it stays young, and the first collection after it's dropped reclaims it.
 
 import ./flood
+import ./graph { Starts }
 import ./scanner
 import ./space { Card, Space, card_slots }
 import ./value { Value }
@@ -134,7 +135,11 @@ internal fn Search.finish(edit self, edit space: Space, roots: [Value]) {
 }
 
 fn Search.flood(edit self, edit space: Space) {
-  outcome = flood.mark_from(edit space, @protected.objects.take())
+  outcome = flood.mark_from(
+    edit space,
+    @protected.objects.take(),
+    proof_only(Starts { roots: [], kept: space.marked }),
+  )
   @words_scanned += outcome.words_scanned
   for address in outcome.remaining { @add_marked(space, address) }
 }

@@ -7,6 +7,7 @@ part proofs/space
 
 import ./bitmap { Bitmap, groups_per_page, is_set }
 import ./gaps { Gap }
+import ./graph { Graph }
 import ./layout { Header, TypeNumber, cell_words, max_small_words, page_cells, page_of }
 import ./memory { Body, Memory }
 import ./open_pages { OpenPages }
@@ -43,6 +44,11 @@ internal data Card { address: u32, index: Size }
 
 // A small object is a single card.
 internal const card_slots = max_small_words
+
+internal spec fn Card.slots(self, memory: Memory) -> [Value] {
+  slots = memory.at(@address).slots
+  slots[min(@index * card_slots, slots.size)..min((@index + 1) * card_slots, slots.size)]
+}
 
 internal type Space {
   internal memory: Memory = Memory.new(),
@@ -82,6 +88,8 @@ internal fn Space.new(max_pages: Size = (1 << 32) / page_cells) -> Space {
 
   Space { max_pages }
 }
+
+internal spec fn Space.graph(self) -> Graph { Graph { memory: @memory, allocated: @allocated } }
 
 internal spec fn Space.has_object_at(self, address: Int) -> Bool { @allocated.holds(address) }
 
@@ -143,6 +151,13 @@ internal spec fn Space.has_reached(self, address: Int) -> Bool {
   @marked.holds(address) or @queued.holds(address)
 }
 
+// Whether a change has left alone all but the bits that marking sets.
+internal spec fn Space.has_only_new_marks(self, before: Space) -> Bool {
+  identical(self, Space { ..before, marked: @marked, queued: @queued })
+    and @marked.groups.size == before.marked.groups.size
+    and @queued.groups.size == before.queued.groups.size
+}
+
 // Whether a sweep has freed the objects that weren't reached, and left the others as they were.
 internal spec fn Space.keeps_just_reached(self, before: Space) -> Bool {
   every address: Int { @has_swept(before, address) }
@@ -201,6 +216,8 @@ internal inline fn Space.may_be_unmarked(self, address: u32) -> Bool {
 }
 
 internal inline fn Space.slots_in(self, card: Card) -> [Value] {
+  claim if @memory.at(card.address).cells > 0 { result == card.slots(@memory) }
+
   @slots(card.address)[card.index * card_slots..].first_items(card_slots)
 }
 

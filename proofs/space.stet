@@ -83,6 +83,26 @@ internal spec fn Space.flags_agree(self) -> Bool {
     }
 }
 
+// Only an extension can store a link to an object that has been reclaimed.
+internal spec fn Space.protected_links_are_live(self) -> Bool {
+  every address: Int {
+    if @has_object_at(address) and not @exposed.holds(address) {
+      every value in @memory.at(address).slots {
+        if value.is_link() { @graph().is_live(value) }
+      }
+    }
+  }
+}
+
+// What marking relies on, and keeps true.
+internal spec fn Space.can_be_marked(self) -> Bool {
+  @sizes_agree()
+    and @objects_fit()
+    and @births_agree()
+    and @flags_agree()
+    and @protected_links_are_live()
+}
+
 // One of a cursor's later gaps, or at -1 the one that it's filling. Any other is empty.
 spec fn Space.held(self, cursor: Int, at: Int) -> Gap {
   opaque
