@@ -60,6 +60,28 @@ internal spec fn is_special(memory: Memory, exposed: Bitmap, address: Int) -> Bo
   exposed.holds(address) or not memory.has_small(address / layout.page_cells)
 }
 
+// Whether each object that a flood was given or has marked either remains, or needs no more
+// scanning.
+internal spec fn leaves_only(
+  space: Space,
+  marked_before: Bitmap,
+  objects: [u32],
+  remaining: [u32],
+) -> Bool {
+  (every address: u32 {
+    is_new = space.marked.holds(address) and not marked_before.holds(address)
+    if remaining.has(address) {
+      is_new or objects.has(address)
+    } else {
+      (not is_new or not is_special(space.memory, space.exposed, address))
+        and (not (is_new or objects.has(address)) or has_marked_links(space, address))
+    }
+  })
+    and every address: u32 {
+      if space.exposed.holds(address) { remaining.count_of(address) <= 1 }
+    }
+}
+
 // Scans these marked objects, and the small, protected ones that they lead to, for as long as
 // that's worthwhile. The caller has to scan the cards of any of these that are large.
 internal fn mark_from(
@@ -75,19 +97,7 @@ internal fn mark_from(
   }
 
   claim space.can_be_marked() and has_marked_reachable(space, old space.marked, starts)
-  claim every address: u32 {
-    is_new = space.marked.holds(address) and not (old space.marked).holds(address)
-    if result.remaining.has(address) {
-      is_new or objects.has(address)
-    } else {
-      (not is_new or not is_special(space.memory, space.exposed, address))
-        and (not (is_new or objects.has(address)) or has_marked_links(space, address))
-    }
-  }
-
-  claim every address: u32 {
-    if space.exposed.holds(address) { result.remaining.count_of(address) <= 1 }
-  }
+  claim leaves_only(space, old space.marked, objects, result.remaining)
 
   var level = Bitmap.new(space.memory.page_count()), level_size = objects.size
   for at, address in take objects {

@@ -174,6 +174,12 @@ internal spec fn Space.has_swept(self, before: Space, address: Int) -> Bool {
 
 internal inline fn Space.slots(self, address: u32) -> edit [Value] { @memory.slots(address) }
 
+internal inline fn Space.slot_count(self, address: u32) -> Size {
+  claim if @memory.at(address).cells > 0 { result == @memory.at(address).slots.size }
+
+  @slots(address).size
+}
+
 internal inline fn Space.has(self, object: Object) -> Bool {
   claim if @objects_fit() { result == @is_alive(object) }
 
@@ -207,6 +213,10 @@ internal inline fn Space.live_slots(self, object: Object) -> edit [Value] {
 
 // This tests the mark first, which saves reading the header of an old object.
 internal inline fn Space.has_unmarked(self, object: Object) -> Bool {
+  claim if @can_be_marked() {
+    result == (@is_alive(object) and not @marked.holds(object.address))
+  }
+
   @marked.covers(object.address) and not @marked.has(object.address) and @has_target(object)
 }
 

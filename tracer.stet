@@ -4,7 +4,9 @@
 // because, between collections, every link from a marked object to an unmarked one is either in a
 // card that's in dirty_cards, or in an exposed object that's in old_exposed.
 
+import ./bitmap { Bitmap }
 import ./costs { ExposureCost }
+import ./graph { Starts }
 import ./layout
 import ./rescans { Rescans }
 import ./search { Search }
@@ -62,7 +64,7 @@ internal fn Tracer.mark_young(
 
   // If an object was exposed after the write, all of it gets scanned, and its links checked.
   cards.retain(card => not space.exposed.has(card.address))
-  var search = Search.new(cards)
+  var search = Search.new(proof_only(Starts { roots, kept: space.marked }), cards)
   @old_exposed.begin_scan(space, edit costs)
   search.rescan(edit space, @old_exposed.worklist)
   search.finish(edit space, roots)
@@ -87,7 +89,7 @@ internal fn Tracer.mark_all(edit self, edit space: Space, roots: [Value]) -> Siz
   _ = @take_dirty_cards(edit space)
 
   // Everything is scanned here, so exposure costs nothing extra.
-  var search = Search.new()
+  var search = Search.new(proof_only(Starts { roots, kept: Bitmap { groups: [] } }))
   search.finish(edit space, roots)
   @old_exposed = Rescans.new(search.exposed_marked)
   search.words_scanned
