@@ -90,17 +90,14 @@ pub inline fn Collector.write(edit self, object: Object, slot: Size, value: Valu
   if value.to_object() is some(target) {
     @write_link(object, slot, target)
   } else {
-    @space.live_slots(object)[slot] = value
+    @space.store(object, slot, value)
   }
 }
 
 fn Collector.write_link(edit self, object: Object, slot: Size, target: Object) {
   if not @space.has_target(target) { panic("the link's target was already reclaimed") }
 
-  @space.live_slots(object)[slot] = Value.link(target)
-  if @space.marked.has(object.address) {
-    @tracer.record_write(edit @space, object.address, slot, target)
-  }
+  @tracer.write_link(edit @space, object, slot, target)
 }
 
 // Makes an object unprotected for the rest of its life, and returns the access to give to an
@@ -109,9 +106,7 @@ pub fn Collector.expose(edit self, object: Object) -> Exposed {
   require @has(object)
 
   claim result.object == object and @has(object) and @is_exposed(object)
-  claim if not (old self).is_exposed(object) and (old self).is_old(object) {
-    @tracer.rescans(object.address)
-  }
+  claim if (old self).is_old(object) { @tracer.rescans(object.address) }
 
   @tracer.record_exposure(edit @space, edit @costs, object.address)
   Exposed { object }

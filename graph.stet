@@ -11,6 +11,10 @@ internal spec data Graph { memory: Memory, allocated: Bitmap }
 // Where a search starts: the roots, and the objects that are kept whether or not they're reachable.
 internal spec data Starts { roots: List<Value>, kept: Bitmap }
 
+internal spec fn from_roots(roots: [Value]) -> Starts {
+  Starts { roots, kept: Bitmap { groups: [] } }
+}
+
 // The addresses of some objects, of which each links to the next.
 internal spec data Path { addresses: List<Int> }
 

@@ -101,6 +101,11 @@ internal spec fn Memory.differs_only_in(self, before: Memory, start: Int, end: I
     }
 }
 
+internal spec fn Memory.has_same_shape(self, before: Memory, address: Int) -> Bool {
+  @at(address).header == before.at(address).header
+    and @at(address).slots.size == before.at(address).slots.size
+}
+
 internal spec fn Memory.has_same_pages(self, before: Memory) -> Bool {
   @page_count() == before.page_count()
     and every page: Int { @has_small(page) == before.has_small(page) }

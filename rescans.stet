@@ -1,9 +1,10 @@
 // The objects that are both marked and exposed. Every young collection scans them all.
 
-import ./costs { ExposureCost }
+import ./costs as totals { ExposureCost }
 import ./layout { TypeNumber }
+import ./memory { Memory }
 import ./search { Worklist }
-import ./space { Space }
+import ./space { Card, Space }
 
 // What one young collection spends on the listed objects of one type.
 type Charge { objects: Size = 0, words: Size = 0 }
@@ -17,35 +18,114 @@ internal type Rescans {
   unsorted: Size = 0,
 }
 
+// How many times an object is listed, whether or not it has reached the worklist.
+internal spec fn Rescans.count_of(self, address: u32) -> Int {
+  @arrivals.count_of(address) + @worklist.objects.count_of(address)
+}
+
+spec fn Rescans.charge_of(self, type_number: TypeNumber) -> Charge {
+  @charges.get(type_number) else Charge {}
+}
+
+// The worklist has whole objects, and the charges add up to a scan of them.
+internal spec fn Rescans.is_valid(self, memory: Memory) -> Bool {
+  objects = @worklist.objects
+  (every address in objects { @worklist.has_all_of(address, memory.at(address).slots.size) })
+    and (every card in @worklist.cards { objects.has(card.address) })
+    and every number: TypeNumber {
+      @charge_of(number).objects == totals.objects_of_type(memory, objects, number)
+        and @charge_of(number).words == totals.words_of_type(memory, objects, number)
+    }
+}
+
+internal proof fn stays_valid(rescans: Rescans, before: Memory, after: Memory) {
+  require rescans.is_valid(before)
+  require every address: u32 {
+    if rescans.count_of(address) > 0 { after.has_same_shape(before, address) }
+  }
+
+  claim rescans.is_valid(after)
+
+  totals.values_are_ignored(before, after, rescans.worklist.objects)
+}
+
 internal fn Rescans.new(take addresses: List<u32> = []) -> Rescans {
+  claim every memory: Memory { result.is_valid(memory) }
+  claim every address: u32 { result.count_of(address) == addresses.count_of(address) }
+
   Rescans { arrivals: addresses }
 }
 
-internal fn Rescans.add(edit self, address: u32) { @arrivals.push(address) }
+internal fn Rescans.add(edit self, address: u32) {
+  claim every other: u32 {
+    @count_of(other) == (old self).count_of(other) + Int(other == address)
+  }
 
-internal spec fn Rescans.has_arrival(self, address: u32) -> Bool { @arrivals.has(address) }
+  @arrivals.push(address)
+}
+
+internal fn Rescans.add_all(edit self, addresses: [u32]) {
+  claim every other: u32 {
+    @count_of(other) == (old self).count_of(other) + addresses.count_of(other)
+  }
+
+  @arrivals.extend(addresses)
+}
 
 // Completes the worklist for a young collection, and charges each type for its part of the scan.
 internal fn Rescans.begin_scan(edit self, space: Space, edit costs: [ExposureCost]) {
+  proved require @can_admit(space) and costs.size <= layout.max_types
+
+  // Every arrival reaches the worklist, and the objects that were there stay.
+  claim @has_admitted(old self, space.memory)
+  claim totals.has_charged(costs, old costs, space.memory, @worklist.objects)
+
   @admit_arrivals(space)
-  for type_number, charge in @charges { costs[type_number].charge(charge.objects, charge.words) }
+  for type_number, charge in @charges {
+    invariant every number, cost in costs {
+      owed = if _rest.has(number) { Charge {} } else { @charge_of(u32(number)) }
+      cost.has_added((old costs)[number], owed.objects, owed.words)
+    }
+
+    costs[type_number].charge(charge.objects, charge.words)
+  }
+}
+
+internal spec fn Rescans.can_admit(self, space: Space) -> Bool {
+  @is_valid(space.memory) and every address: u32 {
+    if @count_of(address) > 0 { space.memory.at(address).cells > 0 }
+  }
+}
+
+internal spec fn Rescans.has_admitted(self, before: Rescans, memory: Memory) -> Bool {
+  @is_valid(memory) and @arrivals.is_empty() and every address: u32 {
+    @worklist.objects.count_of(address) == before.count_of(address)
+  }
 }
 
 fn Rescans.admit_arrivals(edit self, space: Space) {
+  proved require @can_admit(space)
+  claim @has_admitted(old self, space.memory)
+
   for at, address in @arrivals {
+    invariant @is_valid(space.memory)
+      and @worklist.objects == old @worklist.objects + @arrivals[..at]
+
     if @arrivals.get(at + 16) is some(later) { space.memory.prefetch(later) }
     @worklist.add(space, address)
     edit charge =
       @charges.get_or_insert(layout.type_number(space.memory.header(address)), Charge {})
     charge.objects += 1
-    charge.words += space.slots(address).size + 1
+    charge.words += space.slot_count(address) + 1
   }
 
   @unsorted += @arrivals.take().size
 
   // Scattered objects are read about twice as fast in the order of their addresses.
   if @unsorted > @worklist.objects.size / 16 {
+    spec unsorted = @worklist.objects
     @worklist.objects.sort_by_int(address => address)
+    proof totals.order_is_ignored(space.memory, @worklist.objects, unsorted)
     @unsorted = 0
   }
 }

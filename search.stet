@@ -69,6 +69,7 @@ internal proof fn holds_all_slots(list: Worklist, memory: Memory, address: u32) 
 internal inline fn Worklist.add(edit self, space: Space, address: u32) {
   proved require space.memory.at(address).cells > 0
   claim @objects == old @objects + [address] and (old @cards).is_prefix_of(@cards)
+  claim every card in @cards { card.address == address or (old @cards).has(card) }
   claim @has_all_of(address, space.memory.at(address).slots.size)
   claim every other: u32 {
     @has_part_of(other) == (other == address or (old self).has_part_of(other))

@@ -160,7 +160,13 @@ internal spec fn Space.has_only_new_marks(self, before: Space) -> Bool {
 
 // Whether a sweep has freed the objects that weren't reached, and left the others as they were.
 internal spec fn Space.keeps_just_reached(self, before: Space) -> Bool {
-  every address: Int { @has_swept(before, address) }
+  @has_no_new_cards(before) and every address: Int { @has_swept(before, address) }
+}
+
+internal spec fn Space.has_no_new_cards(self, before: Space) -> Bool {
+  every card: Card {
+    if card.index > 0 and @has_dirty(card) { before.has_dirty(card) }
+  }
 }
 
 internal spec fn Space.has_swept(self, before: Space, address: Int) -> Bool {
@@ -211,6 +217,46 @@ internal inline fn Space.live_slots(self, object: Object) -> edit [Value] {
   @memory.slots_if_born(object.address, object.born) else panic("the object was already reclaimed")
 }
 
+// Whether a change has left alone all but the values in this object's slots.
+internal spec fn Space.differs_only_in_slots(self, before: Space, address: Int) -> Bool {
+  identical(self, Space { ..before, memory: @memory })
+    and @memory.has_same_shape(before.memory, address)
+    and every other: Int {
+      if other != address and before.has_object_at(other) {
+        @memory.at(other) == before.memory.at(other)
+      }
+    }
+}
+
+internal spec fn Space.has_stored(
+  self,
+  before: Space,
+  object: Object,
+  slot: Int,
+  value: Value,
+) -> Bool {
+  slots = before.memory.at(object.address).slots
+  before.is_alive(object)
+    and 0 <= slot < slots.size
+    and @memory.at(object.address).slots == slots.with_item_at(slot, value)
+    and @memory.has_same_shape(before.memory, object.address)
+    and every other: Int {
+      if other != object.address and before.has_object_at(other) {
+        @memory.at(other) == before.memory.at(other)
+      }
+    }
+}
+
+// Doesn't report the write. Panics if the object has been reclaimed.
+internal inline fn Space.store(edit self, object: Object, slot: Size, value: Value) {
+  proved require @is_valid()
+  claim @is_valid() and @has_stored(old self, object, slot, value)
+
+  @live_slots(object)[slot] = value
+  prove @memory.differs_only_in_slots(old @memory, object.address)
+  proof slots_are_apart(old self, self, object.address)
+}
+
 // This tests the mark first, which saves reading the header of an old object.
 internal inline fn Space.has_unmarked(self, object: Object) -> Bool {
   claim if @can_be_marked() {
@@ -232,11 +278,20 @@ internal inline fn Space.slots_in(self, card: Card) -> [Value] {
 }
 
 internal fn Space.is_dirty(self, card: Card) -> Bool {
+  claim if card.index == 0 or card.address % page_cells == 0 { result == @has_dirty(card) }
+
   if card.index == 0 { return @queued.has(card.address) }
   @dirty_cards[page_of(card.address)][card.index - 1]
 }
 
 internal fn Space.set_dirty(edit self, card: Card, is_dirty: Bool) {
+  proved require @is_valid() and @has_object_at(card.address)
+  proved require not is_dirty or card.index == 0 or card.address % page_cells == 0
+  claim @is_valid() and @has_dirty(card) == is_dirty
+  claim every other: Card {
+    if other != card and @has_dirty(other) { (old self).has_dirty(other) }
+  }
+
   if card.index > 0 {
     @dirty_cards[page_of(card.address)][card.index - 1] = is_dirty
   } else if is_dirty {
@@ -489,7 +544,7 @@ internal fn Space.sweep_all(edit self) {
   spec before = self
   for page in reverse 0..@memory.page_count() {
     invariant @is_consistent() and @has_no_cursor()
-    invariant @memory.page_count() == before.memory.page_count()
+    invariant @memory.page_count() == before.memory.page_count() and @has_no_new_cards(before)
     invariant every other in @vacant_pages { other >= page }
     invariant every other in @nursery { other >= page }
     invariant every other: Int {
@@ -528,7 +583,7 @@ internal fn Space.sweep_nursery(edit self) {
   pages = @nursery.take()
   for at, page in pages {
     invariant @is_consistent() and @has_no_cursor()
-    invariant @memory.page_count() == before.memory.page_count()
+    invariant @memory.page_count() == before.memory.page_count() and @has_no_new_cards(before)
     invariant every later in at..pages.size {
       not includes(@vacant_pages, pages[later]) and not includes(@nursery, pages[later])
     }
@@ -586,6 +641,7 @@ simd fn Space.sweep_page(edit self, page: Size) {
   proved require @is_consistent() and @has_no_cursor() and page < @memory.page_count()
   proved require not includes(@vacant_pages, page) and not includes(@nursery, page)
   claim @is_consistent() and @memory.page_count() == (old self).memory.page_count()
+  claim @has_no_new_cards(old self)
   claim every address: Int {
     if address / page_cells == page {
       @has_swept(old self, address)
@@ -669,6 +725,7 @@ inline fn Space.offer_gaps(edit self, page: Size, free_cells: Size) {
   proved require if @is_empty(page) { @is_unused(page) and not includes(@nursery, page) }
   proved require if free_cells == page_cells { @is_empty(page) }
   claim @is_consistent() and @memory.page_count() == (old self).memory.page_count()
+  claim @has_no_new_cards(old self)
   claim every address: Int { @has_left(old self, address) }
   claim every other: Int {
     other == page or includes(@vacant_pages, other) == includes(old @vacant_pages, other)
@@ -693,6 +750,7 @@ fn Space.vacate(edit self, page: Size) {
   proved require @is_consistent() and @has_no_cursor() and @is_unlisted(page)
   proved require @is_unused(page) and not includes(@nursery, page)
   claim @is_consistent() and @memory.page_count() == (old self).memory.page_count()
+  claim @has_no_new_cards(old self)
   claim every address: Int { @has_left(old self, address) }
   claim @vacant_pages == old @vacant_pages + [page]
 

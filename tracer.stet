@@ -1,30 +1,93 @@
 // Finds the objects that a collection has to keep.
 //
-// Survivors keep their marks, and a young collection stops at any object that's marked. That's safe
-// because, between collections, every link from a marked object to an unmarked one is either in a
-// card that's in dirty_cards, or in an exposed object that's in old_exposed.
+// Survivors keep their marks, and a young collection stops at any object that's marked.
+// Tracer.is_valid says why that's safe.
 
-import ./bitmap { Bitmap }
-import ./costs { ExposureCost }
+part proofs/tracer
+
+import ./costs as totals { ExposureCost }
 import ./graph { Starts }
 import ./layout
 import ./rescans { Rescans }
-import ./search { Search }
+import ./scanner
+import ./search as searches { Search }
 import ./space as spaces { Card, Space, card_slots }
-import ./value { Epoch, Object, Value }
+import ./value { Object, Value }
 
 internal type Tracer { dirty_cards: List<Card> = [], old_exposed: Rescans = Rescans.new() }
 
+// Between collections, every link from a marked object to an unmarked one is either in a card
+// that's in dirty_cards, or in an exposed object that's in old_exposed.
+internal spec fn Tracer.is_valid(self, space: Space) -> Bool {
+  space.protected_links_are_live() and @has_valid_lists(space) and every address: u32 {
+    every slot: Size { @has_recorded(space, address, slot) }
+  }
+}
+
+spec fn Tracer.has_recorded(self, space: Space, address: u32, slot: Size) -> Bool {
+  opaque
+
+  slots = space.memory.at(address).slots
+  if not space.marked.holds(address) or space.exposed.holds(address) { return true }
+  if slot >= slots.size or not slots[slot].is_link() { return true }
+  space.marked.holds(slots[slot].address())
+    or @dirty_cards.has(Card { address, index: slot / card_slots })
+}
+
+spec fn Tracer.has_valid_lists(self, space: Space) -> Bool {
+  (every card: Card {
+    if space.has_dirty(card) { @dirty_cards.has(card) }
+  })
+    and (every card in @dirty_cards { space.marked.holds(card.address) })
+    and @old_exposed.is_valid(space.memory)
+    and every address: u32 {
+      @old_exposed.count_of(address)
+        == Int(space.marked.holds(address) and space.exposed.holds(address))
+    }
+}
+
 internal fn Tracer.new() -> Tracer { Tracer {} }
 
-// The write barrier, for a link that was stored in an old object.
-internal fn Tracer.record_write(
+// Stores a link to a live object, behind the write barrier.
+internal inline fn Tracer.write_link(
   edit self,
   edit space: Space,
-  address: u32,
+  object: Object,
   slot: Size,
   target: Object,
 ) {
+  proved require space.is_valid() and @is_valid(space) and space.is_alive(target)
+  claim space.has_stored(old space, object, slot, Value.link(target))
+  claim space.is_valid() and @is_valid(space)
+
+  space.store(object, slot, Value.link(target))
+  proof after_writing(self, old space, space, object.address)
+  spec stored = space
+  if space.marked.has(object.address) { @record_write(edit space, object.address, slot, target) }
+  prove every address: u32 {
+    every other: Size {
+      if (old self).has_recorded(stored, address, other) { @has_recorded(space, address, other) }
+    }
+  }
+
+  prove every address: u32 {
+    every other: Size {
+      address == object.address and other == slot or (old self).has_recorded(stored, address, other)
+    }
+  } by {
+    prove (old self).has_recorded(old space, address, other)
+  }
+}
+
+fn Tracer.record_write(edit self, edit space: Space, address: u32, slot: Size, target: Object) {
+  proved require space.is_valid() and @has_valid_lists(space) and space.marked.holds(address)
+  proved require slot < space.memory.at(address).slots.size
+  claim space.is_valid() and @has_valid_lists(space)
+  claim every card in old @dirty_cards { @dirty_cards.has(card) }
+  claim space.marked.holds(target.address)
+    or space.exposed.holds(address)
+    or @dirty_cards.has(Card { address, index: slot / card_slots })
+
   if space.marked.has(target.address) or space.exposed.has(address) { return }
 
   card = Card { address, index: slot / card_slots }
@@ -40,6 +103,20 @@ internal fn Tracer.record_exposure(
   edit costs: [ExposureCost],
   address: u32,
 ) {
+  proved require space.is_valid() and @is_valid(space) and space.has_object_at(address)
+  claim space.is_valid() and @is_valid(space)
+  claim every other: Int {
+    space.exposed.holds(other) == (other == address or (old space).exposed.holds(other))
+  }
+
+  claim every number, cost in costs {
+    before = (old costs)[number]
+    is_counted =
+      number == totals.type_at(space.memory, address) and not (old space).exposed.holds(address)
+    cost.objects_exposed == before.objects_exposed + Int(is_counted)
+      and cost == ExposureCost { ..before, objects_exposed: cost.objects_exposed }
+  }
+
   if space.exposed.has(address) { return }
 
   space.exposed.add(address)
@@ -47,10 +124,22 @@ internal fn Tracer.record_exposure(
 
   // An old object can't be made young again, since nothing records which old objects link to it.
   if space.marked.has(address) { @old_exposed.add(address) }
+  prove every other: u32 {
+    every slot: Size { @has_recorded(space, other, slot) }
+  } by {
+    prove (old self).has_recorded(old space, other, slot)
+  }
 }
 
-// Whether the object has been added to those that young collections scan, since the last one.
-internal spec fn Tracer.rescans(self, address: u32) -> Bool { @old_exposed.has_arrival(address) }
+// Whether every young collection will scan the object.
+internal spec fn Tracer.rescans(self, address: u32) -> Bool { @old_exposed.count_of(address) > 0 }
+
+// Whether marking has reached exactly what it should from these starts, and the sweep can follow.
+internal spec fn Tracer.has_marked(self, space: Space, starts: Starts) -> Bool {
+  @is_ready_to_sweep(space) and every address: Int {
+    space.has_reached(address) == space.graph().reaches(starts, address)
+  }
+}
 
 // Marks the young objects that the roots or old objects reach, and returns the number of words that
 // it scanned.
@@ -60,42 +149,114 @@ internal fn Tracer.mark_young(
   edit costs: [ExposureCost],
   roots: [Value],
 ) -> Size {
+  proved require space.is_valid() and @is_valid(space) and costs.size <= layout.max_types
+  spec starts = Starts { roots, kept: old space.marked }
+  claim space.is_valid()
+    and @has_marked(space, starts)
+    and (old space.marked).is_within(space.marked)
+  claim totals.has_charged(costs, old costs, space.memory, rescanned(old space, roots))
+
   var cards = @take_dirty_cards(edit space)
 
   // If an object was exposed after the write, all of it gets scanned, and its links checked.
   cards.retain(card => not space.exposed.has(card.address))
-  var search = Search.new(proof_only(Starts { roots, kept: space.marked }), cards)
+  var search = Search.new(proof_only(starts), cards)
+  spec (first_search, first_space) = (search, space)
+  proof searches.begins_well(search, space, first_search.dirty_cards())
+  proof cards_hold_the_rest(old self, old space, first_search.dirty_cards())
   @old_exposed.begin_scan(space, edit costs)
+  proof worklist_holds_the_rest(self, space)
   search.rescan(edit space, @old_exposed.worklist)
   search.finish(edit space, roots)
-  for address in search.exposed_reached { charge(edit costs, space, address) }
-  for address in search.exposed_marked { @old_exposed.add(address) }
+  proof searches.has_reached_exactly(search, space)
+  proof spaces.stays_consistent(first_space, space)
+  charge_young(edit costs, space, search.exposed_reached)
+  proof charges_add_up(old space, roots, @old_exposed.worklist.objects, search.exposed_reached)
+  @old_exposed.add_all(search.exposed_marked)
   search.words_scanned
 }
 
-// Charges a young collection's scan of an exposed object that was still young to its type.
-fn charge(edit costs: [ExposureCost], space: Space, address: u32) {
-  header = space.memory.header(address)
+// The objects that a young collection scans only because they're exposed. A new one would have been
+// scanned even if it were protected.
+internal spec fn rescanned(space: Space, roots: [Value]) -> [u32] {
+  opaque
 
-  // A new object would have been scanned even if it were protected.
-  if layout.birth_epoch(header) == space.epoch { return }
+  addresses_below(space.memory.page_count() * layout.page_cells)
+    .filter(address => is_rescanned(space, roots, address))
+}
 
-  costs[layout.type_number(header)].charge(1, space.slots(address).size + 1)
+spec fn is_rescanned(space: Space, roots: [Value], address: u32) -> Bool {
+  space.exposed.holds(address)
+    and space.graph().reaches(Starts { roots, kept: space.marked }, address)
+    and (space.marked.holds(address) or has_survived(space, address))
+}
+
+spec fn has_survived(space: Space, address: u32) -> Bool {
+  layout.birth_epoch(space.memory.at(address).header) != space.epoch
+}
+
+// Charges a young collection's scans of exposed objects that were still young to their types.
+fn charge_young(edit costs: [ExposureCost], space: Space, addresses: [u32]) {
+  proved require every address in addresses { space.memory.at(address).cells > 0 }
+  claim totals.has_charged(
+    costs,
+    old costs,
+    space.memory,
+    addresses.filter(address => has_survived(space, address)),
+  )
+
+  for at, address in addresses {
+    invariant totals.has_charged(
+      costs,
+      old costs,
+      space.memory,
+      addresses[..at].filter(done => has_survived(space, done)),
+    )
+
+    header = space.memory.header(address)
+    if layout.birth_epoch(header) == space.epoch { continue }
+
+    costs[layout.type_number(header)].charge(1, space.slot_count(address) + 1)
+  }
 }
 
 // Marks exactly what the roots reach, and returns the number of words that it scanned.
 internal fn Tracer.mark_all(edit self, edit space: Space, roots: [Value]) -> Size {
-  space.clear_marks()
+  proved require space.is_valid() and @is_valid(space)
+  claim space.is_consistent() and @has_marked(space, graph.from_roots(roots))
+
   _ = @take_dirty_cards(edit space)
+  space.clear_marks()
 
   // Everything is scanned here, so exposure costs nothing extra.
-  var search = Search.new(proof_only(Starts { roots, kept: Bitmap { groups: [] } }))
+  var search = Search.new(proof_only(graph.from_roots(roots)))
+  spec first_space = space
+  proof searches.begins_well(search, space, [])
   search.finish(edit space, roots)
+  proof searches.has_reached_exactly(search, space)
+  proof spaces.stays_consistent(first_space, space)
   @old_exposed = Rescans.new(search.exposed_marked)
   search.words_scanned
 }
 
 fn Tracer.take_dirty_cards(edit self, edit space: Space) -> List<Card> {
-  for card in @dirty_cards { space.set_dirty(card, false) }
+  proved require space.is_valid() and @has_valid_lists(space)
+  claim space.is_valid() and result == old @dirty_cards and @dirty_cards.is_empty()
+  claim every card: Card { not space.has_dirty(card) }
+  claim every address: Int { not space.queued.holds(address) }
+
+  for at, card in @dirty_cards {
+    invariant space.is_valid()
+    invariant every other: Card {
+      if space.has_dirty(other) { @dirty_cards[at..].has(other) }
+    }
+
+    space.set_dirty(card, false)
+  }
+
+  prove every address in 0..1 << 32 {
+    not space.has_dirty(Card { address: u32(address), index: 0 })
+  }
+
   @dirty_cards.take()
 }

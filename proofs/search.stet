@@ -63,6 +63,45 @@ internal spec fn Search.has_just_begun(self, starts: Starts, dirty_cards: [Card]
     and @exposed_marked.is_empty()
 }
 
+internal spec fn Search.dirty_cards(self) -> [Card] { @protected.cards }
+
+// A search that has left no link loose has reached all that's reachable.
+internal proof fn has_reached_exactly(search: Search, space: Space) {
+  require search.is_valid(space), has_reached_all(space, search.starts.roots)
+  require every address: Int {
+    every value: Value { not is_loose(space, address, value) }
+  }
+
+  claim every address: Int {
+    space.has_reached(address) == space.graph().reaches(search.starts, address)
+  }
+
+  prove every path: graph.Path {
+    if space.graph().is_path(search.starts, path.addresses) {
+      space.has_reached(path.addresses[path.addresses.size - 1])
+    }
+  } by {
+    has_reached_step(search, space, path.addresses, path.addresses.size - 1)
+  }
+}
+
+proof fn has_reached_step(search: Search, space: Space, path: [Int], at: Int) {
+  require search.starts.kept.is_within(space.marked), has_reached_all(space, search.starts.roots)
+  require every address: Int {
+    every value: Value { not is_loose(space, address, value) }
+  }
+
+  require space.graph().is_path(search.starts, path), 0 <= at < path.size
+  claim space.has_reached(path[at])
+
+  if at > 0 {
+    has_reached_step(search, space, path, at - 1)
+    prove every value in space.graph().slots(path[at - 1]) {
+      not is_loose(space, path[at - 1], value)
+    }
+  }
+}
+
 // A new search misses only the links that aren't in its dirty cards.
 internal proof fn begins_well(search: Search, space: Space, dirty_cards: [Card]) {
   require search.has_just_begun(search.starts, dirty_cards), space.can_be_marked()

@@ -342,3 +342,16 @@ proof fn sweep_is_consistent(before: Space, after: Space, page: Int) {
   prove after.allocated.is_within(before.allocated)
   prove after.objects_are_apart()
 }
+
+// No other object, and no gap, shares an object's slots.
+internal proof fn slots_are_apart(before: Space, space: Space, address: Int) {
+  require before.is_valid(), before.has_object_at(address)
+  require identical(space, Space { ..before, memory: space.memory }),
+    space.memory.differs_only_in_slots(before.memory, address)
+  claim space.is_valid() and space.differs_only_in_slots(before, address)
+}
+
+internal proof fn stays_consistent(before: Space, space: Space) {
+  require before.is_consistent(), space.has_only_new_marks(before), space.flags_agree()
+  claim space.is_consistent()
+}

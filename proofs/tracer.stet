@@ -1,0 +1,197 @@
+// Why the dirty cards and the rescans are enough, and stay so through each change to the heap.
+
+part of tracer
+
+// Holds between marking and the sweep.
+internal spec fn Tracer.is_ready_to_sweep(self, space: Space) -> Bool {
+  space.protected_links_are_live()
+    and @dirty_cards.is_empty()
+    and @old_exposed.is_valid(space.memory)
+    and (every card: Card {
+      if space.has_dirty(card) { card.index == 0 }
+    })
+    and (every address: Int {
+      if space.queued.holds(address) {
+        space.exposed.holds(address) and space.is_nursery(address / layout.page_cells)
+      }
+    })
+    and (every address: Int {
+      every value: Value { not searches.is_loose(space, address, value) }
+    })
+    and every address: u32 {
+      @old_exposed.count_of(address)
+        == Int(space.marked.holds(address) and space.exposed.holds(address))
+    }
+}
+
+internal proof fn after_sweeping(tracer: Tracer, before: Space, space: Space) {
+  require before.flags_agree(), tracer.is_ready_to_sweep(before), space.keeps_just_reached(before)
+  claim tracer.is_valid(space)
+
+  rescans.stays_valid(tracer.old_exposed, before.memory, space.memory)
+  prove every address: Int {
+    every value in before.memory.at(address).slots {
+      if before.has_reached(address) and not before.exposed.holds(address) and value.is_link() {
+        before.graph().is_live(value)
+          and space.marked.holds(value.address())
+          and space.graph().is_live(value)
+      }
+    }
+  } by {
+    prove not searches.is_loose(before, address, value)
+  }
+}
+
+internal proof fn after_allocating(tracer: Tracer, before: Space, space: Space) {
+  require before.is_valid(), tracer.is_valid(before), space.keeps_objects_of(before)
+  require every address: Int {
+    if before.has_object_at(address) {
+      space.has_object_at(address)
+    } else {
+      not space.has_object_at(address)
+        or every value in space.memory.at(address).slots { value.is_nil() }
+    }
+  }
+
+  claim tracer.is_valid(space)
+
+  rescans.stays_valid(tracer.old_exposed, before.memory, space.memory)
+  prove every value: Value {
+    if before.graph().is_live(value) { space.graph().is_live(value) }
+  }
+
+  prove every address: u32 {
+    every slot: Size { tracer.has_recorded(space, address, slot) }
+  } by {
+    prove tracer.has_recorded(before, address, slot)
+  }
+}
+
+// A write needs no barrier if its object is exposed, or if it stores no link.
+internal proof fn after_writing(tracer: Tracer, before: Space, space: Space, address: u32) {
+  require before.is_valid(), tracer.is_valid(before), space.differs_only_in_slots(before, address)
+  claim tracer.has_valid_lists(space)
+  claim every value: Value {
+    space.graph().is_live(value) == before.graph().is_live(value)
+  }
+
+  claim if before.exposed.holds(address) or every slot, value in space.memory.at(address).slots {
+    not value.is_link() or value == before.memory.at(address).slots[slot]
+  } {
+    tracer.is_valid(space)
+  }
+
+  rescans.stays_valid(tracer.old_exposed, before.memory, space.memory)
+  prove every value: Value {
+    space.graph().is_live(value) == before.graph().is_live(value)
+  }
+
+  prove every other: u32 {
+    every slot: Size { other == address or tracer.has_recorded(space, other, slot) }
+  } by {
+    prove tracer.has_recorded(before, other, slot)
+  }
+
+  prove every slot: Size { tracer.has_recorded(before, address, slot) }
+}
+
+// An old, protected object's links to young ones are all in the dirty cards.
+proof fn cards_hold_the_rest(tracer: Tracer, space: Space, cards: [Card]) {
+  require space.is_valid(), tracer.is_valid(space)
+  require every card in tracer.dirty_cards { space.exposed.holds(card.address) or cards.has(card) }
+  claim every address: Int {
+    every value in space.memory.at(address).slots {
+      if space.marked.holds(address)
+          and not space.exposed.holds(address)
+          and value.is_link()
+          and not space.marked.holds(value.address()) {
+        scanner.cards_hold(space.memory, cards, value)
+      }
+    }
+  }
+
+  prove every address: u32 {
+    every slot, value in space.memory.at(address).slots {
+      card = Card { address, index: slot / card_slots }
+      if space.marked.holds(address)
+          and not space.exposed.holds(address)
+          and value.is_link()
+          and not space.marked.holds(value.address()) {
+        cards.has(card) and card.slots(space.memory)[slot % card_slots] == value
+      }
+    }
+  } by {
+    prove tracer.has_recorded(space, address, slot)
+  }
+}
+
+// An old, exposed object's links are all in the worklist.
+proof fn worklist_holds_the_rest(tracer: Tracer, space: Space) {
+  list = tracer.old_exposed.worklist
+
+  require space.is_valid(), tracer.old_exposed.is_valid(space.memory)
+  require every address: u32 {
+    list.objects.count_of(address)
+      == Int(space.marked.holds(address) and space.exposed.holds(address))
+  }
+
+  claim every address: u32 {
+    if list.has_part_of(address) { space.marked.holds(address) }
+  }
+
+  claim every address: Int {
+    if space.marked.holds(address) and space.exposed.holds(address) {
+      every value in space.memory.at(address).slots { list.holds(space.memory, value) }
+    }
+  } by {
+    searches.holds_all_slots(list, space.memory, u32(address))
+  }
+}
+
+spec fn addresses_below(end: Int) -> [u32] {
+  claim every address: u32 { result.count_of(address) == Int(address < end) }
+
+  if end <= 0 { return [] }
+  if end > 1 << 32 { return addresses_below(end - 1) }
+  addresses_below(end - 1) + [u32(end - 1)]
+}
+
+// The worklist and the young objects that were charged are just those that were rescanned.
+proof fn charges_add_up(space: Space, roots: [Value], listed: [u32], reached: [u32]) {
+  starts = Starts { roots, kept: space.marked }
+  young = reached.filter(address => has_survived(space, address))
+
+  require space.is_valid()
+  require every address: u32 {
+    listed.count_of(address) == Int(space.marked.holds(address) and space.exposed.holds(address))
+  }
+
+  require every address: u32 {
+    reached.count_of(address) == Int(
+      space.exposed.holds(address)
+        and space.graph().reaches(starts, address)
+        and not space.marked.holds(address)
+    )
+  }
+
+  claim every number: Int {
+    totals.objects_of_type(space.memory, rescanned(space, roots), number)
+        == totals.objects_of_type(space.memory, listed, number)
+          + totals.objects_of_type(space.memory, young, number)
+      and totals.words_of_type(space.memory, rescanned(space, roots), number)
+        == totals.words_of_type(space.memory, listed, number)
+          + totals.words_of_type(space.memory, young, number)
+  }
+
+  graph.reaches_starts(space.graph(), starts)
+  prove every address: u32 {
+    rescanned(space, roots).count_of(address) == Int(is_rescanned(space, roots, address))
+  }
+
+  prove every address: u32 {
+    young.count_of(address)
+      == if has_survived(space, address) { reached.count_of(address) } else { 0 }
+  }
+
+  totals.order_is_ignored(space.memory, rescanned(space, roots), listed + young)
+}
