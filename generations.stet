@@ -3,7 +3,10 @@
 
 pub module
 
+part proofs/generations
+
 import ./costs
+import ./graph { Starts }
 import ./layout
 import ./space { Space }
 import ./tracer { Tracer }
@@ -33,12 +36,63 @@ pub type Collector {
   // A row for each declared type, by its number.
   costs: List<ExposureCost> = [],
 }
+  // Objects don't overlap each other, or the cells that allocation will hand out.
+  claim @space.is_valid()
+  // A young collection will come to every link from an old object to a young one.
+  claim @tracer.is_valid(@space)
+  claim @costs.size <= layout.max_types
+    and every number, cost in @costs { cost.object_type.number == number }
 
-pub fn Collector.new() -> Collector { Collector { space: Space.new() } }
+// What a caller can learn about an object, apart from its age.
+pub spec data Contents { slots: List<Value>, type_number: Int, is_exposed: Bool }
+
+// Returns none for an object that has been reclaimed.
+pub spec fn Collector.contents(self, object: Object) -> Contents? {
+  if not @space.is_alive(object) { return none }
+
+  body = @space.memory.at(object.address)
+  Contents {
+    slots: body.slots,
+    type_number: layout.type_number(body.header),
+    is_exposed: @space.exposed.holds(object.address),
+  }
+}
+
+pub spec fn Collector.has_old(self, object: Object) -> Bool {
+  @space.is_alive(object) and @space.marked.holds(object.address)
+}
+
+// Whether a change has left every other object's contents and age as they were.
+pub spec fn Collector.differs_only_at(self, before: Collector, object: Object?) -> Bool {
+  every other: Object {
+    @has_old(other) == before.has_old(other)
+      and (other == object or @contents(other) == before.contents(other))
+  }
+}
+
+// Whether a chain of links leads to the object from a root.
+pub spec fn Collector.reaches(self, roots: [Value], object: Object) -> Bool {
+  @space.is_alive(object) and @space.graph().reaches(graph.from_roots(roots), object.address)
+}
+
+// Whether the object is old, or a chain of links leads to it from a root or an old object.
+pub spec fn Collector.reaches_with_old(self, roots: [Value], object: Object) -> Bool {
+  @space.is_alive(object)
+    and @space.graph().reaches(Starts { roots, kept: @space.marked }, object.address)
+}
+
+pub fn Collector.new() -> Collector {
+  claim every object: Object { result.contents(object) is none }
+  claim result.costs.is_empty()
+
+  Collector { space: Space.new() }
+}
 
 // Each call declares a new type, even if its name is in use.
 pub fn Collector.declare_type(edit self, take name: Text) -> ObjectType {
   require @costs.size < layout.max_types
+  claim @differs_only_at(old self, none) and result.number == old @costs.size
+  claim @costs == old @costs + [ExposureCost { object_type: result, name }]
 
   object_type = ObjectType { number: u32(@costs.size) }
   @costs.push(ExposureCost { object_type, name })
@@ -50,20 +104,43 @@ pub fn Collector.declare_type(edit self, take name: Text) -> ObjectType {
 pub inline fn Collector.allocate(edit self, object_type: ObjectType, slot_count: Size) -> Object
     fails HeapFull {
   require object_type.number < @costs.size
+  claim if fails { @differs_only_at(old self, none) }
+  claim if succeeds {
+    (old self).contents(result) is none
+      and @differs_only_at(old self, result)
+      and @contents(result) is some(made)
+      and made.type_number == object_type.number
+      and not made.is_exposed
+      and made.slots.size == slot_count
+      and every slot in made.slots { slot.is_nil() }
+  }
 
-  @space.allocate(object_type.number, slot_count)
+  object = @space.allocate(object_type.number, slot_count) catch full {
+    proof tracer.after_allocating(@tracer, old @space, @space)
+    fail full
+  }
+
+  proof tracer.after_allocating(@tracer, old @space, @space)
+  object
 }
 
 // Returns false once the object has been reclaimed, even if another now has its address.
-pub fn Collector.has(self, object: Object) -> Bool { @space.has(object) }
+pub fn Collector.has(self, object: Object) -> Bool {
+  claim result == (@contents(object) is not none)
+
+  @space.has(object)
+}
 
 // Whether the value is a link to an object that has been reclaimed.
 pub fn Collector.is_dangling(self, value: Value) -> Bool {
+  claim result == (value.to_object() is some(target) and not @has(target))
+
   value.to_object() is some(target) and not @space.has_target(target)
 }
 
 pub fn Collector.type_of(self, object: Object) -> ObjectType {
   require @has(object)
+  claim @contents(object) is some(found) and result.number == found.type_number
 
   ObjectType { number: layout.type_number(@space.memory.header(object.address)) }
 }
@@ -71,30 +148,58 @@ pub fn Collector.type_of(self, object: Object) -> ObjectType {
 // Whether young collections will keep the object without asking if it's reachable.
 pub fn Collector.is_old(self, object: Object) -> Bool {
   require @has(object)
+  claim result == @has_old(object)
 
   @space.marked.has(object.address)
 }
 
 pub fn Collector.is_exposed(self, object: Object) -> Bool {
   require @has(object)
+  claim @contents(object) is some(found) and result == found.is_exposed
 
   @space.exposed.has(object.address)
 }
 
 // Lends an object's slots for reading. Panics if it has been reclaimed.
-pub inline fn Collector.slots(self, object: Object) -> [Value] { @space.live_slots(object) }
+pub inline fn Collector.slots(self, object: Object) -> [Value] {
+  // This isn't a `require`, which would look up the object's page a second time.
+  claim @has(object)
+  claim @contents(object) is some(found) and result == found.slots
+
+  @space.live_slots(object)
+}
 
 // Stores a value in a slot, and reports the write. Panics if the object, or the one that the value
 // links to, has been reclaimed.
 pub inline fn Collector.write(edit self, object: Object, slot: Size, value: Value) {
+  claim (old self).has(object) and not (old self).is_dangling(value)
+  claim @has_stored(old self, object, slot, value)
+
   if value.to_object() is some(target) {
     @write_link(object, slot, target)
   } else {
     @space.store(object, slot, value)
+    proof tracer.after_writing(@tracer, old @space, @space, object.address)
   }
 }
 
+// Whether a change has stored the value in this slot, and changed nothing else.
+pub spec fn Collector.has_stored(
+  self,
+  before: Collector,
+  object: Object,
+  slot: Int,
+  value: Value,
+) -> Bool {
+  @differs_only_at(before, object)
+    and before.contents(object) is some(found)
+    and 0 <= slot < found.slots.size
+    and @contents(object) == Contents { ..found, slots: found.slots.with_item_at(slot, value) }
+}
+
 fn Collector.write_link(edit self, object: Object, slot: Size, target: Object) {
+  claim (old @space).is_alive(target) and @has_stored(old self, object, slot, Value.link(target))
+
   if not @space.has_target(target) { panic("the link's target was already reclaimed") }
 
   @tracer.write_link(edit @space, object, slot, target)
@@ -107,6 +212,19 @@ pub fn Collector.expose(edit self, object: Object) -> Exposed {
 
   claim result.object == object and @has(object) and @is_exposed(object)
   claim if (old self).is_old(object) { @tracer.rescans(object.address) }
+  claim @differs_only_at(old self, object)
+    and (old self).contents(object) is some(found)
+    and @contents(object) == Contents { ..found, is_exposed: true }
+
+  // Only its first exposure is counted, and that costs no scanning yet.
+  claim (old self).contents(object) is some(found)
+    and @costs.size == old @costs.size
+    and every number, cost in @costs {
+      before = (old @costs)[number]
+      cost.objects_exposed
+          == before.objects_exposed + Int(number == found.type_number and not found.is_exposed)
+        and cost == ExposureCost { ..before, objects_exposed: cost.objects_exposed }
+    }
 
   @tracer.record_exposure(edit @space, edit @costs, object.address)
   Exposed { object }
@@ -116,25 +234,75 @@ pub fn Collector.expose(edit self, object: Object) -> Exposed {
 pub fn Collector.raw_slots(self, exposed: Exposed) -> edit [Value] {
   require @has(exposed.object), @is_exposed(exposed.object)
 
-  @space.slots(exposed.object.address)
+  @space.slots(@address_to_lend(exposed))
+}
+
+inline fn Collector.address_to_lend(self, exposed: Exposed) -> u32 {
+  claim result == exposed.object.address
+  claim if @contents(exposed.object) is some(found) and found.is_exposed {
+    lends(@tracer, @space, result)
+  }
+
+  exposed.object.address
 }
 
 // Reclaims the young objects that can't be reached from the roots or from an old object.
 pub fn Collector.collect_young(edit self, roots: [Value]) -> Report {
+  // Nothing that the roots reach is lost or changed.
+  claim every object: Object {
+    if (old self).reaches(roots, object) { @contents(object) == (old self).contents(object) }
+  }
+
+  claim every object: Object {
+    @contents(object)
+      == if (old self).reaches_with_old(roots, object) { (old self).contents(object) } else { none }
+  }
+
+  claim every object: Object {
+    if (old self).has_old(object) { @has_old(object) }
+  }
+
+  claim @has_aged_survivors()
+  claim costs.has_charged(
+    @costs,
+    old @costs,
+    (old @space).memory,
+    tracer.rescanned(old @space, roots),
+  )
+
   @check_roots(roots)
   count_before = @object_count()
   words_scanned = @tracer.mark_young(edit @space, edit @costs, roots)
+  spec marked = @space
   @space.sweep_nursery()
+  proof tracer.after_sweeping(@tracer, marked, @space)
+  proof graph.reaches_more(marked.graph(), roots, (old @space).marked)
   Report { objects_reclaimed: count_before - @object_count(), words_scanned }
 }
 
 // Reclaims every object that can't be reached from the roots.
 pub fn Collector.collect_full(edit self, roots: [Value]) -> Report {
+  claim every object: Object {
+    @contents(object)
+      == if (old self).reaches(roots, object) { (old self).contents(object) } else { none }
+  }
+
+  claim @has_aged_survivors()
+
   @check_roots(roots)
   count_before = @object_count()
   words_scanned = @tracer.mark_all(edit @space, roots)
+  spec marked = @space
   @space.sweep_all()
+  proof tracer.after_sweeping(@tracer, marked, @space)
   Report { objects_reclaimed: count_before - @object_count(), words_scanned }
+}
+
+// Whether every protected object is old.
+pub spec fn Collector.has_aged_survivors(self) -> Bool {
+  every object: Object {
+    if @contents(object) is some(found) { found.is_exposed or @has_old(object) }
+  }
 }
 
 // This isn't a `require`, since no caller could prove it, and each would be warned about its loop.

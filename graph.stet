@@ -89,6 +89,13 @@ internal proof fn reaches_onward(graph: Graph, starts: Starts) {
   }
 }
 
+// Keeping more objects doesn't make any unreachable.
+internal proof fn reaches_more(graph: Graph, roots: [Value], kept: Bitmap) {
+  claim every address: Int {
+    if graph.reaches(from_roots(roots), address) { graph.reaches(Starts { roots, kept }, address) }
+  }
+}
+
 proof fn reaches_end(graph: Graph, starts: Starts, path: Path) {
   require graph.is_path(starts, path.addresses)
   claim graph.reaches(starts, path.addresses[path.addresses.size - 1])

@@ -128,6 +128,29 @@ internal spec fn Memory.differs_only_in_slots(self, before: Memory, address: Int
     and @at(address).slots.size == body.slots.size
 }
 
+// The same, in terms of the words that `slots` lends.
+internal spec fn Memory.has_only_new_words(self, before: Memory, address: Int) -> Bool {
+  page = address / page_cells
+  first = address % page_cells * cell_words + 1
+  end = first + before.at(address).slots.size
+  @small.size == before.small.size
+    and @large.size == before.large.size
+    and @has_small(page) == before.has_small(page)
+    and (every other in 0..@small.size {
+      other == page or identical(@small[other], before.small[other])
+    })
+    and (every other in 0..@large.size { other == page or @large[other] == before.large[other] })
+    and @page(page).size == before.page(page).size
+    and every at in 0..@page(page).size {
+      first <= at < end or @page(page)[at] == before.page(page)[at]
+    }
+}
+
+internal proof fn slots_are_its_own(before: Memory, after: Memory, address: Int) {
+  require before.at(address).cells > 0, after.has_only_new_words(before, address)
+  claim after.differs_only_in_slots(before, address)
+}
+
 internal fn Memory.new() -> Memory { Memory {} }
 
 internal fn Memory.page_count(self) -> Size { @small.size }

@@ -253,7 +253,8 @@ internal inline fn Space.store(edit self, object: Object, slot: Size, value: Val
   claim @is_valid() and @has_stored(old self, object, slot, value)
 
   @live_slots(object)[slot] = value
-  prove @memory.differs_only_in_slots(old @memory, object.address)
+  prove @has_only_new_words(old self, object.address)
+  proof memory.slots_are_its_own(old @memory, @memory, object.address)
   proof slots_are_apart(old self, self, object.address)
 }
 
@@ -458,8 +459,25 @@ simd fn Space.list_gaps(edit self, cursor: Size, page: Size) {
   proof bitmap.page_bits(@allocated, page)
   edit later = @cursors[cursor].later
   gaps.list(page, @gap_starts.page(page), @allocated.page(page), edit later)
-  prove every gap in later { (old self).is_free(gap.start, gap.end) }
+  spec listed = later
+  prove every gap in listed {
+    (old self).is_free(gap.start, gap.end) and gap.start / page_cells == page
+  }
+
   @start_filling(page, is_empty: later[0].cells() == page_cells)
+  prove @is_filling(page)
+  prove every other: Int {
+    every at: Int {
+      @held(other, at)
+        == if other == cursor and 0 <= at < listed.size {
+          listed[at]
+        } else {
+          (old self).held(other, at)
+        }
+    }
+  }
+
+  prove @cursors_agree()
 }
 
 fn Space.new_small_page(edit self) -> Gap {

@@ -19,6 +19,8 @@ internal type Tracer { dirty_cards: List<Card> = [], old_exposed: Rescans = Resc
 // Between collections, every link from a marked object to an unmarked one is either in a card
 // that's in dirty_cards, or in an exposed object that's in old_exposed.
 internal spec fn Tracer.is_valid(self, space: Space) -> Bool {
+  opaque
+
   space.protected_links_are_live() and @has_valid_lists(space) and every address: u32 {
     every slot: Size { @has_recorded(space, address, slot) }
   }

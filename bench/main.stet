@@ -1,7 +1,7 @@
 // Times the collector on a large heap, and checks what each collection leaves. Its argument is the
 // number of old objects.
 
-import generations { Collector, Object, ObjectType, Value }
+import generations { Collector, Exposed, Object, ObjectType, Value }
 import random
 
 const default_size = 10_000_000
@@ -59,11 +59,15 @@ fn Bench.time_young(edit self, title: Str) {
   Console.print("young collection, {title}: {collecting / rounds} (allocation: {nanos_each} ns)")
 }
 
+fn write_unreported(edit heap: Collector, access: Exposed, child: Value) {
+  heap.raw_slots(access)[2] = child
+}
+
 fn Bench.give_child(edit self, parent: Object) {
   child = Value.link(@heap.allocate(@node, 3))
   if @heap.is_exposed(parent) {
     access = @heap.expose(parent)
-    @heap.raw_slots(access)[2] = child
+    write_unreported(edit @heap, access, child)
   } else {
     @heap.write(parent, 2, child)
   }

@@ -4,6 +4,8 @@ part of space
 
 // Holds between collections.
 internal spec fn Space.is_valid(self) -> Bool {
+  opaque
+
   @is_consistent() and every page, is_in_nursery in @is_in_nursery {
     if is_in_nursery { includes(@nursery, page) }
   }
@@ -104,11 +106,13 @@ internal spec fn Space.can_be_marked(self) -> Bool {
 }
 
 // One of a cursor's later gaps, or at -1 the one that it's filling. Any other is empty.
-spec fn Space.held(self, cursor: Int, at: Int) -> Gap {
+spec fn Space.held(self, cursor: Int, at: Int) -> Gap { held_by(@cursors, cursor, at) }
+
+spec fn held_by(cursors: [Cursor], cursor: Int, at: Int) -> Gap {
   opaque
 
-  if cursor < 0 or cursor >= @cursors.size { return Gap {} }
-  if at == -1 { @cursors[cursor].gap } else { @cursors[cursor].later.get(at) else Gap {} }
+  if cursor < 0 or cursor >= cursors.size { return Gap {} }
+  if at == -1 { cursors[cursor].gap } else { cursors[cursor].later.get(at) else Gap {} }
 }
 
 // Whether these cells are in one page, and overlap no object, and no gap starts after the first.
@@ -343,12 +347,18 @@ proof fn sweep_is_consistent(before: Space, after: Space, page: Int) {
   prove after.objects_are_apart()
 }
 
+internal spec fn Space.has_only_new_words(self, before: Space, address: Int) -> Bool {
+  identical(self, Space { ..before, memory: @memory })
+    and @memory.has_only_new_words(before.memory, address)
+}
+
 // No other object, and no gap, shares an object's slots.
 internal proof fn slots_are_apart(before: Space, space: Space, address: Int) {
   require before.is_valid(), before.has_object_at(address)
-  require identical(space, Space { ..before, memory: space.memory }),
-    space.memory.differs_only_in_slots(before.memory, address)
+  require space.has_only_new_words(before, address)
   claim space.is_valid() and space.differs_only_in_slots(before, address)
+
+  memory.slots_are_its_own(before.memory, space.memory, address)
 }
 
 internal proof fn stays_consistent(before: Space, space: Space) {

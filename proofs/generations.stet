@@ -1,0 +1,26 @@
+// Why an extension may store anything in the slots that raw_slots lends.
+//
+// A function that lends a place can't have proof steps. So address_to_lend claims `lends`, and the
+// prover then applies the lemma wherever the place is written.
+
+part of generations
+
+spec fn lends(tracer_before: Tracer, before: Space, address: u32) -> Bool {
+  opaque
+
+  before.is_valid()
+    and tracer_before.is_valid(before)
+    and before.has_object_at(address)
+    and before.exposed.holds(address)
+}
+
+proof fn any_write_is_safe(lists: Tracer, before: Space, address: u32, after: Space) {
+  about lends(lists, before, address), after.is_valid()
+
+  require lends(lists, before, address), after.has_only_new_words(before, address)
+
+  claim after.is_valid() and lists.is_valid(after)
+
+  space.slots_are_apart(before, after, address)
+  tracer.after_writing(lists, before, after, address)
+}
