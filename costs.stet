@@ -86,10 +86,23 @@ internal fn ExposureCost.charge(edit self, rescans: Size, words: Size) {
   @words_rescanned += words
 }
 
-// A tie goes to the type that was declared first.
+// Whether the ranking has each type that has had an exposure, once, with the most words first. A
+// tie goes to the type that was declared first.
+internal spec fn is_ranking(ranking: [ExposureCost], costs: [ExposureCost]) -> Bool {
+  is_permutation(ranking, costs.filter(cost => cost.objects_exposed > 0))
+    and every second in 0..ranking.size {
+      every first in 0..second { ranking[first].outranks(ranking[second]) }
+    }
+}
+
+spec fn ExposureCost.outranks(self, other: ExposureCost) -> Bool {
+  @words_rescanned > other.words_rescanned
+    or @words_rescanned == other.words_rescanned and @object_type.number < other.object_type.number
+}
+
 internal fn ranked(costs: [ExposureCost]) -> List<ExposureCost> {
-  claim is_permutation(result, costs.filter(cost => cost.objects_exposed > 0))
-  claim every at in 1..result.size { result[at - 1].words_rescanned >= result[at].words_rescanned }
+  proved require every number, cost in costs { cost.object_type.number == number }
+  claim is_ranking(result, costs)
 
   costs.filter(cost => cost.objects_exposed > 0).sorted_by(cost => -cost.words_rescanned)
 }

@@ -42,6 +42,10 @@ pub type Collector {
   claim @tracer.is_valid(@space)
   claim @costs.size <= layout.max_types
     and every number, cost in @costs { cost.object_type.number == number }
+  // Nothing else adds to a type's totals, or takes from them.
+  claim every method except [declare_type, expose, collect_young, raw_slots] {
+    @costs == old @costs
+  }
 
 // What a caller can learn about an object, apart from its age.
 pub spec data Contents { slots: List<Value>, type_number: Int, is_exposed: Bool }
@@ -313,7 +317,11 @@ fn Collector.check_roots(self, roots: [Value]) {
 }
 
 // Ranks the types that have had an object exposed, with the most words rescanned first.
-pub fn Collector.exposure_costs(self) -> List<ExposureCost> { costs.ranked(@costs) }
+pub fn Collector.exposure_costs(self) -> List<ExposureCost> {
+  claim costs.is_ranking(result, @costs)
+
+  costs.ranked(@costs)
+}
 
 // Counts the objects that haven't been reclaimed, whether or not they're reachable.
 pub fn Collector.object_count(self) -> Size { @space.object_count }
