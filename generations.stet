@@ -266,7 +266,7 @@ pub fn Collector.collect_young(edit self, roots: [Value]) -> Report {
     if (old self).has_old(object) { @has_old(object) }
   }
 
-  claim @has_aged_survivors()
+  claim @has_kept_targets(old self, roots) and @has_aged_survivors()
   claim costs.has_charged(
     @costs,
     old @costs,
@@ -280,6 +280,7 @@ pub fn Collector.collect_young(edit self, roots: [Value]) -> Report {
   spec marked = @space
   @space.sweep_nursery()
   proof tracer.after_sweeping(@tracer, marked, @space)
+  proof keeps_targets(old self, self, Starts { roots, kept: (old @space).marked })
   proof graph.reaches_more(marked.graph(), roots, (old @space).marked)
   Report { objects_reclaimed: count_before - @object_count(), words_scanned }
 }
@@ -291,7 +292,7 @@ pub fn Collector.collect_full(edit self, roots: [Value]) -> Report {
       == if (old self).reaches(roots, object) { (old self).contents(object) } else { none }
   }
 
-  claim @has_aged_survivors()
+  claim @has_kept_targets(old self, roots) and @has_aged_survivors()
 
   @check_roots(roots)
   count_before = @object_count()
@@ -299,7 +300,20 @@ pub fn Collector.collect_full(edit self, roots: [Value]) -> Report {
   spec marked = @space
   @space.sweep_all()
   proof tracer.after_sweeping(@tracer, marked, @space)
+  proof keeps_targets(old self, self, graph.from_roots(roots))
   Report { objects_reclaimed: count_before - @object_count(), words_scanned }
+}
+
+// Whether a collection has made no root, and no survivor's link, dangle. This says what must never
+// happen without relying on how `reaches` is defined.
+pub spec fn Collector.has_kept_targets(self, before: Collector, roots: [Value]) -> Bool {
+  every target: Object {
+    if before.contents(target) is not none and @contents(target) is none {
+      not roots.has(Value.link(target)) and every holder: Object {
+        if @contents(holder) is some(found) { not found.slots.has(Value.link(target)) }
+      }
+    }
+  }
 }
 
 // Whether every protected object is old.

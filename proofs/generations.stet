@@ -1,10 +1,9 @@
-// Why an extension may store anything in the slots that raw_slots lends.
-//
-// A function that lends a place can't have proof steps. So address_to_lend claims `lends`, and the
-// prover then applies the lemma wherever the place is written.
+// Why an extension may store anything in its object's slots, and no collection makes a link dangle.
 
 part of generations
 
+// A function that lends a place can't have proof steps. So address_to_lend claims this, and the
+// prover then applies any_write_is_safe wherever the place is written.
 spec fn lends(tracer_before: Tracer, before: Space, address: u32) -> Bool {
   opaque
 
@@ -23,4 +22,22 @@ proof fn any_write_is_safe(lists: Tracer, before: Space, address: u32, after: Sp
 
   space.slots_are_apart(before, after, address)
   tracer.after_writing(lists, before, after, address)
+}
+
+proof fn keeps_targets(before: Collector, after: Collector, starts: Starts) {
+  objects = before.space.graph()
+
+  require every object: Object {
+    after.contents(object)
+      == if objects.reaches(starts, object.address) { before.contents(object) } else { none }
+  }
+
+  claim after.has_kept_targets(before, starts.roots)
+
+  graph.reaches_starts(objects, starts)
+  graph.reaches_onward(objects, starts)
+  prove every target: Object {
+    link = Value.link(target)
+    link.address() == target.address and objects.is_live(link) == before.space.is_alive(target)
+  }
 }
