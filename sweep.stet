@@ -44,7 +44,7 @@ internal inline fn sweep_groups(
 
   claim result.has_young == any cell: Int { is_set(allocated, cell) and not is_set(marked, cell) }
 
-  var reached = [u64(0); groups_per_page], objects_freed = 0, young: u64 = 0
+  var reached = [u64(0); groups_per_page], objects_freed = 0
   for at in 0..groups_per_page {
     invariant every done in 0..at {
       reached[done] == marked[done] | (old queued)[done]
@@ -56,11 +56,8 @@ internal inline fn sweep_groups(
       exposed[later] == (old exposed)[later] and queued[later] == (old queued)[later]
     }
 
-    invariant (young == 0) == every done in 0..at { reached[done] & ~marked[done] == 0 }
-
     reached[at] = marked[at] | queued[at]
     objects_freed += (allocated[at] & ~reached[at]).count_ones()
-    young |= reached[at] & ~marked[at]
     exposed[at] &= reached[at]
     queued[at] = 0
   }
@@ -77,5 +74,5 @@ internal inline fn sweep_groups(
 
   free_cells = gaps.widen(edit gap_starts, allocated, reached)
   allocated.copy_from(reached)
-  Swept { objects_freed, free_cells, has_young: young != 0 }
+  Swept { objects_freed, free_cells, has_young: reached[..] != marked }
 }
