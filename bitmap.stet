@@ -142,12 +142,6 @@ internal inline fn Bitmap.list(
   }
 
   for at, bits in @groups[first_group..end_group] {
-    invariant every address: u32 {
-      addresses.count_of(address)
-        == (old addresses).count_of(address)
-          + Int(first_group <= address / group_size < first_group + at and @holds(address))
-    }
-
     list_group(first_group + at, bits, edit addresses)
   }
 }
@@ -161,7 +155,6 @@ internal inline fn list_group(number: Size, bits: u64, edit addresses: List<u32>
   var rest = bits
   spec var from = 0
   while rest != 0 {
-    invariant 0 <= from <= group_size
     invariant every bit in 0..group_size {
       has_bit(rest, bit) == (bit >= from and has_bit(bits, bit))
     }

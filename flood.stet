@@ -101,7 +101,6 @@ internal fn mark_from(
 
   var level = Bitmap.new(space.memory.page_count()), level_size = objects.size
   for at, address in take objects {
-    invariant level.groups.size == space.marked.groups.size
     invariant every other: Int {
       level.holds(other) == any listed in (old objects)[..at] { listed == other }
     }
@@ -112,8 +111,7 @@ internal fn mark_from(
   spec first = level
   var workers = List.filled(worker_count, Worker {}), remaining = List<u32>()
   while is_worthwhile(space, level_size) {
-    invariant space.can_be_marked() and has_marked_reachable(space, old space.marked, starts)
-    invariant workers.size == worker_count and level.groups.size == space.marked.groups.size
+    // The workers' bitmaps are never cleared, which is safe since all that's in them is marked.
     invariant every worker in workers { worker.reached.is_within(space.marked) }
     invariant is_under_way(space, old space.marked, first, level, remaining)
 
@@ -161,10 +159,6 @@ inline fn mark_level(
       workers[done].has_scanned((old workers)[done], space.memory, level, done)
     }
 
-    invariant every later in number..workers.size {
-      identical(workers[later], (old workers)[later])
-    }
-
     worker.scan(space, level, number)
   })
 
@@ -192,7 +186,6 @@ simd fn Worker.scan(edit self, space: Space, level: Bitmap, number: Size) {
   claim @has_scanned(old self, space.memory, level, number)
 
   @reached.groups.grow_to(level.groups.size, 0)
-  prove every address: Int { @reached.holds(address) == (old @reached).holds(address) }
   var objects = List<u32>()
   for first in number * stripe_groups..level.groups.size by worker_count * stripe_groups {
     invariant @has_scanned_below(old self, space.memory, level, number, first * group_size)
@@ -211,13 +204,6 @@ simd fn Worker.scan(edit self, space: Space, level: Bitmap, number: Size) {
     }
 
     @scan_objects(space.memory, objects)
-    prove @has_scanned_below(
-      old self,
-      space.memory,
-      level,
-      number,
-      (first + worker_count * stripe_groups) * group_size,
-    )
   }
 }
 
@@ -231,7 +217,6 @@ inline fn Worker.scan_objects(edit self, memory: Memory, objects: [u32]) {
 
   var reader = scanner.Reader.new(memory, objects)
   while reader.done < objects.size {
-    invariant reader.done <= objects.size
     invariant every target: Int {
       @reached.holds(target)
         == ((old @reached).holds(target) or any address in objects[..reader.done] {
@@ -252,14 +237,7 @@ inline fn Worker.add_targets(edit self, links: [Value]) {
       == ((old @reached).holds(target) or any link in links { link.address() == target })
   }
 
-  for at, link in links {
-    invariant every target: Int {
-      @reached.holds(target)
-        == ((old @reached).holds(target) or any done in links[..at] { done.address() == target })
-    }
-
-    @reached.add(link.address())
-  }
+  for link in links { @reached.add(link.address()) }
 }
 
 // Counts the objects that a stripe has in the next level, and lists the large or exposed ones that
@@ -369,11 +347,6 @@ simd fn set_aside(memory: Memory, exposed: Bitmap, number: Size, edit found: [u6
 
   var stripe = Stripe {}
   for at, edit bits in found {
-    invariant every done in 0..at {
-      found[done] == (old found)[done] & ~special_bits(memory, exposed, first + done)
-    }
-
-    invariant every later in at..found.size { found[later] == (old found)[later] }
     invariant every address: u32 {
       group = address / group_size
       stripe.set_aside.count_of(address) == Int(

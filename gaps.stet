@@ -97,7 +97,6 @@ internal inline fn widen(edit gap_starts: [u64], allocated: [u64], reached: [u64
       is_set(gap_starts, cell) == starts_gap(reached, allocated, before, cell)
     }
 
-    invariant free_cells <= at * group_size
     invariant if free_cells == at * group_size {
       every cell in 0..at * group_size { not is_set(reached, cell) }
     }
@@ -154,8 +153,6 @@ inline fn Walk.new(page: Size, gap_starts: [u64], allocated: [u64]) -> Walk {
 
   var firsts = [u64(0); groups_per_page], lasts = [u64(0); groups_per_page], continues: u64 = 0
   for at in 0..groups_per_page {
-    invariant continues == u64(follows(gap_starts, allocated, gap_starts, at * group_size - 1))
-    invariant every group in 0..at { firsts[group] == gap_starts[group] }
     invariant every cell in 0..at * group_size {
       is_set(lasts, cell) == ends_gap(gap_starts, allocated, cell)
     }
@@ -216,20 +213,7 @@ internal inline fn list(page: Size, gap_starts: [u64], allocated: [u64], edit ga
 
   var walk = Walk.new(page, gap_starts, allocated)
   while walk.next() is some(gap) {
-    invariant walk.is_valid(page) and walk.gap_starts == gap_starts and walk.allocated == allocated
     invariant every listed in gaps { listed.start >= page * page_cells + walk.limit }
-    invariant every listed in gaps {
-      is_gap(
-        gap_starts,
-        allocated,
-        listed.start - page * page_cells,
-        listed.end - page * page_cells,
-      )
-    }
-
-    invariant every second in 0..gaps.size {
-      every first in 0..second { gaps[second].end <= gaps[first].start }
-    }
 
     gaps.push(gap)
   }
@@ -242,12 +226,7 @@ internal inline fn largest(gap_starts: [u64], allocated: [u64]) -> Size {
   claim if result == page_cells { is_gap(gap_starts, allocated, 0, page_cells) }
 
   var cells = 0, walk = Walk.new(0, gap_starts, allocated)
-  while walk.next() is some(gap) {
-    invariant walk.is_valid(0) and walk.gap_starts == gap_starts and walk.allocated == allocated
-    invariant if cells == page_cells { is_gap(gap_starts, allocated, 0, page_cells) }
-
-    cells = max(cells, gap.cells())
-  }
+  while walk.next() is some(gap) { cells = max(cells, gap.cells()) }
 
   cells
 }

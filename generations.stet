@@ -124,6 +124,7 @@ pub inline fn Collector.allocate(edit self, object_type: ObjectType, slot_count:
     fail full
   }
 
+  // A new object has no links, so there's nothing for the tracer to record.
   proof tracer.after_allocating(@tracer, old @space, @space)
   object
 }
@@ -281,6 +282,8 @@ pub fn Collector.collect_young(edit self, roots: [Value]) -> Report {
   @space.sweep_nursery()
   proof tracer.after_sweeping(@tracer, marked, @space)
   proof keeps_targets(old self, self, Starts { roots, kept: (old @space).marked })
+
+  // Starting from the old objects too can only keep more than the roots would.
   proof graph.reaches_more(marked.graph(), roots, (old @space).marked)
   Report { objects_reclaimed: count_before - @object_count(), words_scanned }
 }

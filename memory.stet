@@ -227,7 +227,6 @@ internal inline fn Memory.set_header(edit self, address: u32, header: Value) {
   claim @has_same_pages(old self) and @differs_only_in(old self, address, address + cells)
   claim @at(address).is_new(header, layout.slot_count(header))
 
-  prove @is_blank(address)
   prove every word in 0..cells * cell_words {
     @page(address / page_cells)[first_word(address) + word].is_nil()
   } by {

@@ -65,13 +65,7 @@ internal fn scan(space: Space, objects: [u32], cards: [Card]) -> List<Findings> 
   }
 
   if objects.size <= objects_per_part and cards.size <= cards_per_part {
-    parts: List<Findings> = [scan_cards(space, cards), scan_objects(space, objects)]
-    prove every value: Value {
-      (any found in parts { found.links.has(value) })
-        == (parts[0].links.has(value) or parts[1].links.has(value))
-    }
-
-    return parts
+    return [scan_cards(space, cards), scan_objects(space, objects)]
   }
 
   card_parts = cards.size.ceil_div(cards_per_part)
@@ -80,7 +74,6 @@ internal fn scan(space: Space, objects: [u32], cards: [Card]) -> List<Findings> 
     part => scan_part(space, objects, cards, part),
   )
 
-  prove every part, found in parts { has_links_of_part(space, objects, cards, part, found.links) }
   proof parts_cover_all(space, objects, cards, parts)
   parts
 }
@@ -107,7 +100,6 @@ simd fn scan_objects(space: Space, objects: [u32]) -> Findings {
 
   var links = List<Value>(), reader = Reader.new(space.memory, objects)
   while reader.done < objects.size {
-    invariant reader.done <= objects.size
     invariant every value: Value {
       links.has(value)
         == (is_sought(space, value) and objects_hold(space.memory, objects[..reader.done], value))
@@ -128,11 +120,6 @@ simd fn scan_cards(space: Space, cards: [Card]) -> Findings {
 
   var found = Findings {}, batch = [Value.nil(); batch_size]
   for at, card in cards {
-    invariant every value: Value {
-      found.links.has(value)
-        == (is_sought(space, value) and cards_hold(space.memory, cards[..at], value))
-    }
-
     if cards.get(at + 1) is some(next) {
       upcoming = space.slots_in(next)
       for slot in 0..upcoming.size by line_words { upcoming.prefetch(slot) }
@@ -174,7 +161,6 @@ internal inline fn Reader.read_links(edit self, memory: Memory, objects: [u32]) 
 
   var size = 0, at = @done
   while at < objects.size and size <= batch_size - max_small_words {
-    invariant @done <= at <= objects.size and 0 <= size <= batch_size
     invariant every value: Value {
       @slots[..size].has(value) == objects_hold(memory, objects[@done..at], value)
     }
@@ -251,12 +237,7 @@ simd fn copy_links(values: [Value], edit links: [Value]) -> Size {
     at += 64
   }
 
-  for done, item in values[at..] {
-    invariant 0 <= count <= links.size
-    invariant every value: Value {
-      links[..count].has(value) == (value.is_link() and values[..at + done].has(value))
-    }
-
+  for item in values[at..] {
     links[count] = item
     count += Int(item.is_link())
   }
@@ -286,7 +267,6 @@ inline fn move_to_front(edit links: [Value], keep: fn(Value) -> Bool) -> Size {
 
   var count = 0
   for at in 0..links.size {
-    invariant 0 <= count <= at
     invariant every link: Value {
       links[..count].has(link) == ((old links)[..at].has(link) and keep(link))
     }

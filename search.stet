@@ -95,7 +95,6 @@ fn Worklist.add_cards(edit self, address: u32, slot_count: Size) {
   }
 
   for index in 0..slot_count.ceil_div(card_slots) {
-    invariant (old @cards).is_prefix_of(@cards)
     invariant every card: Card {
       @cards.has(card) == ((old @cards).has(card) or card.address == address and card.index < index)
     }
@@ -162,11 +161,7 @@ inline fn add_links(slots: [Value], edit links: List<Value>) -> Size {
     links.has(value) == ((old links).has(value) or value.is_link() and slots.has(value))
   }
 
-  for at, slot in slots {
-    invariant every value: Value {
-      links.has(value) == ((old links).has(value) or value.is_link() and slots[..at].has(value))
-    }
-
+  for slot in slots {
     if slot.is_link() { links.push(slot) }
   }
 
@@ -273,7 +268,6 @@ internal fn Search.rescan(edit self, edit space: Space, exposed: Worklist) {
   }
 
   parts = scanner.scan(space, exposed.objects, exposed.cards)
-  prove every found in parts { space.graph().reaches_all(@starts, found.links) }
   for at, found in parts {
     invariant @continues(space, old self, old space)
     invariant every done in parts[..at] { has_reached_all(space, done.links) }
@@ -305,11 +299,7 @@ internal fn Search.finish(edit self, edit space: Space, roots: [Value]) {
   while not @exposed.is_empty() or not @protected.is_empty() {
     invariant @continues(space, old self, old space) and has_reached_all(space, roots)
 
-    while not @exposed.is_empty() {
-      invariant @continues(space, old self, old space) and has_reached_all(space, roots)
-
-      @scan_exposed(edit space, edit links)
-    }
+    while not @exposed.is_empty() { @scan_exposed(edit space, edit links) }
 
     if flood.is_worth_starting(
       space,
@@ -366,13 +356,9 @@ fn Search.flood(edit self, edit space: Space) {
   proved require @is_valid(space)
   claim @continues(space, old self, old space)
 
-  prove every address in @protected.objects { @protected.has_part_of(address) }
   outcome = flood.mark_from(edit space, @protected.objects.take(), @starts)
   @words_scanned += outcome.words_scanned
   spec flooded = self
-  prove every address: u32 {
-    if @protected.has_part_of(address) { (old self).protected.has_part_of(address) }
-  }
 
   for at, address in outcome.remaining {
     invariant @has_added(flooded, space, outcome.remaining[..at])
@@ -392,10 +378,7 @@ inline fn Search.follow_protected(edit self, edit space: Space, links: [Value]) 
   claim @continues(space, old self, old space)
   claim every link in links { space.marked.holds(link.address()) }
 
-  for at, link in links {
-    invariant @continues(space, old self, old space)
-    invariant every done in links[..at] { space.marked.holds(done.address()) }
-
+  for link in links {
     if not space.marked.has(link.address()) { @mark(edit space, link.address()) }
   }
 }

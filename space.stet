@@ -253,8 +253,6 @@ internal inline fn Space.store(edit self, object: Object, slot: Size, value: Val
   claim @is_valid() and @has_stored(old self, object, slot, value)
 
   @live_slots(object)[slot] = value
-  prove @has_only_new_words(old self, object.address)
-  proof memory.slots_are_its_own(old @memory, @memory, object.address)
   proof slots_are_apart(old self, self, object.address)
 }
 
@@ -357,8 +355,6 @@ inline fn Space.take_cells(edit self, cursor: Size, cells: Size) -> u32 {
 
   spec gap = @cursors[cursor].gap
   prove @held(cursor, -1) == gap
-  prove gap.start / page_cells == (gap.end - 1) / page_cells
-  prove every cell in gap.start..gap.end { cell / page_cells == gap.start / page_cells }
   address = @cursors[cursor].gap.take_cells(cells)
   prove (address + cells - 1) / page_cells == gap.start / page_cells
   address
@@ -385,8 +381,6 @@ fn Space.advance(edit self, cursor: Size, cells: Size) {
     invariant @is_valid() and @has_same_objects(old self)
 
     while @take_later(cursor) is some(gap) {
-      invariant @is_valid() and @has_same_objects(old self)
-
       if gap.cells() < cells { continue }
 
       if @cursors[cursor].later.last() is some(next) { @memory.prefetch(u32(next.start)) }
@@ -465,7 +459,6 @@ simd fn Space.list_gaps(edit self, cursor: Size, page: Size) {
   }
 
   @start_filling(page, is_empty: later[0].cells() == page_cells)
-  prove @is_filling(page)
   prove every other: Int {
     every at: Int {
       @held(other, at)
@@ -476,8 +469,6 @@ simd fn Space.list_gaps(edit self, cursor: Size, page: Size) {
         }
     }
   }
-
-  prove @cursors_agree()
 }
 
 fn Space.new_small_page(edit self) -> Gap {
@@ -565,9 +556,6 @@ internal fn Space.sweep_all(edit self) {
     invariant @memory.page_count() == before.memory.page_count() and @has_no_new_cards(before)
     invariant every other in @vacant_pages { other >= page }
     invariant every other in @nursery { other >= page }
-    invariant every other: Int {
-      if other >= page and @is_nursery(other) { includes(@nursery, other) }
-    }
 
     invariant every address: Int {
       if address / page_cells >= page {
@@ -601,7 +589,6 @@ internal fn Space.sweep_nursery(edit self) {
   pages = @nursery.take()
   for at, page in pages {
     invariant @is_consistent() and @has_no_cursor()
-    invariant @memory.page_count() == before.memory.page_count() and @has_no_new_cards(before)
     invariant every later in at..pages.size {
       not includes(@vacant_pages, pages[later]) and not includes(@nursery, pages[later])
     }
@@ -619,7 +606,6 @@ internal fn Space.sweep_nursery(edit self) {
     }
 
     if pages.get(at + 2) is some(later) { @prefetch_bitmaps(later) }
-    prove not includes(pages[at + 1..], page)
     @sweep_page(page)
   }
 }
@@ -679,7 +665,6 @@ simd fn Space.sweep_page(edit self, page: Size) {
 
   @open_pages.remove(page)
   spec before = self
-  prove before.is_consistent()
   (free_cells, has_young) = @free_unreached(page)
   proof sweep_is_consistent(before, self, page)
   @set_nursery(page, has_young)
@@ -693,11 +678,8 @@ inline fn Space.free_unreached(edit self, page: Size) -> (Size, Bool) {
   claim if result.0 == page_cells { @is_empty(page) }
   claim if result.1 { not @is_empty(page) } else { @is_all_old(page) }
 
-  proof bitmap.page_bits(@allocated, page)
   proof bitmap.page_bits(@marked, page)
-  proof bitmap.page_bits(@exposed, page)
   proof bitmap.page_bits(@queued, page)
-  proof bitmap.page_bits(@gap_starts, page)
   swept = sweep.sweep_groups(
     edit @allocated.page(page),
     @marked.page(page),
@@ -712,9 +694,6 @@ inline fn Space.free_unreached(edit self, page: Size) -> (Size, Bool) {
   proof bitmap.page_changed(old @queued, @queued, page)
   proof bitmap.page_changed(old @gap_starts, @gap_starts, page)
   proof bitmap.page_bits(@allocated, page)
-  proof bitmap.page_bits(@exposed, page)
-  proof bitmap.page_bits(@queued, page)
-  proof bitmap.page_bits(@gap_starts, page)
   proof page_is_swept(old self, self, page)
   proof gaps_are_widened(old self, self, page)
   (swept.free_cells, swept.has_young)
@@ -758,7 +737,6 @@ inline fn Space.offer_gaps(edit self, page: Size, free_cells: Size) {
   is_wanted = free_cells >= (if @memory.page_count() == @max_pages { 1 } else { min_free_cells })
   if not is_wanted and free_cells < min_gap_cells { return }
 
-  proof bitmap.page_bits(@gap_starts, page)
   proof bitmap.page_bits(@allocated, page)
   largest_gap = gaps.largest(@gap_starts.page(page), @allocated.page(page))
   if is_wanted or largest_gap >= min_gap_cells { @open_pages.add(page, largest_gap) }

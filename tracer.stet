@@ -232,11 +232,9 @@ internal fn Tracer.mark_all(edit self, edit space: Space, roots: [Value]) -> Siz
 
   // Everything is scanned here, so exposure costs nothing extra.
   var search = Search.new(proof_only(graph.from_roots(roots)))
-  spec first_space = space
   proof searches.begins_well(search, space, [])
   search.finish(edit space, roots)
   proof searches.has_reached_exactly(search, space)
-  proof spaces.stays_consistent(first_space, space)
   @old_exposed = Rescans.new(search.exposed_marked)
   search.words_scanned
 }
@@ -248,7 +246,6 @@ fn Tracer.take_dirty_cards(edit self, edit space: Space) -> List<Card> {
   claim every address: Int { not space.queued.holds(address) }
 
   for at, card in @dirty_cards {
-    invariant space.is_valid()
     invariant every other: Card {
       if space.has_dirty(other) { @dirty_cards[at..].has(other) }
     }

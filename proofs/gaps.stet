@@ -38,32 +38,6 @@ proof fn carries_follow(
   claim every bit in 0..group_size {
     has_bit(cells, bit) == follows(chosen, allocated, gap_starts, at * group_size + bit)
   }
-
-  prove every bit in 0..group_size {
-    has_bit(cells, bit)
-      == (has_bit(chosen[at], bit)
-        or not has_bit(allocated[at], bit)
-          and not has_bit(gap_starts[at], bit)
-          and (if bit == 0 { continues == 1 } else { has_bit(cells, bit - 1) }))
-  }
-
-  prove every bit in 0..group_size {
-    has_bit(cells, bit) == follows(chosen, allocated, gap_starts, at * group_size + bit)
-  }
-}
-
-// Only a start ends a run of cells that follow a chosen one.
-proof fn run_ends(chosen: [u64], allocated: [u64], gap_starts: [u64], first: Int, last: Int) {
-  require first <= last
-  require follows(chosen, allocated, gap_starts, first),
-    not follows(chosen, allocated, gap_starts, last)
-  decreases last - first
-  claim any cell in first + 1..last + 1 {
-    not is_set(chosen, cell) and (is_set(allocated, cell) or is_set(gap_starts, cell))
-  }
-
-  if follows(chosen, allocated, gap_starts, last - 1) { return }
-  run_ends(chosen, allocated, gap_starts, first, last - 1)
 }
 
 // Only a chosen start begins one.
@@ -90,8 +64,6 @@ proof fn widened(reached: [u64], allocated: [u64], before: [u64], after: [u64]) 
         any cell in survivor + 1..gap + 1 { is_set(allocated, cell) or is_set(before, cell) }
       }
     }
-  } by {
-    run_ends(reached, allocated, before, survivor, gap)
   }
 
   claim are_separate(after, reached)
@@ -99,8 +71,6 @@ proof fn widened(reached: [u64], allocated: [u64], before: [u64], after: [u64]) 
     if is_set(after, gap) {
       any cell in 0..gap { is_set(reached, cell) }
     }
-  } by {
-    run_begins(reached, allocated, before, -1, gap - 1)
   }
 
   prove every first: Int {
@@ -131,9 +101,6 @@ proof fn last_gap(gap_starts: [u64], allocated: [u64], limit: Int, start: Int, l
     prove every cell in start..limit {
       follows(gap_starts, allocated, gap_starts, cell) and not is_set(allocated, cell)
     }
-
-    prove follows(gap_starts, allocated, gap_starts, limit - 1)
-    prove not ends_gap(gap_starts, allocated, limit - 1)
   }
 
   prove every cell in start + 1..last + 1 { not is_set(allocated, cell) } by {

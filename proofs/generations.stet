@@ -36,8 +36,4 @@ proof fn keeps_targets(before: Collector, after: Collector, starts: Starts) {
 
   graph.reaches_starts(objects, starts)
   graph.reaches_onward(objects, starts)
-  prove every target: Object {
-    link = Value.link(target)
-    link.address() == target.address and objects.is_live(link) == before.space.is_alive(target)
-  }
 }

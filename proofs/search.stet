@@ -94,12 +94,7 @@ proof fn has_reached_step(search: Search, space: Space, path: [Int], at: Int) {
   require space.graph().is_path(search.starts, path), 0 <= at < path.size
   claim space.has_reached(path[at])
 
-  if at > 0 {
-    has_reached_step(search, space, path, at - 1)
-    prove every value in space.graph().slots(path[at - 1]) {
-      not is_loose(space, path[at - 1], value)
-    }
-  }
+  if at > 0 { has_reached_step(search, space, path, at - 1) }
 }
 
 // A new search misses only the links that aren't in its dirty cards.
@@ -143,8 +138,6 @@ proof fn is_safe_to_scan(search: Search, space: Space, list: Worklist) {
   }
 
   graph.reaches_onward(space.graph(), search.starts)
-  prove every address in list.objects { list.has_part_of(address) }
-  prove every card in list.cards { list.has_part_of(card.address) }
 }
 
 // Whether the search has put these newly marked objects in its lists.
@@ -224,11 +217,6 @@ proof fn flood_is_valid(
 ) {
   require has_flooded(before, space_before, flooded, search, space, remaining)
   claim search.is_valid(space)
-
-  prove every address in before.protected.objects { before.protected.has_part_of(address) }
-  prove every address: u32 {
-    if flooded.protected.has_part_of(address) { before.protected.has_part_of(address) }
-  }
 
   prove every address: u32 {
     if space.exposed.holds(address) {

@@ -314,10 +314,6 @@ proof fn page_is_swept(before: Space, after: Space, page: Int) {
   } by {
     bitmap.page_bit(after.allocated, page, address)
     bitmap.page_bit(before.marked, page, address)
-    bitmap.page_bit(after.exposed, page, address)
-    bitmap.page_bit(after.queued, page, address)
-    bitmap.page_bit(before.exposed, page, address)
-    bitmap.page_bit(before.queued, page, address)
   }
 }
 

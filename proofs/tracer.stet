@@ -37,8 +37,6 @@ internal proof fn after_sweeping(tracer: Tracer, before: Space, space: Space) {
           and space.graph().is_live(value)
       }
     }
-  } by {
-    prove not searches.is_loose(before, address, value)
   }
 }
 
@@ -62,8 +60,6 @@ internal proof fn after_allocating(tracer: Tracer, before: Space, space: Space) 
 
   prove every address: u32 {
     every slot: Size { tracer.has_recorded(space, address, slot) }
-  } by {
-    prove tracer.has_recorded(before, address, slot)
   }
 }
 
@@ -82,9 +78,6 @@ internal proof fn after_writing(tracer: Tracer, before: Space, space: Space, add
   }
 
   rescans.stays_valid(tracer.old_exposed, before.memory, space.memory)
-  prove every value: Value {
-    space.graph().is_live(value) == before.graph().is_live(value)
-  }
 
   prove every other: u32 {
     every slot: Size { other == address or tracer.has_recorded(space, other, slot) }
@@ -184,14 +177,6 @@ proof fn charges_add_up(space: Space, roots: [Value], listed: [u32], reached: [u
   }
 
   graph.reaches_starts(space.graph(), starts)
-  prove every address: u32 {
-    rescanned(space, roots).count_of(address) == Int(is_rescanned(space, roots, address))
-  }
-
-  prove every address: u32 {
-    young.count_of(address)
-      == if has_survived(space, address) { reached.count_of(address) } else { 0 }
-  }
 
   totals.order_is_ignored(space.memory, rescanned(space, roots), listed + young)
 }
