@@ -80,3 +80,31 @@ test "a survivor doesn't keep the free cells that followed it" {
   space.sweep_nursery()
   expect space.allocate(0, 1).address == page_cells - 1
 }
+
+test "a page is refilled if a quarter of it is free, or 64 cells in one gap, and not otherwise" {
+  // One cell in each `spacing` dies, up to `count` of them.
+  (spacing, count, is_refilled) =
+    each((4, 256, true), (4, 255, false), (1, 64, true), (1, 63, false))
+  var space = Space.new()
+  for at in 0..page_cells {
+    address = space.allocate(0, 1).address
+    if at % spacing != 0 or at / spacing >= count { space.marked.add(address) }
+  }
+
+  if each(true, false) { space.sweep_all() } else { space.sweep_nursery() }
+  expect space.allocate(0, 1).address == if is_refilled { 0 } else { page_cells }
+}
+
+test "young collections stop sweeping a page once its objects are all old" {
+  var space = Space.new()
+  address = space.allocate(0, each(1, 600)).address
+
+  // This is how a search keeps an exposed object young.
+  space.queued.add(address)
+  space.sweep_nursery()
+  expect space.nursery == [0]
+
+  space.marked.add(address)
+  if each(true, false) { space.sweep_all() } else { space.sweep_nursery() }
+  expect space.nursery.is_empty() and not space.may_be_unmarked(address)
+}

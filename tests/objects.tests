@@ -28,3 +28,16 @@ test "a write past the last slot is refused, even if the cell has room" {
   expect not panics(heap, (edit scratch) => scratch.write(object, 7, Value.int(1)))
   expect panics(heap, (edit scratch) => scratch.write(object, 8, Value.int(1)))
 }
+
+test "a type that this collector never declared is refused" {
+  var (heap, node) = new_heap()
+  var other = copy heap
+  foreign = other.declare_type("Foreign")
+  expect not panics(heap, (edit scratch) => {
+    _ = scratch.allocate(node, 1) catch _ { return }
+  })
+
+  expect panics(heap, (edit scratch) => {
+    _ = scratch.allocate(foreign, 1) catch _ { return }
+  })
+}

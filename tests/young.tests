@@ -65,3 +65,11 @@ test "a steady turnover of young objects needs no more memory" {
     expect heap.collect_young([]).objects_reclaimed == 2000
   }
 }
+
+test "a young collection frees a large object's memory, and keeps an emptied page's" {
+  var (heap, node) = new_heap()
+  for slot_count in [511, 512] { _ = heap.allocate(node, slot_count) }
+  expect heap.reserved_bytes() == 16 * 1024 + 8 * 513
+  _ = heap.collect_young([])
+  expect heap.reserved_bytes() == 16 * 1024
+}
