@@ -46,6 +46,11 @@ pub type Collector {
   claim every method except [declare_type, expose, collect_young, raw_slots] {
     @costs == old @costs
   }
+  // Only a collection starts an epoch, so an object's birth epoch shows whether it has survived
+  // one.
+  claim every method except [collect_young, collect_full, raw_slots] {
+    @space.epoch == old @space.epoch
+  }
 
 // What a caller can learn about an object, apart from its age.
 pub spec data Contents { slots: List<Value>, type_number: Int, is_exposed: Bool }
@@ -111,6 +116,7 @@ pub inline fn Collector.allocate(edit self, object_type: ObjectType, slot_count:
   claim if fails { @differs_only_at(old self, none) }
   claim if succeeds {
     (old self).contents(result) is none
+      and result.born == @space.epoch
       and @differs_only_at(old self, result)
       and @contents(result) is some(made)
       and made.type_number == object_type.number
@@ -268,6 +274,7 @@ pub fn Collector.collect_young(edit self, roots: [Value]) -> Report {
   }
 
   claim @has_kept_targets(old self, roots) and @has_aged_survivors()
+  claim @space.epoch == values.next_epoch(old @space.epoch)
   claim costs.has_charged(
     @costs,
     old @costs,
@@ -296,6 +303,7 @@ pub fn Collector.collect_full(edit self, roots: [Value]) -> Report {
   }
 
   claim @has_kept_targets(old self, roots) and @has_aged_survivors()
+  claim @space.epoch == values.next_epoch(old @space.epoch)
 
   @check_roots(roots)
   count_before = @object_count()

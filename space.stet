@@ -546,6 +546,7 @@ internal fn Space.clear_marks(edit self) {
 internal fn Space.sweep_all(edit self) {
   proved require @is_consistent()
   claim @is_valid() and @keeps_just_reached(old self)
+  claim @epoch == value.next_epoch(old @epoch)
 
   @start_epoch()
   @vacant_pages.clear()
@@ -583,6 +584,7 @@ internal fn Space.sweep_nursery(edit self) {
   }
 
   claim @is_valid() and @keeps_just_reached(old self)
+  claim @epoch == value.next_epoch(old @epoch)
 
   @start_epoch()
   spec before = self
@@ -620,7 +622,7 @@ inline fn Space.prefetch_bitmaps(self, page: Size) {
 
 fn Space.start_epoch(edit self) {
   proved require @is_consistent()
-  claim @is_consistent() and @has_no_cursor()
+  claim @is_consistent() and @has_no_cursor() and @epoch == value.next_epoch(old @epoch)
 
   for cursor in 0..@cursors.size {
     invariant @is_consistent()
