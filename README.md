@@ -76,11 +76,28 @@ The limits come from packing a link, and an object's header, into one word each.
 
 ## What's proved, and what's tested
 
-**Proved,** for calls that return:
-- By the time `expose` returns the access, the object is recorded as exposed. If it was old and protected, it has been added to the list of objects to rescan. That collections then scan and maintain that list is only tested.
-- Nil, integers and links read back from a `Value` as they went in, and none is taken for another. A header's fields read back too.
-- Ranking the types' totals keeps exactly those that count an exposure, with the most words first. Adding up those totals is only tested.
+**Proved,** for every heap that the calls above can make, whatever extensions have stored through `raw_slots`:
+- **No collection loses or changes an object that the roots reach,** even if an extension linked it in without reporting the write. No collection makes a root, or a survivor's link, dangle.
+- **A full collection leaves exactly the reachable objects,** whatever their ages or protection. A young one leaves exactly the old objects, and what they or the roots reach. After either, every protected survivor is old.
+- **Exposure takes effect before `expose` returns.** From then on, an old object is among those that every young collection scans, for as long as it's old.
+- **Objects never overlap** each other, or the gaps that allocation hands out. `allocate` makes one protected object with the type and the nil slots that were asked for, and changes no other. If it fails, it changes none. A write, reported or not, changes just its slot.
+- **`has`, `is_dangling`, `slots` and `write` agree** on which objects are alive. `slots` and `write` never return for a reclaimed object, and `write` never stores a link to one.
+- **A young collection charges each type** one rescan, with the header and the slots, for each of its exposed survivors that's old or was made before the last collection. `expose` counts an object's first exposure, and no other method changes a type's totals.
+- **`exposure_costs` lists exactly the types that have had an exposure,** with the most words first, and ties in the order of declaration.
+- Nil, integers and links read back from a `Value` as they went in, and none is taken for another.
 
-**Checked on every call:** an object or a root hasn't been reclaimed, and `raw_slots` lends only an exposed object. The compiler also stops callers from making an access themselves, or writing through `slots`.
+The claims are in generations.stet, and those about several calls in proved.stet. graph.stet defines what's reachable, and proofs/ has most of the invariants and lemmas. A first `stet prove` takes about three minutes on four cores.
 
-**Only tested:** allocation, the write barrier, marking and sweeping. So it's tested, and not proved, that an unreported write never loses live data, that a full collection leaves exactly the reachable objects, that young collections skip old objects, and that objects don't overlap. Besides examples, the tests compare the survivors, their contents, their ages, the words scanned and the ranking with those of a plain collector that searches the whole graph. They do so for every graph of three one-slot objects, exposed before or after a collection or never, and for random runs on larger heaps. test/requests.sh runs the whole of the interpreter's load on several threads, and expects the answers that the collector gave before it was tuned.
+**Where the proofs stop.** They cover the calls that return, and the roots that you pass. They take a parallel loop as if it ran in order, and rely on Stet to give that result on threads. An object is known by its address and its birth epoch, so they don't rule out the mix-ups that are listed above, after 2^31 − 1 collections or between collectors.
+
+**Checked on every call:** an object or a root hasn't been reclaimed, a slot is in range, a type has been declared, and `raw_slots` lends only an exposed object. The compiler also stops callers from making an access themselves, or writing through `slots`.
+
+**Only tested:**
+- That a valid call ends and doesn't panic, and that `allocate` fails only when the heap is full.
+- That young collections skip the old objects that weren't written to, and scan no more than the ranking charges for.
+- The numbers in a `Report`, `object_count` and `reserved_bytes`, and when memory is reused or freed.
+- Just when an exposed object becomes old, or young again.
+
+Besides examples, the tests compare the survivors, their contents, their ages, the words scanned and the ranking with those of a plain collector that searches the whole graph. They do so for every graph of three one-slot objects, exposed before or after a collection or never, for random runs on larger heaps, and for a heap that gives each of a large collection's four workers several stretches to scan. test/requests.sh runs the whole of the interpreter's load on several threads, and expects the answers that the collector gave before it was tuned.
+
+That an object never moves in the machine's memory is neither proved nor tested. Its address in the heap never changes, and a page's words are never resized.
