@@ -88,7 +88,7 @@ The limits come from packing a link, and an object's header, into one word each.
 
 The claims are in generations.stet, and those about several calls in proved.stet. graph.stet defines what's reachable, and proofs/ has most of the invariants and lemmas. A first `stet prove` takes about three minutes on four cores.
 
-**Where the proofs stop.** They cover the calls that return, and the roots that you pass. They take a parallel loop as if it ran in order, and rely on Stet to give that result on threads. An object is known by its address and its birth epoch, so they don't rule out the mix-ups that are listed above, after 2^31 − 1 collections or between collectors.
+**Where the proofs stop.** They cover the calls that return, and the roots that you pass. They take a parallel loop as if it ran in order, and rely on Stet to give that result on threads. An object is known by its address and its birth epoch, so the exceptions above still apply: after 2^31 − 1 collections, and between collectors.
 
 **Checked on every call:** an object or a root hasn't been reclaimed, a slot is in range, a type has been declared, and `raw_slots` lends only an exposed object. The compiler also stops callers from making an access themselves, or writing through `slots`.
 
