@@ -1,0 +1,24 @@
+#!/bin/sh
+# Releases a program that imports the package, as a user would. Run it from the project's top.
+#
+# Once a program has any claim of its own, its release proves the package's again, and `stet add`
+# leaves out the long searches that are saved in proofs/found/. So the gate can pass while this fails.
+set -eu
+
+package=$PWD
+folder=$(mktemp -d)
+trap 'rm -r "$folder"' EXIT
+cd "$folder"
+stet new . tool empty > /dev/null
+stet add "$package" gc/generations > /dev/null
+
+# Reads the program from standard input, and gives it a claim.
+release() {
+  echo "Releasing $1"
+  sed -e 's|^import generations|import gc/generations|' \
+    -e 's|^fn main().*{$|&\n  _ = doubled(1)|' > src/main.stet
+  printf '\nfn doubled(n: u8) -> Int {\n  claim result >= 0\n\n  2 * Int(n)\n}\n' >> src/main.stet
+  stet release > log 2>&1 || { cat log; exit 1; }
+}
+
+sed -n '/^```stet$/,/^```$/p' "$package/README.md" | grep -v '^```' | release "the README's example"
