@@ -1,5 +1,5 @@
 #!/bin/sh
-# Releases a program that imports the package, as a user would. Run it from the project's top.
+# Releases each program that imports the package, as a user would. Run it from the project's top.
 #
 # Once a program has any claim of its own, its release proves the package's again, and `stet add`
 # leaves out the long searches that are saved in proofs/found/. So the gate can pass while this fails.
@@ -22,3 +22,9 @@ release() {
 }
 
 sed -n '/^```stet$/,/^```$/p' "$package/README.md" | grep -v '^```' | release "the README's example"
+for program in $(git -C "$package" ls-files '*/main.stet'); do
+  release "$program" < "$package/$program"
+done
+
+# A release only proves the claims that its program's calls need.
+stet prove deps
