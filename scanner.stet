@@ -254,7 +254,20 @@ inline fn add_unmarked(space: Space, edit batch: [Value], edit links: List<Value
   }
 
   in_nursery = move_to_front(edit batch, link => space.may_be_unmarked(link.address()))
+
+  // Without these two steps, the search is too long to finish in a user's project.
+  prove every value: Value {
+    batch[..in_nursery].has(value)
+      == ((old batch).has(value) and space.is_nursery(value.address() / page_cells))
+  }
+
   unmarked = move_to_front(edit batch[..in_nursery], link => not space.marked.has(link.address()))
+
+  // What's left is just what's sought.
+  prove every value: Value {
+    batch[..unmarked].has(value) == ((old batch).has(value) and is_sought(space, value))
+  }
+
   links.extend(batch[..unmarked])
 }
 
