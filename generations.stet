@@ -35,11 +35,12 @@ pub type Collector {
   tracer: Tracer = Tracer.new(),
   // A row for each declared type, by its number.
   costs: List<ExposureCost> = [],
+  // The space as the last method to change it left it, before any extension's write.
+  settled: ProofOnly<Space>,
 }
-  // Objects don't overlap each other, or the cells that allocation will hand out.
-  claim @space.is_valid()
-  // A young collection will come to every link from an old object to a young one.
-  claim @tracer.is_valid(@space)
+  // Whatever extensions have written, no object overlaps another or a free cell, and a young
+  // collection will come to every link from an old object to a young one.
+  claim is_sound(@tracer, @space, @settled)
   claim @costs.size <= layout.max_types
     and every number, cost in @costs { cost.object_type.number == number }
   // Nothing else adds to a type's totals, or takes from them.
@@ -94,7 +95,8 @@ pub fn Collector.new() -> Collector {
   claim every object: Object { result.contents(object) is none }
   claim result.costs.is_empty()
 
-  Collector { space: Space.new() }
+  empty = Space.new()
+  Collector { settled: proof_only(empty), space: empty }
 }
 
 // Each call declares a new type, even if its name is in use.
@@ -127,11 +129,13 @@ pub inline fn Collector.allocate(edit self, object_type: ObjectType, slot_count:
 
   object = @space.allocate(object_type.number, slot_count) catch full {
     proof tracer.after_allocating(@tracer, old @space, @space)
+    @settled = proof_only(@space)
     fail full
   }
 
   // A new object has no links, so there's nothing for the tracer to record.
   proof tracer.after_allocating(@tracer, old @space, @space)
+  @settled = proof_only(@space)
   object
 }
 
@@ -191,6 +195,7 @@ pub inline fn Collector.write(edit self, object: Object, slot: Size, value: Valu
   } else {
     @space.store(object, slot, value)
     proof tracer.after_writing(@tracer, old @space, @space, object.address)
+    @settled = proof_only(@space)
   }
 }
 
@@ -214,6 +219,7 @@ fn Collector.write_link(edit self, object: Object, slot: Size, target: Object) {
   if not @space.has_target(target) { panic("the link's target was already reclaimed") }
 
   @tracer.write_link(edit @space, object, slot, target)
+  @settled = proof_only(@space)
 }
 
 // Makes an object unprotected for the rest of its life, and returns the access to give to an
@@ -238,6 +244,7 @@ pub fn Collector.expose(edit self, object: Object) -> Exposed {
     }
 
   @tracer.record_exposure(edit @space, edit @costs, object.address)
+  @settled = proof_only(@space)
   Exposed { object }
 }
 
@@ -250,9 +257,7 @@ pub fn Collector.raw_slots(self, exposed: Exposed) -> edit [Value] {
 
 inline fn Collector.address_to_lend(self, exposed: Exposed) -> u32 {
   claim result == exposed.object.address
-  claim if @contents(exposed.object) is some(found) and found.is_exposed {
-    lends(@tracer, @space, result)
-  }
+  claim if @contents(exposed.object) is some(found) and found.is_exposed { @may_lend(result) }
 
   exposed.object.address
 }
@@ -287,6 +292,7 @@ pub fn Collector.collect_young(edit self, roots: [Value]) -> Report {
   words_scanned = @tracer.mark_young(edit @space, edit @costs, roots)
   spec marked = @space
   @space.sweep_nursery()
+  @settled = proof_only(@space)
   proof tracer.after_sweeping(@tracer, marked, @space)
   proof keeps_targets(old self, self, Starts { roots, kept: (old @space).marked })
 
@@ -310,6 +316,7 @@ pub fn Collector.collect_full(edit self, roots: [Value]) -> Report {
   words_scanned = @tracer.mark_all(edit @space, roots)
   spec marked = @space
   @space.sweep_all()
+  @settled = proof_only(@space)
   proof tracer.after_sweeping(@tracer, marked, @space)
   proof keeps_targets(old self, self, graph.from_roots(roots))
   Report { objects_reclaimed: count_before - @object_count(), words_scanned }

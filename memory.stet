@@ -1,5 +1,8 @@
 // The words of each page. They're never resized, so objects don't move.
 
+part proofs/memory
+
+import ./bitmap { Bitmap }
 import ./layout { cell_words, first_word, max_small_words, page_cells, page_of, page_words }
 import ./value { Epoch, Value }
 

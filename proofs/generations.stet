@@ -2,26 +2,30 @@
 
 part of generations
 
-// A function that lends a place can't have proof steps. So address_to_lend claims this, and the
-// prover then applies any_write_is_safe wherever the place is written.
-spec fn lends(tracer_before: Tracer, before: Space, address: u32) -> Bool {
-  opaque
+// Whether the space was valid as the collector last left it, and only exposed objects' slots have
+// changed since.
+//
+// Code that writes through raw_slots has to prove this, in a user's program too, and has no way to
+// give the prover a hint. So it's only asked which words it wrote, which the prover can follow
+// through a loop.
+spec fn is_sound(lists: Tracer, now: Space, settled: Space) -> Bool {
+  claim if result {
+    now.is_valid() and lists.is_valid(now) and now.differs_only_in_exposed(settled)
+  } by {
+    space.exposed_slots_are_apart(settled, now)
+    tracer.after_extensions(lists, settled, now)
+  }
 
-  before.is_valid()
-    and tracer_before.is_valid(before)
-    and before.has_object_at(address)
-    and before.exposed.holds(address)
+  settled.is_valid() and lists.is_valid(settled) and now.has_only_exposed_words(settled)
 }
 
-proof fn any_write_is_safe(lists: Tracer, before: Space, address: u32, after: Space) {
-  about lends(lists, before, address), after.is_valid()
-
-  require lends(lists, before, address), after.has_only_new_words(before, address)
-
-  claim after.is_valid() and lists.is_valid(after)
-
-  space.slots_are_apart(before, after, address)
-  tracer.after_writing(lists, before, after, address)
+// Whether each of the object's slots is among the words that may change.
+spec fn Collector.may_lend(self, address: u32) -> Bool {
+  body = @space.memory.at(address)
+  first = address % layout.page_cells * layout.cell_words + 1
+  body.cells > 0 and every word in first..first + body.slots.size {
+    @settled.memory.is_slot_among(@settled.exposed, address / layout.page_cells, word)
+  }
 }
 
 proof fn keeps_targets(before: Collector, after: Collector, starts: Starts) {

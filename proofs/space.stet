@@ -357,6 +357,57 @@ internal proof fn slots_are_apart(before: Space, space: Space, address: Int) {
   memory.slots_are_its_own(before.memory, space.memory, address)
 }
 
+// Whether a change has left alone every word but the slots of exposed objects.
+internal spec fn Space.has_only_exposed_words(self, before: Space) -> Bool {
+  identical(self, Space { ..before, memory: @memory })
+    and @memory.has_new_words_among(before.memory, before.exposed)
+}
+
+// The same, in terms of objects.
+internal spec fn Space.differs_only_in_exposed(self, before: Space) -> Bool {
+  identical(self, Space { ..before, memory: @memory }) and every address: Int {
+    if before.has_object_at(address) {
+      @memory.has_same_shape(before.memory, address)
+        and @memory.at(address).cells == before.memory.at(address).cells
+        and (before.exposed.holds(address) or @memory.at(address) == before.memory.at(address))
+    }
+  }
+}
+
+internal proof fn exposed_slots_are_apart(before: Space, space: Space) {
+  require before.is_valid(), space.has_only_exposed_words(before)
+  claim space.is_valid() and space.differs_only_in_exposed(before)
+
+  exposed_slots_miss_objects(before, space)
+  prove space.memory.has_same_pages(before.memory)
+  prove every cell: Int {
+    if before.memory.is_blank(cell)
+        and before.memory.is_clear_of(before.exposed, cell, cell + 1, none) {
+      space.memory.is_blank(cell)
+    }
+  } by {
+    memory.cell_stays_blank(before.memory, space.memory, before.exposed, cell)
+  }
+
+  prove space.cursors_agree()
+}
+
+proof fn exposed_slots_miss_objects(before: Space, space: Space) {
+  require before.objects_fit(), before.objects_are_apart(), before.flags_agree()
+  require space.has_only_exposed_words(before)
+  claim space.differs_only_in_exposed(before)
+
+  prove every address: Int {
+    if before.has_object_at(address) {
+      space.memory.has_same_shape(before.memory, address)
+        and space.memory.at(address).cells == before.memory.at(address).cells
+        and (before.exposed.holds(address) or space.memory.at(address) == before.memory.at(address))
+    }
+  } by {
+    memory.object_stays(before.memory, space.memory, before.exposed, address)
+  }
+}
+
 internal proof fn stays_consistent(before: Space, space: Space) {
   require before.is_consistent(), space.has_only_new_marks(before), space.flags_agree()
   claim space.is_consistent()

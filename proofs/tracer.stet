@@ -63,7 +63,7 @@ internal proof fn after_allocating(tracer: Tracer, before: Space, space: Space) 
   }
 }
 
-// A write needs no barrier if its object is exposed, or if it stores no link.
+// A write needs no barrier if it stores no link.
 internal proof fn after_writing(tracer: Tracer, before: Space, space: Space, address: u32) {
   require before.is_valid(), tracer.is_valid(before), space.differs_only_in_slots(before, address)
   claim tracer.has_valid_lists(space)
@@ -71,7 +71,7 @@ internal proof fn after_writing(tracer: Tracer, before: Space, space: Space, add
     space.graph().is_live(value) == before.graph().is_live(value)
   }
 
-  claim if before.exposed.holds(address) or every slot, value in space.memory.at(address).slots {
+  claim if every slot, value in space.memory.at(address).slots {
     not value.is_link() or value == before.memory.at(address).slots[slot]
   } {
     tracer.is_valid(space)
@@ -86,6 +86,23 @@ internal proof fn after_writing(tracer: Tracer, before: Space, space: Space, add
   }
 
   prove every slot: Size { tracer.has_recorded(before, address, slot) }
+}
+
+// Extensions may store anything in exposed objects.
+internal proof fn after_extensions(tracer: Tracer, before: Space, space: Space) {
+  require before.is_valid(), tracer.is_valid(before), space.differs_only_in_exposed(before)
+  claim tracer.is_valid(space)
+
+  prove every value: Value {
+    space.graph().is_live(value) == before.graph().is_live(value)
+  }
+
+  rescans.stays_valid(tracer.old_exposed, before.memory, space.memory)
+  prove every address: u32 {
+    every slot: Size { tracer.has_recorded(space, address, slot) }
+  } by {
+    prove tracer.has_recorded(before, address, slot)
+  }
 }
 
 // An old, protected object's links to young ones are all in the dirty cards.

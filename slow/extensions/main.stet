@@ -6,7 +6,7 @@ import generations { Collector, Exposed, ObjectType, Value }
 
 type Interpreter { heap: Collector, node: ObjectType, tables: List<Exposed> }
 
-type NotANumber {}
+data NotANumber {}
 
 fn number_each(edit heap: Collector, access: Exposed) {
   for at, edit slot in heap.raw_slots(access) { slot = Value.int(at) }
