@@ -1,4 +1,4 @@
-import generations { Value }
+import generations { Collector, Object, ObjectType, Value }
 import tasks
 import ./helpers { links, new_heap }
 
@@ -17,4 +17,45 @@ test "a collection needs little memory, however many slots link to one young obj
   })
 
   expect report.objects_reclaimed == 0
+}
+
+// Returns a table of objects whose slots all link to the target.
+fn allocate_holders(
+  edit heap: Collector,
+  node: ObjectType,
+  count: Size,
+  slot_count: Size,
+  target: Object,
+  are_exposed: Bool,
+) -> Object {
+  table = heap.allocate(node, count)
+  for at in 0..count {
+    holder = heap.allocate(node, slot_count)
+    heap.write(table, at, Value.link(holder))
+    for slot in 0..slot_count { heap.write(holder, slot, Value.link(target)) }
+    if are_exposed { _ = heap.expose(holder) }
+  }
+
+  table
+}
+
+test "what a collection adds to the heap's memory doesn't grow with the number of links" {
+  set_time_limit(120s)
+  slot_count = each(63, 511, 100_000)
+  are_exposed = each(false, true)
+  heap_bytes = 256 << 20
+  limits = tasks.Limits { memory: heap_bytes + heap_bytes / 8 + (100 << 20) }
+  reclaimed = tasks.isolated(limits: limits, () => {
+    var (heap, node) = new_heap()
+
+    // If only exposed objects link to it, it stays young, and every collection finds every link.
+    target = heap.expose(heap.allocate(node, 0)).object
+    count = heap_bytes / 8 / (slot_count + 1)
+    roots = links([allocate_holders(edit heap, node, count, slot_count, target, are_exposed)])
+    [heap.collect_young(roots), heap.collect_young(roots), heap.collect_full(roots)].sum(
+      report => report.objects_reclaimed
+    )
+  })
+
+  expect reclaimed == 0
 }
