@@ -16,8 +16,8 @@ import ./value { Value }
 const min_scanned_objects = 32
 const min_scanned_cards = 8
 
-// These bound the memory that one scan's findings take.
-const objects_per_scan = 1 << 14
+// A scan's findings take a word for each link, so these keep them to about 32 MiB.
+const objects_per_scan = 1 << 13
 const cards_per_scan = 1 << 8
 
 // Some objects to scan. A large one has all of its cards listed too.
@@ -113,7 +113,7 @@ inline fn Worklist.is_short(self) -> Bool {
 // least their links to unmarked objects in `links`.
 inline fn Worklist.scan_some(edit self, space: Space, edit links: List<Value>) -> Size {
   proved require @can_be_scanned(space)
-  claim @has_given_up(old self, space, links)
+  claim @has_given_up(old self, space, links, [])
 
   links.clear()
   if not @is_short() { return @scan_many(space, edit links) }
@@ -170,16 +170,32 @@ inline fn add_links(slots: [Value], edit links: List<Value>) -> Size {
 
 fn Worklist.scan_many(edit self, space: Space, edit links: List<Value>) -> Size {
   proved require @can_be_scanned(space) and links.is_empty()
-  claim @has_given_up(old self, space, links)
+  claim @has_given_up(old self, space, links, [])
 
-  // In a huge heap, smaller scans would keep the list from ever growing long enough for a flood.
-  objects_left = max(@objects.size - max(objects_per_scan, space.memory.page_count()), 0)
+  // In a huge heap, fewer links would keep the list from ever growing long enough for a flood.
+  var words_scanned = 0
+  while not @is_empty() and links.size < space.memory.page_count() {
+    invariant @can_be_scanned(space) and @has_given_up(old self, space, links, [])
+
+    words_scanned += @scan_last(space, edit links)
+  }
+
+  words_scanned
+}
+
+// Removes as much as one scan takes, and appends its links to unmarked objects.
+inline fn Worklist.scan_last(edit self, space: Space, edit links: List<Value>) -> Size {
+  proved require @can_be_scanned(space)
+  claim @can_be_scanned(space) and @has_given_up(old self, space, links, old links)
+
+  objects_left = max(@objects.size - objects_per_scan, 0)
   cards_left = max(@cards.size - cards_per_scan, 0)
   var words_scanned = 0
   parts = scanner.scan(space, @objects[objects_left..], @cards[cards_left..])
   for at, found in parts {
     invariant every value: Value {
-      links.has(value) == any done in parts[..at] { done.links.has(value) }
+      links.has(value)
+        == ((old links).has(value) or any done in parts[..at] { done.links.has(value) })
     }
 
     links.extend(found.links)
@@ -260,20 +276,22 @@ internal fn Search.rescan(edit self, edit space: Space, exposed: Worklist) {
     }
   }
 
-  proof is_safe_to_scan(self, space, exposed)
-  if exposed.is_short() {
-    var links = List<Value>()
-    @words_scanned += exposed.read_links(space, edit links)
-    return @follow_unprotected(edit space, links)
-  }
-
-  parts = scanner.scan(space, exposed.objects, exposed.cards)
-  for at, found in parts {
+  var rest = copy exposed, links = List<Value>()
+  while not rest.is_empty() {
     invariant @continues(space, old self, old space)
-    invariant every done in parts[..at] { has_reached_all(space, done.links) }
+    invariant every address: u32 {
+      if rest.has_part_of(address) { space.marked.holds(address) }
+    }
 
-    @words_scanned += found.words_scanned
-    @follow_unprotected(edit space, found.links)
+    invariant every value: Value {
+      if exposed.holds(space.memory, value) and space.graph().is_live(value) {
+        rest.holds(space.memory, value) or space.has_reached(value.address())
+      }
+    }
+
+    proof is_safe_to_scan(self, space, rest)
+    @words_scanned += rest.scan_some(space, edit links)
+    @follow_unprotected(edit space, links)
   }
 }
 

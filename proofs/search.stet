@@ -6,12 +6,24 @@ spec fn Worklist.can_be_scanned(self, space: Space) -> Bool {
   space.sizes_agree() and scanner.can_scan(space.memory, @objects, @cards)
 }
 
-// Whether a scan has left the links that matter, of the part that it removed, in `links`.
-spec fn Worklist.has_given_up(self, before: Worklist, space: Space, links: [Value]) -> Bool {
+// Whether a scan has added the links that matter, of the part that it removed, to the earlier ones.
+spec fn Worklist.has_given_up(
+  self,
+  before: Worklist,
+  space: Space,
+  links: [Value],
+  earlier: [Value],
+) -> Bool {
   (every address: u32 {
     if @has_part_of(address) { before.has_part_of(address) }
   })
-    and (every link in links { link.is_link() and before.holds(space.memory, link) })
+    and (every value: Value {
+      if @holds(space.memory, value) { before.holds(space.memory, value) }
+    })
+    and (every link in earlier { links.has(link) })
+    and (every link in links {
+      earlier.has(link) or link.is_link() and before.holds(space.memory, link)
+    })
     and every value: Value {
       if before.holds(space.memory, value) and scanner.is_sought(space, value) {
         @holds(space.memory, value) or links.has(value)
