@@ -59,3 +59,11 @@ test "what a collection adds to the heap's memory doesn't grow with the number o
 
   expect reclaimed == 0
 }
+
+test "an interpreter can check its memory after every allocation" {
+  var (heap, node) = new_heap()
+  for count in 1..=2_000_000 {
+    _ = heap.allocate(node, 7)
+    expect heap.reserved_bytes() == count.ceil_div(256) * 16 * 1024
+  }
+}
