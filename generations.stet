@@ -358,5 +358,5 @@ pub fn Collector.exposure_costs(self) -> List<ExposureCost> {
 // Counts the objects that haven't been reclaimed, whether or not they're reachable.
 pub fn Collector.object_count(self) -> Size { @space.object_count }
 
-// The memory that's held for objects, including the free cells. It looks at every page.
+// The memory that's held for objects, including the free cells.
 pub fn Collector.reserved_bytes(self) -> Int { @space.memory.reserved_bytes() }

@@ -11,6 +11,8 @@ internal type Memory {
   // the first, which takes one word for each page so that it stays in the cache.
   small: List<Box<[Value; page_words]>?> = [],
   large: List<List<Value>> = [],
+  // The words of all the pages.
+  word_count: Size = 0,
 }
   claim @small.size == @large.size
 
@@ -179,6 +181,7 @@ internal fn Memory.reserve_small(edit self, page: Size) {
   claim every cell in page * page_cells..(page + 1) * page_cells { @is_blank(cell) }
 
   @small[page] = Box.of([Value.nil(); page_words])
+  @word_count += page_words
 }
 
 internal fn Memory.reserve_large(edit self, page: Size, header: Value, slot_count: Size) {
@@ -189,18 +192,18 @@ internal fn Memory.reserve_large(edit self, page: Size, header: Value, slot_coun
 
   @large[page] = List.filled(slot_count + 1, Value.nil())
   @large[page][0] = header
+  @word_count += slot_count + 1
 }
 
 internal fn Memory.release(edit self, page: Size) {
   claim not @has_small(page) and @differs_only_in_page(old self, page)
 
+  @word_count -= if @is_small(page) { page_words } else { @large[page].size }
   @small[page] = none
   @large[page] = []
 }
 
-internal fn Memory.reserved_bytes(self) -> Int {
-  8 * (page_words * @small.count(page => page is not none) + @large.sum(words => words.size))
-}
+internal fn Memory.reserved_bytes(self) -> Int { 8 * @word_count }
 
 // Lends the words from this address to the end of its page.
 internal inline fn Memory.words(self, address: u32) -> edit [Value] {

@@ -108,3 +108,26 @@ test "young collections stop sweeping a page once its objects are all old" {
   if each(true, false) { space.sweep_all() } else { space.sweep_nursery() }
   expect space.nursery.is_empty() and not space.may_be_unmarked(address)
 }
+
+type Step = small | large | keep_last | sweep_nursery | sweep_all
+
+test "the reserved bytes are those of the pages that have memory" (steps: List<Step>) {
+  var space = Space.new(max_pages: 3), last: u32? = none
+  for step in steps {
+    match step {
+      :small => last = space.allocate(0, 511).address catch _ { continue }
+      :large => last = space.allocate(0, 700).address catch _ { continue }
+      :keep_last => if last is some(address) { space.marked.add(address) }
+      :sweep_nursery => space.sweep_nursery()
+      :sweep_all => {
+        space.clear_marks()
+        space.sweep_all()
+      }
+    }
+
+    if step is :sweep_nursery | :sweep_all { last = none }
+    pages = List.filled_by(space.memory.page_count(), page => u32(page * page_cells))
+    words = pages.sum(page => space.memory.words(page).size)
+    expect space.memory.reserved_bytes() == 8 * words
+  }
+}
