@@ -72,6 +72,12 @@ pub spec fn Collector.has_old(self, object: Object) -> Bool {
   @space.is_alive(object) and @space.marked.holds(object.address)
 }
 
+// How many collections there have been since the object was made. The count starts over in the end.
+pub spec fn Collector.collections_since(self, object: Object) -> Int {
+  count = Int(@space.epoch) - Int(object.born)
+  if count >= 0 { count } else { count + values.last_epoch }
+}
+
 // Whether a change has left every other object's contents and age as they were.
 pub spec fn Collector.differs_only_at(self, before: Collector, object: Object?) -> Bool {
   every other: Object {

@@ -1,7 +1,7 @@
 // Laws about several calls, in just the words that the package's users have. Nothing runs these.
 
 import cost
-import ./generations { Collector, Exposed, Object, Value }
+import ./generations { Collector, Exposed, Object, ObjectType, Value }
 
 // An extension's write changes its slot, and nothing else.
 pub fn write_unreported(edit heap: Collector, access: Exposed, slot: Size, value: Value) {
@@ -41,6 +41,29 @@ pub fn collect_everything(edit heap: Collector) {
   claim every object: Object { not heap.has(object) }
 
   _ = heap.collect_full([])
+}
+
+// An old reference isn't taken for a new object, whatever became of its own, until 2^31 - 1
+// collections have passed.
+pub fn allocate_twice(
+  edit heap: Collector,
+  object_type: ObjectType,
+  slot_counts: (Size, Size),
+  roots: [Value],
+  are_full: [Bool],
+) -> (Object, Object) {
+  require are_full.size < (1 << 31) - 1
+  claim if succeeds { result.0 != result.1 }
+
+  first = heap.allocate(object_type, slot_counts.0)
+  for done, is_full in are_full {
+    invariant heap.collections_since(first) == done
+      and (done > 0 or heap.contents(first) is not none)
+
+    _ = if is_full { heap.collect_full(roots) } else { heap.collect_young(roots) }
+  }
+
+  (first, heap.allocate(object_type, slot_counts.1))
 }
 
 // Asking about an object or the heap is as quick in a large heap as in a small one.

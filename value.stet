@@ -4,7 +4,7 @@
 //   integer  the number (63 bits), 1
 //   link     the address (32 bits), the birth epoch (31 bits, never 0), 0
 
-const last_epoch = (1 << 31) - 1
+internal const last_epoch = (1 << 31) - 1
 
 // Numbers the stretches of time between collections. Only a collection frees memory, so the objects
 // that use an address in turn are born in different epochs.
