@@ -175,8 +175,6 @@ fn Worklist.scan_many(edit self, space: Space, edit links: List<Value>) -> Size 
   // In a huge heap, fewer links would keep the list from ever growing long enough for a flood.
   var words_scanned = 0
   while not @is_empty() and links.size < space.memory.page_count() {
-    invariant @can_be_scanned(space) and @has_given_up(old self, space, links, [])
-
     words_scanned += @scan_last(space, edit links)
   }
 
@@ -279,10 +277,6 @@ internal fn Search.rescan(edit self, edit space: Space, exposed: Worklist) {
   var rest = copy exposed, links = List<Value>()
   while not rest.is_empty() {
     invariant @continues(space, old self, old space)
-    invariant every address: u32 {
-      if rest.has_part_of(address) { space.marked.holds(address) }
-    }
-
     invariant every value: Value {
       if exposed.holds(space.memory, value) and space.graph().is_live(value) {
         rest.holds(space.memory, value) or space.has_reached(value.address())

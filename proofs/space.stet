@@ -380,15 +380,6 @@ internal proof fn exposed_slots_are_apart(before: Space, space: Space) {
 
   exposed_slots_miss_objects(before, space)
   prove space.memory.has_same_pages(before.memory)
-  prove every cell: Int {
-    if before.memory.is_blank(cell)
-        and before.memory.is_clear_of(before.exposed, cell, cell + 1, none) {
-      space.memory.is_blank(cell)
-    }
-  } by {
-    memory.cell_stays_blank(before.memory, space.memory, before.exposed, cell)
-  }
-
   prove space.cursors_agree()
 }
 
@@ -403,8 +394,6 @@ proof fn exposed_slots_miss_objects(before: Space, space: Space) {
         and space.memory.at(address).cells == before.memory.at(address).cells
         and (before.exposed.holds(address) or space.memory.at(address) == before.memory.at(address))
     }
-  } by {
-    memory.object_stays(before.memory, space.memory, before.exposed, address)
   }
 }
 

@@ -100,8 +100,6 @@ internal proof fn after_extensions(tracer: Tracer, before: Space, space: Space) 
   rescans.stays_valid(tracer.old_exposed, before.memory, space.memory)
   prove every address: u32 {
     every slot: Size { tracer.has_recorded(space, address, slot) }
-  } by {
-    prove tracer.has_recorded(before, address, slot)
   }
 }
 
