@@ -49,28 +49,35 @@ fn main() {
 - **You decide when to collect.** Allocation never does. Pass every value that you still need as the roots, including those that extensions hold.
 - **A protected object is old once it survives a collection.** An exposed one only becomes old when a collection finds a protected object linking to it. Exposing an old object leaves it old. Only a full collection reclaims an old object, or makes an exposed one young again.
 - **Using a reclaimed object panics,** as does a slot that's out of range. If an extension stores a link to a reclaimed object, collections ignore that link.
-- **Use objects and types only with the collector that made them.** A mix-up isn't always detected.
+- **Use objects and types only with the collector that made them.** A mix-up isn't always detected, and can read or change the wrong object.
+- **If your program has claims, its release proves this package's too,** which takes a minute or two the first time. It also proves that each write through `raw_slots` stays in its object. If that's slow or fails in a long function, move the write to a small one.
 
 demo/main.stet is a small interpreter with two careless extensions. Build it with `stet build demo/main.stet -o tmp/demo`, and run `tmp/demo`.
 
 ## Speed and limits
 
-bench/requests/main.stet is an interpreter that serves requests over 5 million old objects, with 500 rounds of 100,000 allocations. Build it with `stet build bench/requests/main.stet -o tmp/requests`. On four cores it takes about 8.5 s and 595 MB, and on one about 12 s. Most of that time is spent making, writing and reading objects. A young collection takes 2.5 ms, and a full one 0.12 s. All of these times are rough.
+bench/requests/main.stet is an interpreter that serves requests over 5 million old objects, with 500 rounds of 100,000 allocations. Build it with `stet build bench/requests/main.stet -o tmp/requests`. On four cores it takes about 8.5 s and 595 MB, and on one about 12 s. Most of that time is spent making, writing and reading objects. A young collection takes 3 ms, and a full one 0.11 s. All of these times are rough.
 
 bench/main.stet shows how collections grow with the heap. Build it with `stet build bench/main.stet -o tmp/bench`, and run `tmp/bench 10000000`. Objects have three slots, and each young collection follows 100,000 allocations, of which 1,000 survive.
 
 | Old objects | Young collection | The same, with 1% of the old objects exposed | Full collection, with random links |
 |-|-|-|-|
 | 100,000 (3 MiB) | 0.07 ms | 0.08 ms | 1 ms |
-| 10 million (305 MiB) | 0.1 ms | 0.7 ms | 0.1 s |
-| 60 million (1.8 GiB) | 0.15 ms | 5 ms | 0.7 s |
+| 10 million (305 MiB) | 0.1 ms | 0.9 ms | 0.1 s |
+| 60 million (1.8 GiB) | 0.15 ms | 6 ms | 0.7 s |
 
 A collection with much to scan uses several threads, and gives the same answers on any number. `STET_CORES=1` keeps it to one.
 
-An object takes 8 bytes for its header and 8 for each slot, rounded up to a multiple of 16. The collector's bitmaps add 4% to that, and a large collection takes another 4% while it marks. Scattered gaps in a page that's over three-quarters full aren't reused until more of it dies, or a collection finds that no page can be added.
+An object takes 8 bytes for its header and 8 for each slot, rounded up to a multiple of 16. Memory is also used in these ways, of which `reserved_bytes` counts only the gaps:
+- The collector's tables take about 700 bytes for each page that the heap has ever had. That's 4% for small objects, and 17% for objects of just 512 slots.
+- While it marks, a large collection takes as much again, up to 100 MiB for the links that it's following, and 4 bytes for each object that's waiting to be scanned.
+- Listing an exposed object takes up to about 16 bytes.
+- Scattered gaps in a page that's over three-quarters full aren't reused until more of it dies, or a full collection finds that no page can be added.
+
+Freed pages go back to Stet's allocator, so the process may not shrink.
 
 The limits come from packing a link, and an object's header, into one word each.
-- A heap has at most 2^22 pages. A page holds 16 KiB of small objects, or one object of 512 slots or more. Past that, `allocate` fails with `HeapFull`. Running out of the machine's memory is a panic.
+- A heap has at most 2^22 pages. A page holds 16 KiB of small objects, or one object of 512 slots or more. If `allocate` needs another page then, it fails with `HeapFull`. Running out of the machine's memory is a panic.
 - A collector has at most 2^24 types.
 - A reference to a reclaimed object could be taken for an object that's made at the same address a multiple of 2^31 − 1 collections later. An exposed object that's still young at exactly such an age isn't charged for that one rescan.
 
@@ -84,20 +91,24 @@ The limits come from packing a link, and an object's header, into one word each.
 - **`has`, `is_dangling`, `slots` and `write` agree** on which objects are alive. `slots` and `write` never return for a reclaimed object, and `write` never stores a link to one.
 - **A young collection charges each type** one rescan, with the header and the slots, for each of its exposed survivors that's old or was made before the last collection. `expose` counts an object's first exposure, and no other method changes a type's totals.
 - **`exposure_costs` lists exactly the types that have had an exposure,** with the most words first, and ties in the order of declaration.
+- **An old reference isn't taken for a new object** until 2^31 − 1 collections have passed.
+- **The calls that describe an object or the heap take a fixed number of steps,** however large it is. So you can check `reserved_bytes` after every allocation.
 - Nil, integers and links read back from a `Value` as they went in, and none is taken for another.
 
-The claims are in generations.stet, and those about several calls in proved.stet. graph.stet defines what's reachable, and proofs/ has most of the invariants and lemmas. A first `stet prove` takes about three minutes on four cores.
+The claims are in generations.stet, and those about several calls in proved.stet. graph.stet defines what's reachable, and proofs/ has most of the invariants and lemmas. A first `stet prove` takes three or four minutes on four cores.
 
 **Where the proofs stop.** They cover the calls that return, and the roots that you pass. They take a parallel loop as if it ran in order, and rely on Stet to give that result on threads. An object is known by its address and its birth epoch, so the exceptions above still apply: after 2^31 − 1 collections, and between collectors.
 
 **Checked on every call:** an object or a root hasn't been reclaimed, a slot is in range, a type has been declared, and `raw_slots` lends only an exposed object. The compiler also stops callers from making an access themselves, or writing through `slots`.
 
 **Only tested:**
-- That a valid call ends and doesn't panic, and that `allocate` fails only when the heap is full.
-- That young collections skip the old objects that weren't written to, and scan no more than the ranking charges for.
-- The numbers in a `Report`, `object_count` and `reserved_bytes`, and when memory is reused or freed.
+- That a valid call ends and doesn't panic, and that `allocate` fails only when no page can be added.
+- That young collections skip the protected old objects that weren't written to, and scan each exposed object just once.
+- The numbers in a `Report`, `object_count` and `reserved_bytes`, when memory is reused or freed, and how much a collection takes.
 - Just when an exposed object becomes old, or young again.
 
 Besides examples, the tests compare the survivors, their contents, their ages, the words scanned and the ranking with those of a plain collector that searches the whole graph. They do so for every graph of three one-slot objects, exposed before or after a collection or never, for random runs on larger heaps, and for a heap that gives each of a large collection's four workers several stretches to scan. test/requests.sh runs the whole of the interpreter's load on several threads, and expects the answers that the collector gave before it was tuned.
+
+slow/release.sh releases each sample program from outside the package, as a user would. The gate doesn't run it, so run it after changing a proof.
 
 That an object never moves in the machine's memory is neither proved nor tested. Its address in the heap never changes, and a page's words are never resized.
