@@ -70,14 +70,14 @@ A collection with much to scan uses several threads, and gives the same answers 
 
 An object takes 8 bytes for its header and 8 for each slot, rounded up to a multiple of 16. Memory is also used in these ways, of which `reserved_bytes` counts only the gaps:
 - The collector's tables take about 700 bytes for each page that the heap has ever had. That's 4% for small objects, and 17% for objects of just 512 slots.
-- While it marks, a large collection takes as much again, up to 100 MiB for the links that it's following, and 4 bytes for each object that's waiting to be scanned.
+- While it marks, a large collection takes about as much again as those tables. It also takes up to 100 MiB for the links that it's following, and 4 bytes for each object that's waiting to be scanned.
 - Listing an exposed object takes up to about 16 bytes.
 - Scattered gaps in a page that's over three-quarters full aren't reused until more of it dies, or a full collection finds that no page can be added.
 
 Freed pages go back to Stet's allocator, so the process may not shrink.
 
 The limits come from packing a link, and an object's header, into one word each.
-- A heap has at most 2^22 pages. A page holds 16 KiB of small objects, or one object of 512 slots or more. If `allocate` needs another page then, it fails with `HeapFull`. Running out of the machine's memory is a panic.
+- A heap has at most 2^22 pages. A page holds 16 KiB of small objects, or one object of 512 slots or more. Once they're all in use, an `allocate` that needs another fails with `HeapFull`. Running out of the machine's memory is a panic.
 - A collector has at most 2^24 types.
 - A reference to a reclaimed object could be taken for an object that's made at the same address a multiple of 2^31 − 1 collections later. An exposed object that's still young at exactly such an age isn't charged for that one rescan.
 
@@ -92,7 +92,6 @@ The limits come from packing a link, and an object's header, into one word each.
 - **A young collection charges each type** one rescan, with the header and the slots, for each of its exposed survivors that's old or was made before the last collection. `expose` counts an object's first exposure, and no other method changes a type's totals.
 - **`exposure_costs` lists exactly the types that have had an exposure,** with the most words first, and ties in the order of declaration.
 - **An old reference isn't taken for a new object** until 2^31 − 1 collections have passed.
-- **The calls that describe an object or the heap take a fixed number of steps,** however large it is. So you can check `reserved_bytes` after every allocation.
 - Nil, integers and links read back from a `Value` as they went in, and none is taken for another.
 
 The claims are in generations.stet, and those about several calls in proved.stet. graph.stet defines what's reachable, and proofs/ has most of the invariants and lemmas. A first `stet prove` takes three or four minutes on four cores.
@@ -105,6 +104,7 @@ The claims are in generations.stet, and those about several calls in proved.stet
 - That a valid call ends and doesn't panic, and that `allocate` fails only when no page can be added.
 - That young collections skip the protected old objects that weren't written to, and scan each exposed object just once.
 - The numbers in a `Report`, `object_count` and `reserved_bytes`, when memory is reused or freed, and how much a collection takes.
+- That the calls which describe an object or the heap, such as `reserved_bytes`, are quick enough to make after every allocation.
 - Just when an exposed object becomes old, or young again.
 
 Besides examples, the tests compare the survivors, their contents, their ages, the words scanned and the ranking with those of a plain collector that searches the whole graph. They do so for every graph of three one-slot objects, exposed before or after a collection or never, for random runs on larger heaps, and for a heap that gives each of a large collection's four workers several stretches to scan. test/requests.sh runs the whole of the interpreter's load on several threads, and expects the answers that the collector gave before it was tuned.

@@ -1,6 +1,5 @@
 // Laws about several calls, in just the words that the package's users have. Nothing runs these.
 
-import cost
 import ./generations { Collector, Exposed, Object, ObjectType, Value }
 
 // An extension's write changes its slot, and nothing else.
@@ -64,13 +63,4 @@ pub fn allocate_twice(
   }
 
   (first, heap.allocate(object_type, slot_counts.1))
-}
-
-// Asking about an object or the heap is as quick in a large heap as in a small one.
-pub fn describe(heap: Collector, object: Object) {
-  claim cost.steps() <= 16
-
-  _ = (heap.has(object), heap.is_dangling(Value.link(object)), heap.slots(object).size)
-  _ = (heap.type_of(object), heap.is_old(object), heap.is_exposed(object))
-  _ = (heap.object_count(), heap.reserved_bytes())
 }

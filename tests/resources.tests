@@ -60,10 +60,14 @@ test "what a collection adds to the heap's memory doesn't grow with the number o
   expect reclaimed == 0
 }
 
-test "an interpreter can check its memory after every allocation" {
+// If any of these calls looked at every page, this would run out of steps.
+test "an interpreter can ask about its memory and its objects after every allocation" {
   var (heap, node) = new_heap()
   for count in 1..=2_000_000 {
-    _ = heap.allocate(node, 7)
-    expect heap.reserved_bytes() == count.ceil_div(256) * 16 * 1024
+    object = heap.allocate(node, 7)
+    expect heap.reserved_bytes() == count.ceil_div(256) * 16 * 1024 and heap.object_count() == count
+    expect heap.has(object) and not heap.is_dangling(Value.link(object))
+    expect heap.type_of(object) == node and heap.slots(object).size == 7
+    expect not heap.is_old(object) and not heap.is_exposed(object)
   }
 }
