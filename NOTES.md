@@ -1,24 +1,23 @@
 # Notes
 
 ## Open questions
-- Does an extension's hold on an object keep it alive? The spec doesn't say. Here it doesn't, since nothing exposed could then be reclaimed. The interpreter lists what an extension holds among the roots.
-- Can an exposed object be protected again? Here it can't, since an old extension may have kept its access.
-- What does an exposure "cost"? Here it's the words that young collections scan in exposed objects that had already survived a collection. A protected object would be scanned the first time too, and by every full collection, so those scans aren't charged.
-- Should the ranking leave out rescans that protection wouldn't have saved? A protected object that's given a young link before every collection is scanned every time too. Here such an object's type is charged in full, so it can rank first though fixing its extension would save little. Leaving those out would mean tracking the writes to exposed objects.
-- Should a mix-up between collectors always panic? Here it doesn't, and one collector's object can name another's. A link has no bits to spare, so a tag for the collector would shrink the heap's limit or the next one.
-- Is it enough that a stale reference is refused for 2^31 − 1 collections? That's 25 days at 1,000 a second. It's then taken for a new object only if one is made at its address in just that epoch. The alternative is to stop the interpreter at that count.
+None.
 
 ## Rules that must always hold
-1. No collection loses or changes an object that I can still reach, even if an extension linked it in without reporting the write.
-2. Exposing an old object takes effect before the extension can touch it.
-3. A full collection leaves exactly the reachable objects, whatever their ages or protection.
+1. No collection loses or changes an object that I can still reach, even if an extension linked it in without reporting the write. That covers a write during a loan, both before and after the return.
+2. Exposing or lending an old object takes effect before the extension can touch it.
+3. A full collection leaves exactly what the roots and the open loans reach, whatever the objects' ages or protection.
 4. An object never moves, and never shares its memory with another.
 5. A young collection skips the old objects that I haven't written to, and rescans every exposed object that an old one reaches.
 6. The ranking charges each type for just the rescans of its exposed objects, with the costliest first.
+7. A returned loan never touches an object again, and an object with an open loan is never protected or reclaimed.
+8. An object that's exposed for life is never protected again. One that was only lent is protected by the first collection that it survives with no loan open and no link to a reclaimed object.
 
 ## Other rules
 - Two types may have the same name, and are ranked separately.
-- A type is in the ranking from its first exposure, even at no cost, and its totals outlast its objects.
+- A type is in the ranking from its first loan or exposure, even at no cost, and its totals outlast its objects.
+- A rescan is charged in full, even if the object was given a young link, and so would have been scanned had it been protected.
 - A reported write is remembered for a stretch of 512 slots. A young collection scans that stretch, and its report counts the stretch's slots and one header.
+- A collection also reads a returned object's slots to see whether it can be protected. That isn't counted as a scan, in the report or the ranking.
 - A young collection keeps the memory of emptied pages for the next objects. It frees an object of 512 slots or more at once, and a full collection frees every empty page.
-- A `Collector` is a value, so a copy of one is a separate heap with the same objects.
+- A `Collector` is a value, so a copy of one is a separate heap with the same objects and loans. Returning a loan to one leaves it open in the other.
