@@ -8,12 +8,14 @@ part proofs/generations
 import ./costs
 import ./graph { Starts }
 import ./layout
+import ./loans as lending { Loans }
 import ./space { Space }
 import ./tracer { Tracer }
 import ./value as values
 
 pub type ExposureCost = costs.ExposureCost
 pub type HeapFull = space.HeapFull
+pub type Loan = lending.Loan
 pub type Object = values.Object
 pub type ObjectType = costs.ObjectType
 pub type SmallInt = values.SmallInt
@@ -33,6 +35,7 @@ pub data Report {
 pub type Collector {
   space: Space,
   tracer: Tracer = Tracer.new(),
+  loans: Loans = Loans.new(),
   // A row for each declared type, by its number.
   costs: List<ExposureCost> = [],
   // The space as the last method to change it left it, before any extension's write.
@@ -41,17 +44,34 @@ pub type Collector {
   // Whatever extensions have written, no object overlaps another or a free cell, and a young
   // collection will come to every link from an old object to a young one.
   claim is_sound(@tracer, @space, @settled)
+  // An object with an open loan is never protected or reclaimed.
+  claim holds_lent_objects(@settled, @loans)
+  // Nothing else opens or ends a loan.
+  claim every method except [lend, return_loan, raw_slots, loan_slots] {
+    @has_same_loans(old self, none)
+  }
   claim @costs.size <= layout.max_types
     and every number, cost in @costs { cost.object_type.number == number }
   // Nothing else adds to a type's totals, or takes from them.
-  claim every method except [declare_type, expose, collect_young, raw_slots] {
-    @costs == old @costs
-  }
+  claim every method except [
+    declare_type,
+    expose,
+    lend,
+    collect_young,
+    reclaim_young,
+    raw_slots,
+    loan_slots,
+  ] { @costs == old @costs }
   // Only a collection starts an epoch, so an object's birth epoch shows whether it has survived
   // one.
-  claim every method except [collect_young, collect_full, raw_slots] {
-    @space.epoch == old @space.epoch
-  }
+  claim every method except [
+    collect_young,
+    collect_full,
+    reclaim_young,
+    reclaim_all,
+    raw_slots,
+    loan_slots,
+  ] { @space.epoch == old @space.epoch }
 
 // What a caller can learn about an object, apart from its age.
 pub spec data Contents { slots: List<Value>, type_number: Int, is_exposed: Bool }
@@ -86,19 +106,30 @@ pub spec fn Collector.differs_only_at(self, before: Collector, object: Object?) 
   }
 }
 
-// Whether a chain of links leads to the object from a root.
-pub spec fn Collector.reaches(self, roots: [Value], object: Object) -> Bool {
-  @space.is_alive(object) and @space.graph().reaches(graph.from_roots(roots), object.address)
+// Whether the loan has ended for good.
+pub spec fn Collector.has_returned(self, loan: Loan) -> Bool { @loans.has_returned(loan) }
+
+// Whether a change has left every other loan open if it was open, and returned if it was returned.
+pub spec fn Collector.has_same_loans(self, before: Collector, loan: Loan?) -> Bool {
+  @loans.differ_only_at(before.loans, loan)
 }
 
-// Whether the object is old, or a chain of links leads to it from a root or an old object.
-pub spec fn Collector.reaches_with_old(self, roots: [Value], object: Object) -> Bool {
+// Whether a chain of links leads to the object from a root or an open loan.
+pub spec fn Collector.reaches(self, roots: [Value], object: Object) -> Bool {
   @space.is_alive(object)
-    and @space.graph().reaches(Starts { roots, kept: @space.marked }, object.address)
+    and @space.graph().reaches(graph.from_roots(roots + @loans.links()), object.address)
+}
+
+// Whether the object is old, or a chain of links leads to it from a root, an open loan or an old
+// object.
+pub spec fn Collector.reaches_with_old(self, roots: [Value], object: Object) -> Bool {
+  starts = Starts { roots: roots + @loans.links(), kept: @space.marked }
+  @space.is_alive(object) and @space.graph().reaches(starts, object.address)
 }
 
 pub fn Collector.new() -> Collector {
   claim every object: Object { result.contents(object) is none }
+  claim every loan: Loan { not result.is_open(loan) }
   claim result.costs.is_empty()
 
   empty = Space.new()
@@ -181,7 +212,7 @@ pub fn Collector.is_exposed(self, object: Object) -> Bool {
   @space.exposed.has(object.address)
 }
 
-// Lends an object's slots for reading. Panics if it has been reclaimed.
+// Returns an object's slots for reading. Panics if it has been reclaimed.
 pub inline fn Collector.slots(self, object: Object) -> [Value] {
   // This isn't a `require`, which would look up the object's page a second time.
   claim @has(object)
@@ -235,26 +266,35 @@ pub fn Collector.expose(edit self, object: Object) -> Exposed {
 
   claim result.object == object and @has(object) and @is_exposed(object)
   claim if (old self).is_old(object) { @tracer.rescans(object.address) }
-  claim @differs_only_at(old self, object)
-    and (old self).contents(object) is some(found)
-    and @contents(object) == Contents { ..found, is_exposed: true }
-
-  // Only its first exposure is counted, and that costs no scanning yet.
-  claim (old self).contents(object) is some(found)
-    and @costs.size == old @costs.size
-    and every number, cost in @costs {
-      before = (old @costs)[number]
-      cost.objects_exposed
-          == before.objects_exposed + Int(number == found.type_number and not found.is_exposed)
-        and cost == ExposureCost { ..before, objects_exposed: cost.objects_exposed }
-    }
+  claim @has_exposed(old self, object)
+  claim @has_counted(old self, object)
 
   @tracer.record_exposure(edit @space, edit @costs, object.address)
   @settled = proof_only(@space)
   Exposed { object }
 }
 
-// Lends an exposed object's slots to an extension, which can change them without reporting it.
+// Whether a change has exposed this object, and changed no object otherwise.
+pub spec fn Collector.has_exposed(self, before: Collector, object: Object) -> Bool {
+  @differs_only_at(before, object)
+    and before.contents(object) is some(found)
+    and @contents(object) == Contents { ..found, is_exposed: true }
+}
+
+// Whether the object's type has counted its exposure, if it was protected. That costs no scanning
+// yet.
+spec fn Collector.has_counted(self, before: Collector, object: Object) -> Bool {
+  before.contents(object) is some(found)
+    and @costs.size == before.costs.size
+    and every number, cost in @costs {
+      earlier = before.costs[number]
+      cost.objects_exposed
+          == earlier.objects_exposed + Int(number == found.type_number and not found.is_exposed)
+        and cost == ExposureCost { ..earlier, objects_exposed: cost.objects_exposed }
+    }
+}
+
+// Gives an extension an exposed object's slots, which it can change without reporting it.
 pub fn Collector.raw_slots(self, exposed: Exposed) -> edit [Value] {
   require @has(exposed.object), @is_exposed(exposed.object)
 
@@ -268,9 +308,59 @@ inline fn Collector.address_to_lend(self, exposed: Exposed) -> u32 {
   exposed.object.address
 }
 
-// Reclaims the young objects that can't be reached from the roots or from an old object.
+// Exposes an object, and returns a loan to give to an extension. The loan is a root until it's
+// returned. An object may have any number of loans open.
+pub fn Collector.lend(edit self, object: Object) -> Loan {
+  require @has(object)
+
+  claim result.object == object and @is_open(result) and @has_same_loans(old self, result)
+  claim not (old self).is_open(result) and not (old self).has_returned(result)
+  claim if (old self).is_old(object) { @tracer.rescans(object.address) }
+  claim @has_exposed(old self, object)
+  claim @has_counted(old self, object)
+
+  @tracer.record_exposure(edit @space, edit @costs, object.address)
+  @settled = proof_only(@space)
+  @loans.add(object)
+}
+
+// Ends a loan and every copy of it, for good. Panics if it has been returned already.
+pub fn Collector.return_loan(edit self, loan: Loan) {
+  require @is_open(loan)
+
+  claim @has_returned(loan) and @has_same_loans(old self, loan)
+  claim @differs_only_at(old self, none)
+
+  @loans.remove(loan)
+}
+
+// Returns false once the loan has been returned, even if its object has been lent again.
+pub fn Collector.is_open(self, loan: Loan) -> Bool {
+  claim if result {
+    not @has_returned(loan) and @contents(loan.object) is some(found) and found.is_exposed
+  }
+
+  @loans.is_open(loan)
+}
+
+// Gives an extension the slots of a loan's object, which it can change without reporting it. Panics
+// if the loan has been returned.
+pub fn Collector.loan_slots(self, loan: Loan) -> edit [Value] {
+  require @is_open(loan)
+
+  @space.slots(@lent_address(loan))
+}
+
+inline fn Collector.lent_address(self, loan: Loan) -> u32 {
+  claim result == loan.object.address
+  claim if @loans.is_open(loan) { @may_lend(result) }
+
+  loan.object.address
+}
+
+// Reclaims the young objects that can't be reached from the roots, an open loan or an old object.
 pub fn Collector.collect_young(edit self, roots: [Value]) -> Report {
-  // Nothing that the roots reach is lost or changed.
+  // Nothing that the roots or the open loans reach is lost or changed.
   claim every object: Object {
     if (old self).reaches(roots, object) { @contents(object) == (old self).contents(object) }
   }
@@ -290,24 +380,20 @@ pub fn Collector.collect_young(edit self, roots: [Value]) -> Report {
     @costs,
     old @costs,
     (old @space).memory,
-    tracer.rescanned(old @space, roots),
+    tracer.rescanned(old @space, roots + (old @loans).links()),
   )
 
-  @check_roots(roots)
-  count_before = @object_count()
-  words_scanned = @tracer.mark_young(edit @space, edit @costs, roots)
-  spec marked = @space
-  @space.sweep_nursery()
-  @settled = proof_only(@space)
-  proof tracer.after_sweeping(@tracer, marked, @space)
-  proof keeps_targets(old self, self, Starts { roots, kept: (old @space).marked })
-
   // Starting from the old objects too can only keep more than the roots would.
-  proof graph.reaches_more(marked.graph(), roots, (old @space).marked)
-  Report { objects_reclaimed: count_before - @object_count(), words_scanned }
+  proof graph.reaches_more(@space.graph(), roots + @loans.links(), @space.marked)
+  @check_roots(roots)
+  if @loans.are_all_returned() {
+    @reclaim_young(roots)
+  } else {
+    @reclaim_young(@loans.added_to(roots))
+  }
 }
 
-// Reclaims every object that can't be reached from the roots.
+// Reclaims every object that can't be reached from the roots or an open loan.
 pub fn Collector.collect_full(edit self, roots: [Value]) -> Report {
   claim every object: Object {
     @contents(object)
@@ -318,6 +404,39 @@ pub fn Collector.collect_full(edit self, roots: [Value]) -> Report {
   claim @space.epoch == values.next_epoch(old @space.epoch)
 
   @check_roots(roots)
+  if @loans.are_all_returned() { @reclaim_all(roots) } else { @reclaim_all(@loans.added_to(roots)) }
+}
+
+// The roots of these two include the open loans.
+fn Collector.reclaim_young(edit self, roots: [Value]) -> Report {
+  proved require every link in @loans.links() { roots.has(link) }
+  spec starts = Starts { roots, kept: old @space.marked }
+  claim @keeps_just_reached(old self, starts)
+  claim every object: Object {
+    if (old self).has_old(object) { @has_old(object) }
+  }
+
+  claim costs.has_charged(
+    @costs,
+    old @costs,
+    (old @space).memory,
+    tracer.rescanned(old @space, roots),
+  )
+
+  count_before = @object_count()
+  words_scanned = @tracer.mark_young(edit @space, edit @costs, roots)
+  spec marked = @space
+  @space.sweep_nursery()
+  @settled = proof_only(@space)
+  proof tracer.after_sweeping(@tracer, marked, @space)
+  proof keeps_targets(old self, self, starts)
+  Report { objects_reclaimed: count_before - @object_count(), words_scanned }
+}
+
+fn Collector.reclaim_all(edit self, roots: [Value]) -> Report {
+  proved require every link in @loans.links() { roots.has(link) }
+  claim @keeps_just_reached(old self, graph.from_roots(roots))
+
   count_before = @object_count()
   words_scanned = @tracer.mark_all(edit @space, roots)
   spec marked = @space

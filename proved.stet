@@ -1,6 +1,6 @@
 // Laws about several calls, in just the words that the package's users have. Nothing runs these.
 
-import ./generations { Collector, Exposed, Object, ObjectType, Value }
+import ./generations { Collector, Exposed, Loan, Object, ObjectType, Value }
 
 // An extension's write changes its slot, and nothing else.
 pub fn write_unreported(edit heap: Collector, access: Exposed, slot: Size, value: Value) {
@@ -35,8 +35,9 @@ pub fn link_in_and_collect(
   }
 }
 
-// Neither age, exposure nor a cycle keeps an object through a full collection.
+// Neither age, exposure nor a cycle keeps an object through a full collection. Only a loan does.
 pub fn collect_everything(edit heap: Collector) {
+  proved require every loan: Loan { not heap.is_open(loan) }
   claim every object: Object { not heap.has(object) }
 
   _ = heap.collect_full([])

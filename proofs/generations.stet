@@ -28,6 +28,27 @@ spec fn Collector.may_lend(self, address: u32) -> Bool {
   }
 }
 
+// Whether the object of each open loan is alive and exposed.
+spec fn holds_lent_objects(now: Space, loans: Loans) -> Bool {
+  every loan: Loan {
+    if loans.is_open(loan) {
+      now.is_alive(loan.object) and now.exposed.holds(loan.object.address)
+    }
+  }
+}
+
+// Whether a collection has reclaimed what these starts don't reach, and left the rest as it was.
+spec fn Collector.keeps_just_reached(self, before: Collector, starts: Starts) -> Bool {
+  objects = before.space.graph()
+  (every object: Object {
+    @contents(object)
+      == if objects.reaches(starts, object.address) { before.contents(object) } else { none }
+  })
+    and @has_kept_targets(before, starts.roots)
+    and @has_aged_survivors()
+    and @space.epoch == values.next_epoch(before.space.epoch)
+}
+
 proof fn keeps_targets(before: Collector, after: Collector, starts: Starts) {
   objects = before.space.graph()
 
