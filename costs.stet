@@ -12,11 +12,14 @@ ObjectType is Equal
 pub data ExposureCost {
   object_type: ObjectType,
   name: Text,
+  // How often one of them went from protected to exposed.
   objects_exposed: Size = 0,
   // How often a young collection scanned one of them that had already survived a collection.
   rescans: Size = 0,
   // The headers and slots that those scans read.
   words_rescanned: Size = 0,
+  // The loans of them that haven't been returned.
+  open_loans: Size = 0,
 }
 
 internal spec fn type_at(memory: Memory, address: u32) -> Int {
@@ -45,6 +48,7 @@ internal spec fn ExposureCost.has_added(
   @object_type == before.object_type
     and @name == before.name
     and @objects_exposed == before.objects_exposed
+    and @open_loans == before.open_loans
     and @rescans == before.rescans + rescans
     and @words_rescanned == before.words_rescanned + words
 }

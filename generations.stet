@@ -57,6 +57,7 @@ pub type Collector {
     declare_type,
     expose,
     lend,
+    return_loan,
     collect_young,
     reclaim_young,
     raw_slots,
@@ -267,7 +268,7 @@ pub fn Collector.expose(edit self, object: Object) -> Exposed {
   claim result.object == object and @has(object) and @is_exposed(object)
   claim if (old self).is_old(object) { @tracer.rescans(object.address) }
   claim @has_exposed(old self, object)
-  claim @has_counted(old self, object)
+  claim @has_counted(old self, object, new_loans: 0)
 
   @tracer.record_exposure(edit @space, edit @costs, object.address)
   @settled = proof_only(@space)
@@ -281,16 +282,18 @@ pub spec fn Collector.has_exposed(self, before: Collector, object: Object) -> Bo
     and @contents(object) == Contents { ..found, is_exposed: true }
 }
 
-// Whether the object's type has counted its exposure, if it was protected. That costs no scanning
-// yet.
-spec fn Collector.has_counted(self, before: Collector, object: Object) -> Bool {
+// Whether the object's type has counted these loans, and its exposure if it was protected. Neither
+// costs any scanning yet.
+spec fn Collector.has_counted(self, before: Collector, object: Object, new_loans: Int) -> Bool {
   before.contents(object) is some(found)
     and @costs.size == before.costs.size
     and every number, cost in @costs {
       earlier = before.costs[number]
-      cost.objects_exposed
-          == earlier.objects_exposed + Int(number == found.type_number and not found.is_exposed)
-        and cost == ExposureCost { ..earlier, objects_exposed: cost.objects_exposed }
+      ExposureCost { objects_exposed, open_loans, .. } = cost
+      is_its_type = number == found.type_number
+      objects_exposed == earlier.objects_exposed + Int(is_its_type and not found.is_exposed)
+        and open_loans == earlier.open_loans + (if is_its_type { new_loans } else { 0 })
+        and cost == ExposureCost { ..earlier, objects_exposed, open_loans }
     }
 }
 
@@ -317,8 +320,9 @@ pub fn Collector.lend(edit self, object: Object) -> Loan {
   claim not (old self).is_open(result) and not (old self).has_returned(result)
   claim if (old self).is_old(object) { @tracer.rescans(object.address) }
   claim @has_exposed(old self, object)
-  claim @has_counted(old self, object)
+  claim @has_counted(old self, object, new_loans: 1)
 
+  @costs[@type_of(object).number].open_loans += 1
   @tracer.record_exposure(edit @space, edit @costs, object.address)
   @settled = proof_only(@space)
   @loans.add(object)
@@ -330,7 +334,9 @@ pub fn Collector.return_loan(edit self, loan: Loan) {
 
   claim @has_returned(loan) and @has_same_loans(old self, loan)
   claim @differs_only_at(old self, none)
+  claim @has_counted(old self, loan.object, new_loans: -1)
 
+  @costs[@type_of(loan.object).number].open_loans -= 1
   @loans.remove(loan)
 }
 
@@ -473,7 +479,7 @@ fn Collector.check_roots(self, roots: [Value]) {
   }
 }
 
-// Ranks the types that have had an object exposed, with the most words rescanned first.
+// Ranks the types that have had an object exposed or lent, with the most words rescanned first.
 pub fn Collector.exposure_costs(self) -> List<ExposureCost> {
   claim costs.is_ranking(result, @costs)
 

@@ -32,3 +32,20 @@ test "a type isn't charged for scans that protection wouldn't have saved" {
   _ = heap.collect_full([])
   expect heap.exposure_costs() == [ExposureCost { ..free, rescans: 1, words_rescanned: 10 }]
 }
+
+test "each type has its own open loans, which don't change the order" {
+  var heap = Collector.new()
+  first = heap.allocate(heap.declare_type("First"), 1)
+  second = heap.allocate(heap.declare_type("Second"), 1)
+  loans = [second, second, first].map(object => heap.lend(object))
+  expect open_loans(heap) == ["First: 1 exposed, 1 open", "Second: 1 exposed, 2 open"]
+
+  for loan in loans[1..] { heap.return_loan(loan) }
+  _ = heap.collect_full([])
+  expect open_loans(heap) == ["First: 1 exposed, 0 open", "Second: 1 exposed, 1 open"]
+}
+
+fn open_loans(heap: Collector) -> List<Text> {
+  heap.exposure_costs()
+    .map(cost => "{cost.name}: {cost.objects_exposed} exposed, {cost.open_loans} open")
+}
