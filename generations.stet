@@ -75,18 +75,38 @@ pub type Collector {
   ] { @space.epoch == old @space.epoch }
 
 // What a caller can learn about an object, apart from its age.
-pub spec data Contents { slots: List<Value>, type_number: Int, is_exposed: Bool }
+pub spec data Contents {
+  slots: List<Value>,
+  type_number: Int,
+  is_exposed: Bool,
+  is_exposed_for_life: Bool,
+}
 
 // Returns none for an object that has been reclaimed.
 pub spec fn Collector.contents(self, object: Object) -> Contents? {
   if not @space.is_alive(object) { return none }
 
   body = @space.memory.at(object.address)
+  is_exposed = @space.exposed.holds(object.address)
   Contents {
     slots: body.slots,
     type_number: layout.type_number(body.header),
-    is_exposed: @space.exposed.holds(object.address),
+    is_exposed,
+    is_exposed_for_life: is_exposed and not @loans.is_temporary(object.address),
   }
+}
+
+// What a collection leaves of an object that survives it. All that can change is that its
+// protection comes back.
+pub spec fn Collector.as_survivor(self, object: Object) -> Contents? {
+  found = try @contents(object)
+  stays_exposed = found.is_exposed_for_life
+    or (any loan: Loan { @loans.is_open(loan) and loan.object == object })
+    or any slot in found.slots {
+      slot.to_object() is some(target) and @contents(target) is none
+    }
+
+  Contents { ..found, is_exposed: found.is_exposed and stays_exposed }
 }
 
 pub spec fn Collector.has_old(self, object: Object) -> Bool {
@@ -267,19 +287,29 @@ pub fn Collector.expose(edit self, object: Object) -> Exposed {
 
   claim result.object == object and @has(object) and @is_exposed(object)
   claim if (old self).is_old(object) { @tracer.rescans(object.address) }
-  claim @has_exposed(old self, object)
+  claim @has_exposed(old self, object, is_for_life: true)
   claim @has_counted(old self, object, new_loans: 0)
 
+  @loans.forget(object.address)
   @tracer.record_exposure(edit @space, edit @costs, object.address)
   @settled = proof_only(@space)
   Exposed { object }
 }
 
 // Whether a change has exposed this object, and changed no object otherwise.
-pub spec fn Collector.has_exposed(self, before: Collector, object: Object) -> Bool {
+pub spec fn Collector.has_exposed(
+  self,
+  before: Collector,
+  object: Object,
+  is_for_life: Bool,
+) -> Bool {
   @differs_only_at(before, object)
     and before.contents(object) is some(found)
-    and @contents(object) == Contents { ..found, is_exposed: true }
+    and @contents(object) == Contents {
+      ..found,
+      is_exposed: true,
+      is_exposed_for_life: is_for_life or found.is_exposed_for_life,
+    }
 }
 
 // Whether the object's type has counted these loans, and its exposure if it was protected. Neither
@@ -319,16 +349,18 @@ pub fn Collector.lend(edit self, object: Object) -> Loan {
   claim result.object == object and @is_open(result) and @has_same_loans(old self, result)
   claim not (old self).is_open(result) and not (old self).has_returned(result)
   claim if (old self).is_old(object) { @tracer.rescans(object.address) }
-  claim @has_exposed(old self, object)
+  claim @has_exposed(old self, object, is_for_life: false)
   claim @has_counted(old self, object, new_loans: 1)
 
-  @costs[@type_of(object).number].open_loans += 1
+  loan = @loans.add(object, was_exposed: @space.exposed.has(object.address))
+  @costs[layout.type_number(@space.memory.header(object.address))].open_loans += 1
   @tracer.record_exposure(edit @space, edit @costs, object.address)
   @settled = proof_only(@space)
-  @loans.add(object)
+  loan
 }
 
-// Ends a loan and every copy of it, for good. Panics if it has been returned already.
+// Ends a loan and every copy of it, for good. Panics if it has been returned already. The object
+// stays exposed until a collection protects it.
 pub fn Collector.return_loan(edit self, loan: Loan) {
   require @is_open(loan)
 
@@ -366,14 +398,18 @@ inline fn Collector.lent_address(self, loan: Loan) -> u32 {
 
 // Reclaims the young objects that can't be reached from the roots, an open loan or an old object.
 pub fn Collector.collect_young(edit self, roots: [Value]) -> Report {
-  // Nothing that the roots or the open loans reach is lost or changed.
+  // Nothing that the roots or the open loans reach is lost, or has a slot changed.
   claim every object: Object {
-    if (old self).reaches(roots, object) { @contents(object) == (old self).contents(object) }
+    if (old self).reaches(roots, object) { @contents(object) == (old self).as_survivor(object) }
   }
 
   claim every object: Object {
     @contents(object)
-      == if (old self).reaches_with_old(roots, object) { (old self).contents(object) } else { none }
+      == if (old self).reaches_with_old(roots, object) {
+        (old self).as_survivor(object)
+      } else {
+        none
+      }
   }
 
   claim every object: Object {
@@ -392,25 +428,35 @@ pub fn Collector.collect_young(edit self, roots: [Value]) -> Report {
   // Starting from the old objects too can only keep more than the roots would.
   proof graph.reaches_more(@space.graph(), roots + @loans.links(), @space.marked)
   @check_roots(roots)
-  if @loans.are_all_returned() {
+  report = if @loans.are_all_returned() {
     @reclaim_young(roots)
   } else {
     @reclaim_young(@loans.added_to(roots))
   }
+
+  @protect_returned()
+  report
 }
 
 // Reclaims every object that can't be reached from the roots or an open loan.
 pub fn Collector.collect_full(edit self, roots: [Value]) -> Report {
   claim every object: Object {
     @contents(object)
-      == if (old self).reaches(roots, object) { (old self).contents(object) } else { none }
+      == if (old self).reaches(roots, object) { (old self).as_survivor(object) } else { none }
   }
 
   claim @has_kept_targets(old self, roots) and @has_aged_survivors()
   claim @space.epoch == values.next_epoch(old @space.epoch)
 
   @check_roots(roots)
-  if @loans.are_all_returned() { @reclaim_all(roots) } else { @reclaim_all(@loans.added_to(roots)) }
+  report = if @loans.are_all_returned() {
+    @reclaim_all(roots)
+  } else {
+    @reclaim_all(@loans.added_to(roots))
+  }
+
+  @protect_returned()
+  report
 }
 
 // The roots of these two include the open loans.
@@ -453,6 +499,23 @@ fn Collector.reclaim_all(edit self, roots: [Value]) -> Report {
   Report { objects_reclaimed: count_before - @object_count(), words_scanned }
 }
 
+// Ends a collection, which has scanned these objects as exposed ones for the last time.
+fn Collector.protect_returned(edit self) {
+  proved require @space.has_only_exposed_young() and @tracer.has_no_dirty_cards()
+  claim every object: Object { @contents(object) == (old self).as_survivor(object) }
+  claim every object: Object {
+    if (old self).has_old(object) { @has_old(object) }
+  }
+
+  claim @has_aged_survivors()
+
+  due = @loans.take_due(@space)
+  if due.is_empty() { return }
+
+  @tracer.protect(edit @space, due)
+  @settled = proof_only(@space)
+}
+
 // Whether a collection has made no root, and no survivor's link, dangle. This says what must never
 // happen without relying on how `reaches` is defined.
 pub spec fn Collector.has_kept_targets(self, before: Collector, roots: [Value]) -> Bool {
@@ -465,10 +528,14 @@ pub spec fn Collector.has_kept_targets(self, before: Collector, roots: [Value]) 
   }
 }
 
-// Whether every protected object is old.
+// Whether every protected object is old, and so is every object that one links to.
 pub spec fn Collector.has_aged_survivors(self) -> Bool {
   every object: Object {
-    if @contents(object) is some(found) { found.is_exposed or @has_old(object) }
+    if @contents(object) is some(found) and not found.is_exposed {
+      @has_old(object) and every slot in found.slots {
+        if slot.to_object() is some(target) { @has_old(target) }
+      }
+    }
   }
 }
 

@@ -1,5 +1,6 @@
-// Keeps track of the loans that are open.
+// Keeps track of the loans that are open, and of the objects that can be protected again.
 
+import ./space { Space }
 import ./value { Object, Value }
 
 // An extension's access to one object, until it's returned. Only `lend` makes one. It keeps the
@@ -13,8 +14,13 @@ internal type Loans {
   open: Map<Int, Object> = Map(),
   // A number is never used again, which is what ends every copy of a returned loan.
   next_number: Int = 0,
+  // The addresses of the objects that are exposed but not for life, and their counts of open loans.
+  lent: Map<u32, Size> = Map(),
 }
   claim every number, _ in @open { number < @next_number }
+  claim every address, count in @lent {
+    count == @open.values().count(object => object.address == address)
+  }
 
 internal fn Loans.new() -> Loans {
   claim every loan: Loan { not result.is_open(loan) }
@@ -29,6 +35,13 @@ internal spec fn Loans.has_returned(self, loan: Loan) -> Bool {
   loan.number < @next_number and not @is_open(loan)
 }
 
+internal spec fn Loans.has_open_at(self, address: u32) -> Bool {
+  any loan: Loan { @is_open(loan) and loan.object.address == address }
+}
+
+// Whether an exposed object is exposed only because it was lent.
+internal spec fn Loans.is_temporary(self, address: u32) -> Bool { @lent.has(address) }
+
 // Whether a change has opened and ended no loan but this one.
 internal spec fn Loans.differ_only_at(self, before: Loans, loan: Loan?) -> Bool {
   every other: Loan {
@@ -38,21 +51,87 @@ internal spec fn Loans.differ_only_at(self, before: Loans, loan: Loan?) -> Bool 
   }
 }
 
-internal fn Loans.add(edit self, object: Object) -> Loan {
+internal fn Loans.add(edit self, object: Object, was_exposed: Bool) -> Loan {
+  proved require was_exposed or not @has_open_at(object.address)
   claim result.object == object and @is_open(result) and @differ_only_at(old self, result)
   claim not (old self).is_open(result) and not (old self).has_returned(result)
+  claim every address: u32 {
+    @is_temporary(address)
+      == ((old self).is_temporary(address) or address == object.address and not was_exposed)
+  }
 
   loan = Loan { number: @next_number, object }
   @next_number += 1
   @open[loan.number] = object
+  if not was_exposed {
+    @lent[object.address] = 1
+  } else if edit @lent.get(object.address) is some(count) {
+    count += 1
+  }
+
   loan
 }
 
 internal fn Loans.remove(edit self, loan: Loan) {
   proved require @is_open(loan)
   claim @has_returned(loan) and @differ_only_at(old self, loan)
+  claim every address: u32 { @is_temporary(address) == (old self).is_temporary(address) }
 
   @open.swap_remove(loan.number)
+  if edit @lent.get(loan.object.address) is some(count) { count -= 1 }
+}
+
+// Stops tracking an object's exposure. If it's still exposed, that's for life.
+internal inline fn Loans.forget(edit self, address: u32) {
+  claim @differ_only_at(old self, none)
+  claim every other: u32 {
+    @is_temporary(other) == (other != address and (old self).is_temporary(other))
+  }
+
+  @lent.swap_remove(address)
+}
+
+// Whether a collection that this object survives has to protect it.
+internal spec fn Loans.is_due(self, space: Space, address: u32) -> Bool {
+  space.exposed.holds(address)
+    and @is_temporary(address)
+    and not @has_open_at(address)
+    and space.links_are_live(address)
+}
+
+// After a sweep, returns the objects to protect. It forgets those, and the ones that were
+// reclaimed.
+internal fn Loans.take_due(edit self, space: Space) -> List<u32> {
+  proved require space.is_valid()
+  claim @differ_only_at(old self, none)
+  claim every address: u32 { result.has(address) == (old self).is_due(space, address) }
+  claim every address: u32 {
+    if space.exposed.holds(address) and not result.has(address) {
+      @is_temporary(address) == (old self).is_temporary(address)
+    }
+  }
+
+  var due = List<u32>()
+  for address in @returned_objects() {
+    if space.exposed.has(address) {
+      // Marking trusts a protected object's links, so this one has to wait.
+      if space.has_dangling_link(address) { continue }
+
+      due.push(address)
+    }
+
+    @forget(address)
+  }
+
+  due
+}
+
+fn Loans.returned_objects(self) -> List<u32> {
+  claim every address: u32 {
+    result.has(address) == (@is_temporary(address) and not @has_open_at(address))
+  }
+
+  @lent.filter_map((address, count) => if count == 0 { address } else { none })
 }
 
 internal fn Loans.are_all_returned(self) -> Bool {

@@ -14,7 +14,7 @@ internal type Rescans {
   arrivals: List<u32>,
   internal readonly worklist: Worklist = Worklist {},
   charges: Map<TypeNumber, Charge> = Map(),
-  // How many of the worklist's objects have been added since it was sorted.
+  // How many objects have been added to the worklist since it was sorted.
   unsorted: Size = 0,
 }
 
@@ -70,6 +70,34 @@ internal fn Rescans.add_all(edit self, addresses: [u32]) {
   }
 
   @arrivals.extend(addresses)
+}
+
+// Drops the objects that have been protected again.
+internal fn Rescans.drop_protected(edit self, space: Space) {
+  proved require @can_admit(space)
+  claim @is_valid(space.memory)
+  claim every address: u32 {
+    @count_of(address)
+      == if space.exposed.holds(address) { (old self).count_of(address) } else { 0 }
+  }
+
+  for address in @worklist.objects {
+    if not space.exposed.has(address) { refund(edit @charges, space, address) }
+  }
+
+  @arrivals.retain(address => space.exposed.has(address))
+  @worklist.objects.retain(address => space.exposed.has(address))
+  @worklist.cards.retain(card => space.exposed.has(card.address))
+}
+
+inline fn refund(edit charges: Map<TypeNumber, Charge>, space: Space, address: u32) {
+  type_number = layout.type_number(space.memory.header(address))
+  edit charge = charges[type_number]
+  charge.objects -= 1
+  charge.words -= space.slot_count(address) + 1
+
+  // Every young collection visits each entry.
+  if charge == Charge {} { charges.swap_remove(type_number) }
 }
 
 // Completes the worklist for a young collection, and charges each type for its part of the scan.

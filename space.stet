@@ -151,6 +151,13 @@ internal spec fn Space.has_reached(self, address: Int) -> Bool {
   @marked.holds(address) or @queued.holds(address)
 }
 
+// Holds after a sweep.
+internal spec fn Space.has_only_exposed_young(self) -> Bool {
+  every address: Int {
+    if @has_object_at(address) { @marked.holds(address) or @exposed.holds(address) }
+  }
+}
+
 // Whether a change has left alone all but the bits that marking sets.
 internal spec fn Space.has_only_new_marks(self, before: Space) -> Bool {
   identical(self, Space { ..before, marked: @marked, queued: @queued })
@@ -198,6 +205,19 @@ internal inline fn Space.has_target(self, object: Object) -> Bool {
 
   @is_allocated(object.address)
     and (@shared_births[page_of(object.address)] == object.born or @header_matches(object))
+}
+
+internal spec fn Space.links_are_live(self, address: Int) -> Bool {
+  every value in @memory.at(address).slots {
+    if value.is_link() { @graph().is_live(value) }
+  }
+}
+
+internal fn Space.has_dangling_link(self, address: u32) -> Bool {
+  proved require @is_valid() and @has_object_at(address)
+  claim result == not @links_are_live(address)
+
+  @slots(address).any(slot => slot.to_object() is some(target) and not @has_target(target))
 }
 
 inline fn Space.header_matches(self, object: Object) -> Bool {

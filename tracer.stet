@@ -5,6 +5,7 @@
 
 part proofs/tracer
 
+import ./bitmap { Bitmap }
 import ./costs as totals { ExposureCost }
 import ./graph { Starts }
 import ./layout
@@ -132,6 +133,43 @@ internal fn Tracer.record_exposure(
     prove (old self).has_recorded(old space, other, slot)
   }
 }
+
+// Protects some exposed objects, after a sweep. Young collections will skip them, so they become
+// old, and so does all that they link to.
+internal fn Tracer.protect(edit self, edit space: Space, addresses: [u32]) {
+  proved require space.is_valid() and @is_valid(space) and space.has_only_exposed_young()
+  proved require every address in addresses {
+    space.has_object_at(address) and space.links_are_live(address)
+  }
+
+  claim space.is_valid() and @is_valid(space) and space.has_only_exposed_young()
+  claim (old space.marked).is_within(space.marked)
+  claim every address: u32 {
+    space.exposed.holds(address)
+      == ((old space).exposed.holds(address) and not addresses.has(address))
+  }
+
+  for address in addresses { @age_with_targets(edit space, address) }
+  for address in addresses { space.exposed.remove(address) }
+  @old_exposed.drop_protected(space)
+}
+
+fn Tracer.age_with_targets(edit self, edit space: Space, address: u32) {
+  @age(edit space.marked, address)
+  for slot in space.memory.slots(address) {
+    if slot.is_link() { @age(edit space.marked, slot.address()) }
+  }
+}
+
+// Only an exposed object is still young after a sweep, so it has to be rescanned from now on.
+inline fn Tracer.age(edit self, edit marked: Bitmap, address: u32) {
+  if marked.has(address) { return }
+
+  marked.add(address)
+  @old_exposed.add(address)
+}
+
+internal spec fn Tracer.has_no_dirty_cards(self) -> Bool { @dirty_cards.is_empty() }
 
 // Whether every young collection will scan the object.
 internal spec fn Tracer.rescans(self, address: u32) -> Bool { @old_exposed.count_of(address) > 0 }

@@ -45,7 +45,8 @@ spec fn Collector.keeps_just_reached(self, before: Collector, starts: Starts) ->
       == if objects.reaches(starts, object.address) { before.contents(object) } else { none }
   })
     and @has_kept_targets(before, starts.roots)
-    and @has_aged_survivors()
+    and @space.has_only_exposed_young()
+    and @tracer.has_no_dirty_cards()
     and @space.epoch == values.next_epoch(before.space.epoch)
 }
 

@@ -14,6 +14,21 @@ fn collect(edit heap: Collector, is_full: Bool, roots: [Value]) -> Report {
   if is_full { heap.collect_full(roots) } else { heap.collect_young(roots) }
 }
 
+// Returns the words that each of some young collections scans.
+fn scans(edit heap: Collector, roots: [Value], count: Size) -> List<Int> {
+  List.filled_by(count, _ => heap.collect_young(roots).words_scanned)
+}
+
+// Returns the objects exposed, the rescans, the words and the open loans of the costliest type.
+fn top_cost(heap: Collector) -> (Int, Int, Int, Int) {
+  cost = heap.exposure_costs()[0]
+  (cost.objects_exposed, cost.rescans, cost.words_rescanned, cost.open_loans)
+}
+
+fn is_old_and_protected(heap: Collector, object: Object) -> Bool {
+  heap.is_old(object) and not heap.is_exposed(object)
+}
+
 fn is_refused(heap: Collector, loan: Loan) -> Bool {
   not heap.is_open(loan) and match each(0..3) {
     0 => panics(heap, (edit scratch) => { _ = scratch.loan_slots(loan)[0] })
@@ -90,4 +105,110 @@ test "a loan from another collector doesn't reach a protected object" {
   foreign = other.lend(object)
   if each(true, false) { _ = heap.lend(heap.allocate(node, 1)) }
   expect is_refused(heap, foreign)
+}
+
+test "protection comes back at the next collection, and the object can count again" {
+  var (heap, cache, roots) = heap_with_cache()
+  loan = heap.lend(cache)
+  entry = heap.allocate(heap.declare_type("Entry"), 1)
+  heap.loan_slots(loan)[0] = Value.link(entry)
+  heap.return_loan(loan)
+  expect heap.is_exposed(cache)
+  expect heap.collect_young(roots) == Report { objects_reclaimed: 0, words_scanned: 11 }
+  expect is_old_and_protected(heap, cache) and is_old_and_protected(heap, entry)
+  expect scans(edit heap, roots, 1) == [0] and top_cost(heap) == (1, 1, 9, 0)
+
+  heap.return_loan(heap.lend(cache))
+  expect scans(edit heap, roots, 1) == [9] and top_cost(heap) == (2, 2, 18, 0)
+}
+
+test "an object stays exposed until its last loan is returned" {
+  var (heap, cache, roots) = heap_with_cache()
+  a = heap.lend(cache)
+  b = heap.lend(cache)
+  heap.return_loan(a)
+  if each(true, false) {
+    expect is_refused(heap, a)
+    return
+  }
+
+  heap.loan_slots(b)[0] = Value.int(5)
+  expect heap.slots(cache)[0] == Value.int(5) and scans(edit heap, roots, 2) == [9, 9]
+  expect heap.is_exposed(cache) and top_cost(heap) == (1, 2, 18, 1)
+
+  heap.return_loan(b)
+  expect scans(edit heap, roots, 2) == [9, 0] and top_cost(heap) == (1, 3, 27, 0)
+
+  _ = heap.lend(cache)
+  expect is_refused(heap, each(a, b))
+}
+
+test "an object that's exposed for life stays exposed, before, during or after a loan" {
+  var (heap, cache, roots) = heap_with_cache()
+  order = each(0..3)
+  if order == 0 { _ = heap.expose(cache) }
+  loan = heap.lend(cache)
+  if order == 1 { _ = heap.expose(cache) }
+  heap.return_loan(loan)
+  if order == 2 { _ = heap.expose(cache) }
+  expect scans(edit heap, roots, 3) == [9, 9, 9]
+  expect heap.is_exposed(cache) and top_cost(heap) == (1, 3, 27, 0)
+}
+
+test "an access that was given during a loan works after it" {
+  var (heap, cache, roots) = heap_with_cache()
+  loan = heap.lend(cache)
+  access = heap.expose(cache)
+  heap.return_loan(loan)
+  _ = scans(edit heap, roots, 3)
+  entry = heap.allocate(heap.declare_type("Entry"), 0)
+  heap.raw_slots(access)[0] = Value.link(entry)
+  expect heap.collect_young(roots).objects_reclaimed == 0 and heap.has(entry)
+}
+
+test "an object stays exposed while it links to a reclaimed one" {
+  var (heap, cache, roots) = heap_with_cache()
+  entry = heap.declare_type("Entry")
+  dead = heap.allocate(entry, 1)
+  _ = heap.collect_young(roots)
+
+  // Another object may have the dead one's address.
+  if each(true, false) { _ = heap.allocate(entry, 1) }
+  loan = heap.lend(cache)
+  heap.loan_slots(loan)[0] = Value.link(dead)
+  heap.return_loan(loan)
+  expect scans(edit heap, roots, 2) == [9, 9]
+  expect heap.is_exposed(cache) and heap.is_dangling(heap.slots(cache)[0])
+
+  heap.write(cache, 0, Value.nil())
+  expect scans(edit heap, roots, 1) == [9] and not heap.is_exposed(cache)
+  expect scans(edit heap, roots, 1) == [0]
+}
+
+test "what a newly protected object links to becomes old, and is rescanned if it's exposed" {
+  var (heap, node) = new_heap()
+  p = heap.allocate(node, 1)
+  q = heap.allocate(node, 1)
+  roots = links([p])
+  loan = heap.lend(p)
+  access = heap.expose(q)
+  heap.loan_slots(loan)[0] = Value.link(q)
+  expect scans(edit heap, roots, 1) == [4] and not heap.is_old(p) and not heap.is_old(q)
+
+  heap.return_loan(loan)
+  expect collect(edit heap, each(true, false), roots).words_scanned == 4
+  expect is_old_and_protected(heap, p) and heap.is_old(q) and heap.is_exposed(q)
+
+  leaf = heap.allocate(node, 0)
+  heap.raw_slots(access)[0] = Value.link(leaf)
+  expect heap.collect_young(roots) == Report { objects_reclaimed: 0, words_scanned: 3 }
+}
+
+test "an object that's exposed for life isn't taken for a lent one that had its address" {
+  var (heap, node) = new_heap()
+  heap.return_loan(heap.lend(heap.allocate(node, 1)))
+  _ = collect(edit heap, each(true, false), [])
+  heir = heap.expose(heap.allocate(node, 1)).object
+  _ = heap.collect_young(links([heir]))
+  expect heap.is_exposed(heir)
 }
