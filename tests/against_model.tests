@@ -1,4 +1,4 @@
-import generations { Collector, Exposed, ExposureCost, Object, ObjectType, Report, Value }
+import generations { Collector, Exposed, ExposureCost, Loan, Object, ObjectType, Report, Value }
 import random
 import ./model { Cost, Model, Node }
 
@@ -11,6 +11,9 @@ type Twins {
   objects: List<Object> = [],
   // What an extension has kept, by id.
   access: Map<Int, Exposed> = Map(),
+  // Each open loan has its object's id.
+  open_loans: List<(Int, Loan)> = [],
+  returned_loans: List<Loan> = [],
 }
 
 fn Twins.new() -> Twins {
@@ -36,11 +39,40 @@ fn Twins.write(edit self, id: Int, slot: Size, target: Int?) {
   @model.write(id, slot, target)
 }
 
-// Reports the write only if the object is protected.
+fn Twins.loan_of(self, id: Int) -> Loan? {
+  if @model.node(id).open_loans == 0 { return none }
+  @open_loans.last_where(open => open.0 == id).map(open => open.1)
+}
+
+// Reports the write only if no extension has the object.
 fn Twins.write_carelessly(edit self, id: Int, slot: Size, target: Int?) {
-  access = @access.get(id) else return @write(id, slot, target)
-  @heap.raw_slots(access)[slot] = @value(target)
+  if @loan_of(id) is some(loan) {
+    @heap.loan_slots(loan)[slot] = @value(target)
+  } else {
+    access = @access.get(id) else return @write(id, slot, target)
+    @heap.raw_slots(access)[slot] = @value(target)
+  }
+
   @model.write(id, slot, target)
+}
+
+fn Twins.lend(edit self, id: Int) {
+  @open_loans.push((id, @heap.lend(@objects[id])))
+  @model.lend(id)
+}
+
+// Takes a position among the open loans.
+fn Twins.return_loan(edit self, at: Size) {
+  (id, loan) = @open_loans.swap_remove(at)
+  @heap.return_loan(loan)
+  @returned_loans.push(loan)
+  @model.return_loan(id)
+}
+
+fn Twins.return_at_random(edit self, edit rng: random.Rng, rate: F64) {
+  for at in reverse 0..@open_loans.size {
+    if rng.chance(rate) { @return_loan(at) }
+  }
 }
 
 fn Twins.expose(edit self, id: Int) {
@@ -76,10 +108,13 @@ fn Twins.expect_agreement(self) {
     expect @heap.is_old(object) == node.is_old and @heap.is_exposed(object) == node.is_exposed
   }
 
+  expect @open_loans.all(open => @heap.is_open(open.1))
+  expect not @returned_loans.any(loan => @heap.is_open(loan))
+
   costs = @model.costs.entry_list().sorted_by(entry => (-entry.value.words_rescanned, entry.key))
   ranking = @heap.exposure_costs().map(cost => {
-    ExposureCost { object_type, objects_exposed, rescans, words_rescanned, .. } = cost
-    (object_type, Cost { objects_exposed, rescans, words_rescanned })
+    ExposureCost { object_type, objects_exposed, rescans, words_rescanned, open_loans, .. } = cost
+    (object_type, Cost { objects_exposed, rescans, words_rescanned, open_loans })
   })
 
   expect ranking == costs.map(entry => (@types[entry.key], entry.value))
@@ -123,6 +158,42 @@ fn try_every_write(world: Twins) {
   }
 }
 
+test "every graph of three objects, each lent or exposed in any way, agrees with the model" {
+  set_time_limit(120s)
+  for graph in 0..4.pow(3) {
+    for uses in 0..5.pow(3) {
+      for is_full in [false, true] { try_loans(graph, uses, is_full) }
+    }
+  }
+}
+
+// Each object has a digit in `uses`. It's protected, exposed, lent until the first collection, lent
+// across that, or lent just after it.
+fn try_loans(graph: Int, uses: Int, is_full: Bool) {
+  var twins = Twins.new()
+  ids = List.filled_by(3, _ => twins.allocate(1))
+  for id in ids {
+    use = uses / 5.pow(id) % 5
+    if use == 1 { twins.expose(id) }
+    if use is 2 | 3 { twins.lend(id) }
+    twins.write_carelessly(id, 0, ids.get(graph / 4.pow(id) % 4))
+    if use == 2 { twins.return_loan(twins.open_loans.size - 1) }
+  }
+
+  twins.collect(false, ids)
+  for id in ids {
+    if uses / 5.pow(id) % 5 == 4 { twins.lend(id) }
+  }
+
+  while not twins.open_loans.is_empty() {
+    twins.return_loan(0)
+    twins.collect(is_full, [0])
+  }
+
+  for id in twins.model.nodes.keys() { twins.write_carelessly(id, 0, twins.allocate(1)) }
+  twins.collect(false, [])
+}
+
 // These include both sides of the largest small size, and an object with several cards.
 const slot_counts = [0, 1, 1, 2, 2, 2, 3, 8, 8, 26, 400, 511, 512, 1100, 2047]
 
@@ -131,7 +202,7 @@ fn Twins.write_at_random(edit self, edit rng: random.Rng, id: Int, target: Int?)
   if size == 0 { return }
 
   slot = rng.below(size)
-  if @access.has(id) and rng.chance(0.1) {
+  if (@access.has(id) or @loan_of(id) is not none) and rng.chance(0.1) {
     // This object may be long gone.
     @write_carelessly(id, slot, rng.below(@objects.size))
   } else if rng.chance(0.8) {
@@ -141,7 +212,21 @@ fn Twins.write_at_random(edit self, edit rng: random.Rng, id: Int, target: Int?)
   }
 }
 
-fn run_at_random(seed: u32, collections: Int, max_steps_between: Int, sizes: [Int]) {
+// Lends an object for one call, or else leaves the loan open.
+fn Twins.lend_at_random(edit self, edit rng: random.Rng, alive: [Int]) {
+  id = alive[rng.below(alive.size)]
+  @lend(id)
+  @write_at_random(edit rng, id, rng.choice(alive))
+  if rng.chance(0.6) { @return_loan(@open_loans.size - 1) }
+}
+
+fn run_at_random(
+  seed: u32,
+  collections: Int,
+  max_steps_between: Int,
+  sizes: [Int],
+  has_loans: Bool,
+) {
   var rng = random.new(seed), twins = Twins.new(), roots = List<Int>()
   exposure_rate = rng.float() * rng.float()
   for _ in 0..collections {
@@ -153,19 +238,26 @@ fn run_at_random(seed: u32, collections: Int, max_steps_between: Int, sizes: [In
       target = if rng.chance(0.3) { none } else { rng.choice(alive) }
       twins.write_at_random(edit rng, alive[rng.below(alive.size)], target)
       if rng.chance(exposure_rate) { twins.expose(alive[rng.below(alive.size)]) }
+      if has_loans and rng.chance(0.5) { twins.lend_at_random(edit rng, alive) }
       if rng.chance(0.2) { roots.push(newest) }
     }
 
+    twins.return_at_random(edit rng, 0.5)
     roots.retain(_ => rng.chance(0.7))
     twins.collect(rng.chance(0.2), roots)
   }
 
+  twins.return_at_random(edit rng, 1.0)
   twins.collect(true, [])
   expect twins.heap.reserved_bytes() == 0
 }
 
 test "a small, busy heap agrees with the model" (seed: u32) {
-  run_at_random(seed, collections: 30, max_steps_between: 12, sizes: slot_counts)
+  run_at_random(seed, collections: 30, max_steps_between: 12, sizes: slot_counts, has_loans: false)
+}
+
+test "a small, busy heap with loans agrees with the model" (seed: u32) {
+  run_at_random(seed, collections: 30, max_steps_between: 12, sizes: slot_counts, has_loans: true)
 }
 
 test "a heap of many pages agrees with the model" {
@@ -176,6 +268,7 @@ test "a heap of many pages agrees with the model" {
     collections: 12,
     max_steps_between: 10_000 / sizes.size,
     sizes: sizes,
+    has_loans: each(false, true),
   )
 }
 
@@ -197,6 +290,26 @@ test "a heap that's wide enough to scan in several parts agrees with the model" 
       for _ in 0..2 { twins.write_at_random(edit rng, id, rng.choice(alive)) }
     }
 
+    twins.collect(is_full, [table])
+  }
+}
+
+test "thousands of loans, of small and large objects, agree with the model" {
+  set_time_limit(120s)
+  var rng = random.new(1), twins = Twins.new()
+  table = twins.allocate(20_000)
+  for is_full in [false, false, true, false] {
+    ids = List.filled_by(6000, at => twins.allocate(if at % 500 == 0 { 600 } else { 2 }))
+    alive = twins.model.nodes.keys()
+    twins.lend(table)
+    for id in ids { twins.write_carelessly(table, rng.below(20_000), id) }
+    twins.return_loan(twins.open_loans.size - 1)
+    for _ in ids {
+      twins.lend_at_random(edit rng, alive)
+      if rng.chance(0.05) { twins.expose(ids[rng.below(ids.size)]) }
+    }
+
+    twins.return_at_random(edit rng, 0.5)
     twins.collect(is_full, [table])
   }
 }

@@ -9,10 +9,17 @@ pub data Node {
   slots: List<Int?>,
   is_old: Bool = false,
   is_exposed: Bool = false,
+  is_exposed_for_life: Bool = false,
+  open_loans: Int = 0,
   has_survived: Bool = false,
 }
 
-pub data Cost { objects_exposed: Int = 0, rescans: Int = 0, words_rescanned: Int = 0 }
+pub data Cost {
+  objects_exposed: Int = 0,
+  rescans: Int = 0,
+  words_rescanned: Int = 0,
+  open_loans: Int = 0,
+}
 
 pub data Model {
   // An id is never used again, so a link to a reclaimed node leads nowhere.
@@ -32,6 +39,22 @@ pub fn Model.write(edit self, id: Int, slot: Size, target: Int?) {
 }
 
 pub fn Model.expose(edit self, id: Int) {
+  @unprotect(id)
+  @node(id).is_exposed_for_life = true
+}
+
+pub fn Model.lend(edit self, id: Int) {
+  @unprotect(id)
+  @node(id).open_loans += 1
+  @costs[@node(id).type_index].open_loans += 1
+}
+
+pub fn Model.return_loan(edit self, id: Int) {
+  @node(id).open_loans -= 1
+  @costs[@node(id).type_index].open_loans -= 1
+}
+
+fn Model.unprotect(edit self, id: Int) {
   if @node(id).is_exposed { return }
 
   @node(id).is_exposed = true
@@ -70,7 +93,7 @@ pub fn Model.collect_full(edit self, roots: [Int]) -> Int {
 }
 
 fn Model.keep_reachable(edit self, starts: [Int]) {
-  var reached = Set<Int>(), waiting = copy starts
+  var reached = Set<Int>(), waiting = starts + @nodes.keys().filter(id => @node(id).open_loans > 0)
   while waiting.pop() is some(id) {
     if reached.has(id) or not @nodes.has(id) { continue }
 
@@ -86,9 +109,16 @@ fn Model.age_survivors(edit self) {
   @cards.clear()
   for id in @nodes.keys() {
     @node(id).has_survived = true
+    if not @must_stay_exposed(@node(id)) { @node(id).is_exposed = false }
     if @node(id).is_exposed { continue }
 
     @node(id).is_old = true
     for target in @node(id).slots.filter_map(slot => slot) { @node(target).is_old = true }
   }
+}
+
+fn Model.must_stay_exposed(self, node: Node) -> Bool {
+  node.is_exposed_for_life
+    or node.open_loans > 0
+    or node.slots.any(slot => slot is some(target) and not @nodes.has(target))
 }
