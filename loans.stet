@@ -16,6 +16,8 @@ internal type Loans {
   next_number: Int = 0,
   // The addresses of the objects that are exposed but not for life, and their counts of open loans.
   lent: Map<u32, Size> = Map(),
+  // The most entries that the two maps have had since they were shrunk.
+  peak_size: Int = 0,
 }
   claim every number, _ in @open { number < @next_number }
   claim every address, count in @lent {
@@ -69,6 +71,7 @@ internal fn Loans.add(edit self, object: Object, was_exposed: Bool) -> Loan {
     count += 1
   }
 
+  @peak_size = max(@peak_size, @size())
   loan
 }
 
@@ -123,7 +126,20 @@ internal fn Loans.take_due(edit self, space: Space) -> List<u32> {
     @forget(address)
   }
 
+  @shrink()
   due
+}
+
+inline fn Loans.size(self) -> Int { @open.size + @lent.size }
+
+// Gives back the memory of past loans. It waits until most are gone, so that the maps don't have to
+// grow again after every collection.
+inline fn Loans.shrink(edit self) {
+  if @size() >= @peak_size / 4 { return }
+
+  @open.shrink_to_fit()
+  @lent.shrink_to_fit()
+  @peak_size = @size()
 }
 
 fn Loans.returned_objects(self) -> List<u32> {

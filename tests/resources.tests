@@ -71,3 +71,54 @@ test "an interpreter can ask about its memory and its objects after every alloca
     expect not heap.is_old(object) and not heap.is_exposed(object)
   }
 }
+
+test "a steady turnover of loans needs no more memory" {
+  set_time_limit(120s)
+  exposures = tasks.isolated(limits: tasks.Limits { memory: 1 << 20 }, () => {
+    var (heap, node) = new_heap()
+    table = heap.allocate(node, 1)
+    _ = heap.lend(heap.allocate(node, 1))
+    for _ in 0..1000 {
+      for _ in 0..200 {
+        for object in [table, heap.allocate(node, 1)] { heap.return_loan(heap.lend(object)) }
+      }
+
+      _ = heap.collect_young(links([table]))
+    }
+
+    heap.exposure_costs()[0].objects_exposed
+  })
+
+  expect exposures == 1 + 1000 * (1 + 200)
+}
+
+// Lends every object before it returns any.
+fn lend_all_at_once(edit heap: Collector, objects: [Object]) {
+  for loan in objects.map(object => heap.lend(object)) { heap.return_loan(loan) }
+}
+
+test "the memory of many loans is given back, even while another stays open" {
+  set_time_limit(120s)
+  limit = 64 << 20
+  count = tasks.isolated(limits: tasks.Limits { memory: limit }, () => {
+    var (heap, node) = new_heap()
+    lend_all_at_once(edit heap, List.filled_by(250_000, _ => heap.allocate(node, 0)))
+    _ = heap.lend(heap.allocate(node, 0))
+    _ = heap.collect_full([])
+    _ = heap.allocate(node, (limit - (2 << 20)) / 8)
+    heap.object_count()
+  })
+
+  expect count == 2
+}
+
+// If a loan looked at the others, or a collection at each past loan or its type, this would run out
+// of steps.
+test "many loans slow down neither each other nor the collections after them" {
+  var heap = Collector.new()
+  objects = List.filled_by(200_000, _ => heap.allocate(heap.declare_type("Node"), 0))
+  _ = heap.collect_young(links(objects))
+  lend_all_at_once(edit heap, objects)
+  expect heap.collect_young([]).words_scanned == objects.size
+  for _ in objects { expect heap.collect_young([]).words_scanned == 0 }
+}
