@@ -1,5 +1,6 @@
 // Keeps track of the scanning that exposure causes, for each type of object.
 
+import ./bitmap { Bitmap }
 import ./layout { TypeNumber }
 import ./memory { Memory }
 
@@ -83,6 +84,20 @@ internal proof fn values_are_ignored(before: Memory, after: Memory, addresses: [
     objects_of_type(after, addresses, number) == objects_of_type(before, addresses, number)
       and words_of_type(after, addresses, number) == words_of_type(before, addresses, number)
   }
+}
+
+internal proof fn parts_add_up(memory: Memory, addresses: [u32], chosen: Bitmap) {
+  inside = addresses.filter(address => chosen.holds(address))
+  outside = addresses.filter(address => not chosen.holds(address))
+
+  claim every number: Int {
+    objects_of_type(memory, addresses, number)
+        == objects_of_type(memory, inside, number) + objects_of_type(memory, outside, number)
+      and words_of_type(memory, addresses, number)
+        == words_of_type(memory, inside, number) + words_of_type(memory, outside, number)
+  }
+
+  order_is_ignored(memory, addresses, inside + outside)
 }
 
 internal fn ExposureCost.charge(edit self, rescans: Size, words: Size) {

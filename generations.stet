@@ -100,13 +100,17 @@ pub spec fn Collector.contents(self, object: Object) -> Contents? {
 // protection comes back.
 pub spec fn Collector.as_survivor(self, object: Object) -> Contents? {
   found = try @contents(object)
-  stays_exposed = found.is_exposed_for_life
+  Contents { ..found, is_exposed: found.is_exposed and @needs_exposure(object) }
+}
+
+// Whether the object is exposed for life, has a loan open, or links to a reclaimed object.
+pub spec fn Collector.needs_exposure(self, object: Object) -> Bool {
+  found = @contents(object) else return false
+  found.is_exposed_for_life
     or (any loan: Loan { @loans.is_open(loan) and loan.object == object })
     or any slot in found.slots {
       slot.to_object() is some(target) and @contents(target) is none
     }
-
-  Contents { ..found, is_exposed: found.is_exposed and stays_exposed }
 }
 
 pub spec fn Collector.has_old(self, object: Object) -> Bool {
@@ -229,6 +233,7 @@ pub fn Collector.is_old(self, object: Object) -> Bool {
 pub fn Collector.is_exposed(self, object: Object) -> Bool {
   require @has(object)
   claim @contents(object) is some(found) and result == found.is_exposed
+  claim result or not @needs_exposure(object)
 
   @space.exposed.has(object.address)
 }
@@ -434,6 +439,8 @@ pub fn Collector.collect_young(edit self, roots: [Value]) -> Report {
     @reclaim_young(@loans.added_to(roots))
   }
 
+  spec starts = Starts { roots: roots + @loans.links(), kept: (old @space).marked }
+  proof sweep_keeps_survivors(old self, self, starts)
   @protect_returned()
   report
 }
@@ -455,6 +462,7 @@ pub fn Collector.collect_full(edit self, roots: [Value]) -> Report {
     @reclaim_all(@loans.added_to(roots))
   }
 
+  proof sweep_keeps_survivors(old self, self, graph.from_roots(roots + @loans.links()))
   @protect_returned()
   report
 }
@@ -481,6 +489,7 @@ fn Collector.reclaim_young(edit self, roots: [Value]) -> Report {
   @space.sweep_nursery()
   @settled = proof_only(@space)
   proof tracer.after_sweeping(@tracer, marked, @space)
+  proof keeps_lent_objects(old @space, @space, @loans, starts)
   proof keeps_targets(old self, self, starts)
   Report { objects_reclaimed: count_before - @object_count(), words_scanned }
 }
@@ -495,6 +504,7 @@ fn Collector.reclaim_all(edit self, roots: [Value]) -> Report {
   @space.sweep_all()
   @settled = proof_only(@space)
   proof tracer.after_sweeping(@tracer, marked, @space)
+  proof keeps_lent_objects(old @space, @space, @loans, graph.from_roots(roots))
   proof keeps_targets(old self, self, graph.from_roots(roots))
   Report { objects_reclaimed: count_before - @object_count(), words_scanned }
 }
@@ -509,11 +519,11 @@ fn Collector.protect_returned(edit self) {
 
   claim @has_aged_survivors()
 
+  proof due_objects_are_protected(self)
   due = @loans.take_due(@space)
-  if due.is_empty() { return }
-
-  @tracer.protect(edit @space, due)
+  if not due.is_empty() { @tracer.protect(edit @space, due) }
   @settled = proof_only(@space)
+  proof survivors_have_aged(self)
 }
 
 // Whether a collection has made no root, and no survivor's link, dangle. This says what must never

@@ -41,6 +41,13 @@ internal spec fn Loans.has_open_at(self, address: u32) -> Bool {
   any loan: Loan { @is_open(loan) and loan.object.address == address }
 }
 
+proof fn counts_open_loans(loans: Loans, address: u32) {
+  claim (loans.open.values().count(object => object.address == address) > 0)
+    == loans.has_open_at(address)
+
+  entries_are_open(loans)
+}
+
 // Whether an exposed object is exposed only because it was lent.
 internal spec fn Loans.is_temporary(self, address: u32) -> Bool { @lent.has(address) }
 
@@ -63,6 +70,7 @@ internal fn Loans.add(edit self, object: Object, was_exposed: Bool) -> Loan {
   }
 
   loan = Loan { number: @next_number, object }
+  proof counts_open_loans(self, object.address)
   @next_number += 1
   @open[loan.number] = object
   if not was_exposed {
@@ -147,6 +155,10 @@ fn Loans.returned_objects(self) -> List<u32> {
     result.has(address) == (@is_temporary(address) and not @has_open_at(address))
   }
 
+  prove every address, count in @lent { (count > 0) == @has_open_at(address) } by {
+    counts_open_loans(self, address)
+  }
+
   @lent.filter_map((address, count) => if count == 0 { address } else { none })
 }
 
@@ -162,9 +174,17 @@ internal spec fn Loans.links(self) -> [Value] {
 
   claim every value: Value {
     result.has(value) == any loan: Loan { @is_open(loan) and value == Value.link(loan.object) }
+  } by {
+    entries_are_open(self)
   }
 
+  claim result.is_empty() or any loan: Loan { @is_open(loan) } by { entries_are_open(self) }
+
   @open.values().map(object => Value.link(object))
+}
+
+proof fn entries_are_open(loans: Loans) {
+  claim every number, object in loans.open { loans.is_open(Loan { number, object }) }
 }
 
 internal fn Loans.added_to(self, roots: [Value]) -> List<Value> {

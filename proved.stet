@@ -35,6 +35,70 @@ pub fn link_in_and_collect(
   }
 }
 
+// A write through a loan changes just its slot, and never gets through once the loan has been
+// returned.
+pub fn write_through_loan(edit heap: Collector, loan: Loan, slot: Size, value: Value) {
+  claim heap.has_stored(old heap, loan.object, slot, value) and heap.has_same_loans(old heap, none)
+  claim not (old heap).has_returned(loan)
+
+  heap.loan_slots(loan)[slot] = value
+}
+
+// An object that an extension links in during a loan survives, with no root until the return, and
+// with just the lent object as a root after it.
+pub fn lend_link_in_and_collect(
+  edit heap: Collector,
+  holder: Object,
+  slot: Size,
+  target: Object,
+  are_full_during: [Bool],
+  are_full_after: [Bool],
+) {
+  require heap.has(target)
+  claim has_link(heap, holder, slot, target)
+
+  loan = heap.lend(holder)
+  write_through_loan(edit heap, loan, slot, Value.link(target))
+  for is_full in are_full_during {
+    invariant heap.is_open(loan) and has_link(heap, holder, slot, target)
+
+    collect(edit heap, is_full, [])
+  }
+
+  heap.return_loan(loan)
+  roots: List<Value> = [Value.link(holder)]
+  for is_full in are_full_after {
+    invariant has_link(heap, holder, slot, target)
+
+    collect(edit heap, is_full, roots)
+  }
+}
+
+// A protected object is protected again by the first collection after its loan, and then the loan
+// stays returned when it's lent again.
+pub fn lend_twice(edit heap: Collector, object: Object, is_full: Bool) -> (Bool, Loan) {
+  require heap.has(object), not heap.is_exposed(object)
+  claim not result.0 and not heap.is_open(result.1)
+
+  loan = heap.lend(object)
+  heap.return_loan(loan)
+  collect(edit heap, is_full, [Value.link(object)])
+  was_exposed = heap.is_exposed(object)
+  _ = heap.lend(object)
+  (was_exposed, loan)
+}
+
+spec fn has_link(heap: Collector, holder: Object, slot: Size, target: Object) -> Bool {
+  heap.contents(target) is not none
+    and heap.contents(holder) is some(found)
+    and slot < found.slots.size
+    and found.slots[slot] == Value.link(target)
+}
+
+inline fn collect(edit heap: Collector, is_full: Bool, roots: [Value]) {
+  _ = if is_full { heap.collect_full(roots) } else { heap.collect_young(roots) }
+}
+
 // Neither age, exposure nor a cycle keeps an object through a full collection. Only a loan does.
 pub fn collect_everything(edit heap: Collector) {
   proved require every loan: Loan { not heap.is_open(loan) }

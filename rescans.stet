@@ -81,16 +81,36 @@ internal fn Rescans.drop_protected(edit self, space: Space) {
       == if space.exposed.holds(address) { (old self).count_of(address) } else { 0 }
   }
 
-  for address in @worklist.objects {
+  for at, address in @worklist.objects {
+    invariant every number: TypeNumber {
+      dropped = @worklist.objects[..at].filter(done => not space.exposed.holds(done))
+      (old self).charge_of(number).objects
+          == @charge_of(number).objects + totals.objects_of_type(space.memory, dropped, number)
+        and (old self).charge_of(number).words
+          == @charge_of(number).words + totals.words_of_type(space.memory, dropped, number)
+    }
+
     if not space.exposed.has(address) { refund(edit @charges, space, address) }
   }
 
+  proof totals.parts_add_up(space.memory, @worklist.objects, space.exposed)
+  @worklist.drop_protected(space)
   @arrivals.retain(address => space.exposed.has(address))
-  @worklist.objects.retain(address => space.exposed.has(address))
-  @worklist.cards.retain(card => space.exposed.has(card.address))
 }
 
 inline fn refund(edit charges: Map<TypeNumber, Charge>, space: Space, address: u32) {
+  proved require space.memory.at(address).cells > 0
+  claim every number: TypeNumber {
+    before = (old charges).get(number) else Charge {}
+    after = charges.get(number) else Charge {}
+    if number == totals.type_at(space.memory, address) {
+      after.objects == before.objects - 1
+        and after.words == before.words - space.memory.at(address).slots.size - 1
+    } else {
+      after == before
+    }
+  }
+
   type_number = layout.type_number(space.memory.header(address))
   edit charge = charges[type_number]
   charge.objects -= 1

@@ -103,6 +103,20 @@ fn Worklist.add_cards(edit self, address: u32, slot_count: Size) {
   }
 }
 
+internal fn Worklist.drop_protected(edit self, space: Space) {
+  claim @objects == (old @objects).filter(address => space.exposed.holds(address))
+  claim every address: u32 {
+    @objects.has(address) == ((old @objects).has(address) and space.exposed.holds(address))
+  }
+
+  claim every card: Card {
+    @cards.has(card) == ((old @cards).has(card) and space.exposed.holds(card.address))
+  }
+
+  @objects.retain(address => space.exposed.has(address))
+  @cards.retain(card => space.exposed.has(card.address))
+}
+
 fn Worklist.is_empty(self) -> Bool { @objects.is_empty() and @cards.is_empty() }
 
 inline fn Worklist.is_short(self) -> Bool {

@@ -149,14 +149,38 @@ internal fn Tracer.protect(edit self, edit space: Space, addresses: [u32]) {
       == ((old space).exposed.holds(address) and not addresses.has(address))
   }
 
-  for address in addresses { @age_with_targets(edit space, address) }
-  for address in addresses { space.exposed.remove(address) }
+  for at, address in addresses {
+    invariant @has_aged(space, old self, old space)
+    invariant every done in addresses[..at] { is_old_with_targets(space, done) }
+
+    @age_with_targets(edit space, address)
+  }
+
+  spec (aged, aged_space) = (self, space)
+  for at, address in addresses {
+    invariant space.has_protected(aged_space, addresses[..at])
+
+    space.exposed.remove(address)
+  }
+
   @old_exposed.drop_protected(space)
+  proof spaces.stays_valid(old space, space)
+  proof after_protecting(old self, old space, aged, aged_space, self, space, addresses)
 }
 
 fn Tracer.age_with_targets(edit self, edit space: Space, address: u32) {
+  proved require space.objects_fit()
+    and space.has_object_at(address)
+    and space.links_are_live(address)
+  claim @has_aged(space, old self, old space) and is_old_with_targets(space, address)
+
   @age(edit space.marked, address)
-  for slot in space.memory.slots(address) {
+  for at, slot in space.memory.slots(address) {
+    invariant @has_aged(space, old self, old space) and space.marked.holds(address)
+    invariant every done in space.memory.at(address).slots[..at] {
+      if done.is_link() { space.marked.holds(done.address()) }
+    }
+
     if slot.is_link() { @age(edit space.marked, slot.address()) }
   }
 }

@@ -63,3 +63,78 @@ proof fn keeps_targets(before: Collector, after: Collector, starts: Starts) {
   graph.reaches_starts(objects, starts)
   graph.reaches_onward(objects, starts)
 }
+
+// The objects of the open loans are among the roots, so they survive.
+proof fn keeps_lent_objects(before: Space, after: Space, loans: Loans, starts: Starts) {
+  require holds_lent_objects(before, loans), every link in loans.links() { starts.roots.has(link) }
+  require every address: Int {
+    if before.graph().reaches(starts, address) {
+      after.has_object_at(address)
+        and after.memory.at(address) == before.memory.at(address)
+        and after.exposed.holds(address) == before.exposed.holds(address)
+    }
+  }
+
+  claim holds_lent_objects(after, loans)
+
+  graph.reaches_starts(before.graph(), starts)
+  prove every loan: Loan {
+    if loans.is_open(loan) { before.graph().reaches(starts, loan.object.address) }
+  } by {
+    prove loans.links().has(Value.link(loan.object))
+    prove before.graph().is_live(Value.link(loan.object))
+  }
+}
+
+proof fn survivors_have_aged(heap: Collector) {
+  require heap.space.has_only_exposed_young(), heap.tracer.has_no_dirty_cards()
+  claim heap.has_aged_survivors()
+
+  tracer.links_are_old(heap.tracer, heap.space)
+}
+
+// What `as_survivor` says of an object, `is_due` says of its address.
+proof fn due_objects_are_protected(heap: Collector) {
+  claim every object: Object {
+    if heap.contents(object) is some(found) {
+      is_due = heap.loans.is_due(heap.space, object.address)
+      heap.as_survivor(object) == Contents { ..found, is_exposed: found.is_exposed and not is_due }
+    }
+  }
+
+  prove every value: Value {
+    if value.to_object() is some(target) {
+      heap.space.graph().is_live(value) == (heap.contents(target) is not none)
+    }
+  }
+
+  prove every object: Object {
+    if heap.space.is_alive(object) {
+      heap.loans.has_open_at(object.address)
+        == any loan: Loan { heap.loans.is_open(loan) and loan.object == object }
+    }
+  }
+}
+
+// A sweep makes no survivor's link dangle, so it doesn't change which objects get protected.
+proof fn sweep_keeps_survivors(before: Collector, after: Collector, starts: Starts) {
+  require after.keeps_just_reached(before, starts), identical(after.loans, before.loans)
+  claim every object: Object {
+    after.as_survivor(object)
+      == if before.space.graph().reaches(starts, object.address) {
+        before.as_survivor(object)
+      } else {
+        none
+      }
+  }
+
+  prove every object: Object {
+    if after.contents(object) is some(found) {
+      every slot in found.slots {
+        if slot.to_object() is some(target) {
+          slot == Value.link(target) and after.contents(target) == before.contents(target)
+        }
+      }
+    }
+  }
+}

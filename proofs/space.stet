@@ -401,3 +401,21 @@ internal proof fn stays_consistent(before: Space, space: Space) {
   require before.is_consistent(), space.has_only_new_marks(before), space.flags_agree()
   claim space.is_consistent()
 }
+
+// Whether a change has protected these objects, and done nothing else.
+internal spec fn Space.has_protected(self, before: Space, addresses: [u32]) -> Bool {
+  identical(self, Space { ..before, exposed: @exposed })
+    and @exposed.groups.size == before.exposed.groups.size
+    and every address: Int {
+      @exposed.holds(address)
+        == (before.exposed.holds(address) and not any listed in addresses { listed == address })
+    }
+}
+
+// Any object may be made old, or protected, without disturbing allocation.
+internal proof fn stays_valid(before: Space, space: Space) {
+  require before.is_valid(),
+    identical(space, Space { ..before, marked: space.marked, exposed: space.exposed })
+  require space.sizes_agree(), space.flags_agree()
+  claim space.is_valid()
+}

@@ -103,6 +103,79 @@ internal proof fn after_extensions(tracer: Tracer, before: Space, space: Space) 
   }
 }
 
+// Whether a change has only made some objects old, and listed each of them for rescanning.
+spec fn Tracer.has_aged(self, space: Space, before: Tracer, space_before: Space) -> Bool {
+  space.has_only_new_marks(space_before)
+    and space_before.marked.is_within(space.marked)
+    and (every address: Int {
+      if space.marked.holds(address) {
+        space_before.marked.holds(address) or space.has_object_at(address)
+      }
+    })
+    and every address: u32 {
+      @old_exposed.count_of(address)
+        == before.old_exposed.count_of(address)
+          + Int(space.marked.holds(address) and not space_before.marked.holds(address))
+    }
+}
+
+spec fn is_old_with_targets(space: Space, address: u32) -> Bool {
+  space.marked.holds(address) and every value in space.memory.at(address).slots {
+    if value.is_link() { space.marked.holds(value.address()) }
+  }
+}
+
+// An object needs no dirty card if all that it links to is old.
+proof fn after_protecting(
+  before: Tracer,
+  space_before: Space,
+  aged: Tracer,
+  aged_space: Space,
+  tracer: Tracer,
+  space: Space,
+  addresses: [u32],
+) {
+  require space_before.flags_agree(),
+    space_before.has_only_exposed_young(),
+    before.is_valid(space_before)
+  require aged.has_aged(aged_space, before, space_before),
+    space.has_protected(aged_space, addresses)
+  require identical(space.queued, space_before.queued), tracer.dirty_cards == before.dirty_cards
+  require every address in addresses {
+    space_before.links_are_live(address) and is_old_with_targets(aged_space, address)
+  }
+
+  require tracer.old_exposed.is_valid(space.memory)
+  require every address: u32 {
+    tracer.old_exposed.count_of(address)
+      == if space.exposed.holds(address) { aged.old_exposed.count_of(address) } else { 0 }
+  }
+
+  claim tracer.is_valid(space)
+
+  prove space.protected_links_are_live()
+  prove tracer.has_valid_lists(space)
+  prove every address: u32 {
+    every slot: Size { tracer.has_recorded(space, address, slot) }
+  } by {
+    prove before.has_recorded(space_before, address, slot)
+  }
+}
+
+// With no dirty cards, an old, protected object links only to old ones.
+internal proof fn links_are_old(tracer: Tracer, space: Space) {
+  require space.is_valid(), tracer.is_valid(space), tracer.has_no_dirty_cards()
+  claim every address: Int {
+    every value in space.memory.at(address).slots {
+      if space.marked.holds(address) and not space.exposed.holds(address) and value.is_link() {
+        space.marked.holds(value.address()) and space.graph().is_live(value)
+      }
+    }
+  }
+
+  cards_hold_the_rest(tracer, space, [])
+}
+
 // An old, protected object's links to young ones are all in the dirty cards.
 proof fn cards_hold_the_rest(tracer: Tracer, space: Space, cards: [Card]) {
   require space.is_valid(), tracer.is_valid(space)
