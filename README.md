@@ -21,17 +21,27 @@ fn main() {
   entry = heap.allocate(heap.declare_type("Entry"), 1)
   heap.write(entry, 0, Value.int(42))
 
-  // An extension doesn't.
-  access = heap.expose(cache)
-  heap.raw_slots(access)[0] = Value.link(entry)
+  // An extension doesn't. This one needs the cache for just one call, so it gets a loan.
+  loan = heap.lend(cache)
+  heap.loan_slots(loan)[0] = Value.link(entry)
+  heap.return_loan(loan)
 
   _ = heap.collect_young(roots)
   Console.print("kept: {heap.has(entry)}")  // kept: true
+  Console.print("exposed: {heap.is_exposed(cache)}")  // exposed: false
+
+  // This one never says when it's done, so the entry is exposed for life.
+  access = heap.expose(entry)
+  heap.raw_slots(access)[0] = Value.int(43)
+
+  _ = heap.collect_young(roots)
   for cost in heap.exposure_costs() {
-    Console.print("{cost.name}: {cost.words_rescanned} words")  // Cache: 9 words
+    Console.print("{cost.name}: {cost.words_rescanned} words")  // Cache: 9 words, Entry: 2 words
   }
 }
 ```
+
+**Choose a loan whenever you know when the extension is done with the object,** as at the end of a call. The loan keeps the object alive until you return it, and the rescans end with the next collection. Expose an object for life only if the extension may keep its access and never say so. Then the rescans last as long as the object does, and keeping it alive is up to you.
 
 | Call | What it does |
 |-|-|
