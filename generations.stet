@@ -235,6 +235,7 @@ pub fn Collector.is_exposed(self, object: Object) -> Bool {
   claim @contents(object) is some(found) and result == found.is_exposed
   claim result or not @needs_exposure(object)
 
+  proof protection_is_safe(self, object)
   @space.exposed.has(object.address)
 }
 

@@ -38,6 +38,8 @@ internal spec fn Loans.has_returned(self, loan: Loan) -> Bool {
 }
 
 internal spec fn Loans.has_open_at(self, address: u32) -> Bool {
+  opaque
+
   any loan: Loan { @is_open(loan) and loan.object.address == address }
 }
 
@@ -53,6 +55,8 @@ internal spec fn Loans.is_temporary(self, address: u32) -> Bool { @lent.has(addr
 
 // Whether a change has opened and ended no loan but this one.
 internal spec fn Loans.differ_only_at(self, before: Loans, loan: Loan?) -> Bool {
+  opaque
+
   every other: Loan {
     other == loan
       or @is_open(other) == before.is_open(other)
@@ -123,7 +127,21 @@ internal fn Loans.take_due(edit self, space: Space) -> List<u32> {
   }
 
   var due = List<u32>()
-  for address in @returned_objects() {
+  returned = @returned_objects()
+  for at, address in returned {
+    invariant every other: u32 {
+      due.has(other)
+        == (returned[..at].has(other)
+          and space.exposed.holds(other)
+          and space.links_are_live(other))
+    }
+
+    invariant every other: u32 {
+      if space.exposed.holds(other) and not due.has(other) {
+        @is_temporary(other) == (old self).is_temporary(other)
+      }
+    }
+
     if space.exposed.has(address) {
       // Marking trusts a protected object's links, so this one has to wait.
       if space.has_dangling_link(address) { continue }

@@ -30,6 +30,8 @@ spec fn Collector.may_lend(self, address: u32) -> Bool {
 
 // Whether the object of each open loan is alive and exposed.
 spec fn holds_lent_objects(now: Space, loans: Loans) -> Bool {
+  opaque
+
   every loan: Loan {
     if loans.is_open(loan) {
       now.is_alive(loan.object) and now.exposed.holds(loan.object.address)
@@ -135,6 +137,17 @@ proof fn sweep_keeps_survivors(before: Collector, after: Collector, starts: Star
           slot == Value.link(target) and after.contents(target) == before.contents(target)
         }
       }
+    }
+  }
+}
+
+proof fn protection_is_safe(heap: Collector, object: Object) {
+  claim heap.space.exposed.holds(object.address) or not heap.needs_exposure(object)
+
+  tracer.protected_links_are_live(heap.tracer, heap.space)
+  prove every value: Value {
+    if value.to_object() is some(target) {
+      heap.space.graph().is_live(value) == (heap.contents(target) is not none)
     }
   }
 }

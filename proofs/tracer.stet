@@ -162,6 +162,11 @@ proof fn after_protecting(
   }
 }
 
+internal proof fn protected_links_are_live(tracer: Tracer, space: Space) {
+  require tracer.is_valid(space)
+  claim space.protected_links_are_live()
+}
+
 // With no dirty cards, an old, protected object links only to old ones.
 internal proof fn links_are_old(tracer: Tracer, space: Space) {
   require space.is_valid(), tracer.is_valid(space), tracer.has_no_dirty_cards()
