@@ -103,7 +103,8 @@ internal inline fn Loans.forget(edit self, address: u32) {
     @is_temporary(other) == (other != address and (old self).is_temporary(other))
   }
 
-  @lent.swap_remove(address)
+  // This spares a program that never lends from hashing the address.
+  if not @lent.is_empty() { @lent.swap_remove(address) }
 }
 
 // Whether a collection that this object survives has to protect it.
