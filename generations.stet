@@ -380,6 +380,7 @@ pub fn Collector.return_loan(edit self, loan: Loan) {
 
 // Returns false once the loan has been returned, even if its object has been lent again.
 pub fn Collector.is_open(self, loan: Loan) -> Bool {
+  claim never panics
   claim if result {
     not @has_returned(loan) and @contents(loan.object) is some(found) and found.is_exposed
   }

@@ -5,6 +5,7 @@ import ./generations { Collector, Exposed, Loan, Object, ObjectType, Value }
 // An extension's write changes its slot, and nothing else.
 pub fn write_unreported(edit heap: Collector, access: Exposed, slot: Size, value: Value) {
   claim heap.has_stored(old heap, access.object, slot, value)
+    and heap.has_same_loans(old heap, none)
 
   heap.raw_slots(access)[slot] = value
 }
