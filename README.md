@@ -2,7 +2,7 @@
 
 A nonmoving generational garbage collector, as a Stet package, for an interpreter whose older extensions change objects without reporting their writes.
 
-Survivors keep their mark bits, so young collections skip them. An object that's been exposed to an extension is *unprotected*: if an old object reaches it, every young collection scans it again. The collector ranks the types whose exposure costs the most scanning, so that you know which extension to fix first.
+Survivors keep their mark bits, so young collections skip them. An object that's been exposed to an extension is *unprotected*: if an old object reaches it, every young collection scans it again. An exposure lasts for the object's life, but a *loan* can be returned, and then the protection comes back. The collector ranks the types whose exposure costs the most scanning, so that you know which extension to fix first.
 
 ## Using it
 
@@ -47,20 +47,25 @@ fn main() {
 |-|-|
 | `declare_type(name)` | Declares a type of object, for the ranking. |
 | `allocate(type, slot_count)` | Makes a young, protected object whose slots are nil. |
-| `slots(object)` | Lends its slots for reading. Each is a `Value`: nil, a 63-bit integer or a link. Read one with `is_nil()`, `to_int()` or `to_object()`. |
+| `slots(object)` | Returns its slots for reading. Each is a `Value`: nil, a 63-bit integer or a link. Read one with `is_nil()`, `to_int()` or `to_object()`. |
 | `write(object, slot, value)` | Stores a value, and reports the write. |
 | `expose(object)` | Makes the object unprotected for life, and returns the access to give to an extension. |
-| `raw_slots(access)` | Lends an exposed object's slots for unreported writes. |
-| `collect_young(roots)` | Reclaims the young objects that no root or old object reaches. |
-| `collect_full(roots)` | Reclaims every object that no root reaches. Both return `objects_reclaimed` and `words_scanned`. |
-| `exposure_costs()` | Ranks the exposed types by the words that young collections have scanned *again*. Ties go to the type that was declared first. |
+| `raw_slots(access)` | Returns an exposed object's slots for unreported writes. |
+| `lend(object)` | Exposes the object, and returns a `Loan` to give to an extension. An object may have any number open. |
+| `loan_slots(loan)` | Returns the slots of `loan.object` for unreported writes. |
+| `return_loan(loan)` | Ends the loan, and every copy of it, for good. |
+| `is_open(loan)` | Says whether the loan is still to be returned. It never panics. |
+| `collect_young(roots)` | Reclaims the young objects that no root, open loan or old object reaches. |
+| `collect_full(roots)` | Reclaims every object that no root or open loan reaches. Both return `objects_reclaimed` and `words_scanned`. |
+| `exposure_costs()` | Ranks the exposed or lent types by the words that young collections have scanned *again*. Ties go to the type that was declared first. Each entry also has `open_loans`, and `objects_exposed`, which counts each time that an object went from protected to exposed. |
 | `has`, `is_dangling`, `type_of`, `is_old`, `is_exposed`, `object_count`, `reserved_bytes` | Describe an object, a value or the heap. |
 
-- **You decide when to collect.** Allocation never does. Pass every value that you still need as the roots, including those that extensions hold.
-- **A protected object is old once it survives a collection.** An exposed one only becomes old when a collection finds a protected object linking to it. Exposing an old object leaves it old. Only a full collection reclaims an old object, or makes an exposed one young again.
-- **Using a reclaimed object panics,** as does a slot that's out of range. If an extension stores a link to a reclaimed object, collections ignore that link.
-- **Use objects and types only with the collector that made them.** A mix-up isn't always detected, and can read or change the wrong object.
-- **If your program has claims, its release proves this package's too,** which takes a minute or two the first time. It also proves that each write through `raw_slots` stays in its object. If that's slow or fails in a long function, move the write to a small one.
+- **You decide when to collect.** Allocation never does. Pass every value that you still need as the roots, including those that extensions hold through an exposure. An open loan is a root already.
+- **A protected object is old once it survives a collection.** An exposed one only becomes old when a collection finds a protected object linking to it. Exposing or lending an old object leaves it old. Only a full collection reclaims an old object, or makes an exposed one young again.
+- **Protection comes back at the first collection that a lent object survives with no loan open.** That collection scans it as an exposed object one last time, and leaves it old, along with all that it links to. It stays exposed if it has ever been exposed for life, or for as long as it links to a reclaimed object.
+- **Using a reclaimed object panics,** as does a slot that's out of range, or using or returning a loan that has been returned. If an extension stores a link to a reclaimed object, collections ignore that link.
+- **Use objects, types and loans only with the collector that made them.** A mix-up isn't always detected, and can read or change the wrong object.
+- **If your program has claims, its release proves this package's too,** which takes a minute or two the first time. It also proves that each write through `raw_slots` or `loan_slots` stays in its object. If that's slow or fails in a long function, move the write to a small one.
 
 demo/main.stet is a small interpreter with two careless extensions. Build it with `stet build demo/main.stet -o tmp/demo`, and run `tmp/demo`.
 
@@ -76,12 +81,15 @@ bench/main.stet shows how collections grow with the heap. Build it with `stet bu
 | 10 million (305 MiB) | 0.1 ms | 0.9 ms | 0.1 s |
 | 60 million (1.8 GiB) | 0.15 ms | 6 ms | 0.7 s |
 
+bench/loans/main.stet times loans. Lending an object of any size, writing to it and returning it take about 50 ns. That's the same work with 2 million other loans open, but cache misses make it about 160 ns. With 2 million old records and 400 loans between collections, a young collection takes 0.05 ms, however many loans there have been. To protect an object again, a collection reads its slots twice more, on one thread. So a huge object that's lent before nearly every collection is cheaper to expose for life: for 2 million links, a young collection takes 16 ms with loans, and 2.5 ms with an exposure.
+
 A collection with much to scan uses several threads, and gives the same answers on any number. `STET_CORES=1` keeps it to one.
 
 An object takes 8 bytes for its header and 8 for each slot, rounded up to a multiple of 16. Memory is also used in these ways, of which `reserved_bytes` counts only the gaps:
 - The collector's tables take about 700 bytes for each page that the heap has ever had. That's 4% for small objects, and 17% for objects of just 512 slots.
 - While it marks, a large collection takes about as much again as those tables. It also takes up to 100 MiB for the links that it's following, and 4 bytes for each object that's waiting to be scanned.
 - Listing an exposed object takes up to about 16 bytes.
+- An open loan and its object's entry take about 70 to 140 bytes, and up to 24 more during a collection. A collection gives that memory back once three quarters of it is out of use.
 - Scattered gaps in a page that's over three-quarters full aren't reused until more of it dies, or a full collection finds that no page can be added.
 
 Freed pages go back to Stet's allocator, so the process may not shrink.
@@ -93,14 +101,16 @@ The limits come from packing a link, and an object's header, into one word each.
 
 ## What's proved, and what's tested
 
-**Proved,** for every heap that the calls above can make, whatever extensions have stored through `raw_slots`:
-- **No collection loses or changes an object that the roots reach,** even if an extension linked it in without reporting the write. No collection makes a root, or a survivor's link, dangle.
-- **A full collection leaves exactly the reachable objects,** whatever their ages or protection. A young one leaves exactly the old objects, and what they or the roots reach. After either, every protected survivor is old.
-- **Exposure takes effect before `expose` returns.** From then on, an old object is among those that every young collection scans, for as long as it's old.
+**Proved,** for every heap that the calls above can make, whatever extensions have stored through `raw_slots` or `loan_slots`:
+- **No collection loses an object that the roots or the open loans reach, or changes its slots,** even if an extension linked it in without reporting the write, and whether or not that loan has been returned. No collection makes a root, or a survivor's link, dangle.
+- **A full collection leaves exactly what the roots and the open loans reach,** whatever the objects' ages or protection. A young one leaves exactly the old objects, and what they, the roots or the open loans reach. After either, every protected survivor is old, and so is all that it links to.
+- **Exposure takes effect before `expose` or `lend` returns.** From then on, an old object is among those that every young collection scans, for as long as it's old and exposed.
+- **An object with an open loan is alive and exposed.** Only `return_loan` ends a loan. It ends just that one, and changes no object. A returned loan is never open again, and no write gets through it.
+- **A collection protects exactly the exposed survivors** that have never been exposed for life, have no loan open and link to no reclaimed object.
 - **Objects never overlap** each other, or the gaps that allocation hands out. `allocate` makes one protected object with the type and the nil slots that were asked for, and changes no other. If it fails, it changes none. A write, reported or not, changes just its slot.
 - **`has`, `is_dangling`, `slots` and `write` agree** on which objects are alive. `slots` and `write` never return for a reclaimed object, and `write` never stores a link to one.
-- **A young collection charges each type** one rescan, with the header and the slots, for each of its exposed survivors that's old or was made before the last collection. `expose` counts an object's first exposure, and no other method changes a type's totals.
-- **`exposure_costs` lists exactly the types that have had an exposure,** with the most words first, and ties in the order of declaration.
+- **A young collection charges each type** one rescan, with the header and the slots, for each of its survivors that was exposed when it began, and was old or made before the last collection. `expose` and `lend` count an object if it was protected. `lend` adds one to its type's open loans, and `return_loan` takes one away. No other call changes a type's totals.
+- **`exposure_costs` lists exactly the types that have had a loan or an exposure,** with the most words first, and ties in the order of declaration.
 - **An old reference isn't taken for a new object** until 2^31 − 1 collections have passed.
 - Nil, integers and links read back from a `Value` as they went in, and none is taken for another.
 
@@ -108,16 +118,17 @@ The claims are in generations.stet, and those about several calls in proved.stet
 
 **Where the proofs stop.** They cover the calls that return, and the roots that you pass. They take a parallel loop as if it ran in order, and rely on Stet to give that result on threads. An object is known by its address and its birth epoch, so the exceptions above still apply: after 2^31 − 1 collections, and between collectors.
 
-**Checked on every call:** an object or a root hasn't been reclaimed, a slot is in range, a type has been declared, and `raw_slots` lends only an exposed object. The compiler also stops callers from making an access themselves, or writing through `slots`.
+**Checked on every call:** an object or a root hasn't been reclaimed, a slot is in range, a type has been declared, `raw_slots` is given an exposed object, and `loan_slots` and `return_loan` are given an open loan. The compiler also stops callers from making an access or a loan themselves, or writing through `slots`.
 
 **Only tested:**
 - That a valid call ends and doesn't panic, and that `allocate` fails only when no page can be added.
 - That young collections skip the protected old objects that weren't written to, and scan each exposed object just once.
 - The numbers in a `Report`, `object_count` and `reserved_bytes`, when memory is reused or freed, and how much a collection takes.
 - That the calls which describe an object or the heap, such as `reserved_bytes`, are quick enough to make after every allocation.
-- Just when an exposed object becomes old, or young again.
+- That a loan takes no longer for a large object or with many open, and that past loans cost neither time nor memory.
+- Just when an object that stays exposed becomes old, or young again.
 
-Besides examples, the tests compare the survivors, their contents, their ages, the words scanned and the ranking with those of a plain collector that searches the whole graph. They do so for every graph of three one-slot objects, exposed before or after a collection or never, for random runs on larger heaps, and for a heap that gives each of a large collection's four workers several stretches to scan. test/requests.sh runs the whole of the interpreter's load on several threads, and expects the answers that the collector gave before it was tuned.
+Besides examples, the tests compare the survivors, their contents, their ages, the words scanned and the ranking with those of a plain collector that searches the whole graph. They do so for every graph of three one-slot objects, exposed or lent before or after a collection or never, for random runs on larger heaps, and for a heap that gives each of a large collection's four workers several stretches to scan. test/requests.sh runs the whole of the interpreter's load on several threads, and expects the answers that the collector gave before it was tuned. test/loans.sh runs the loads in bench/loans/ at full size.
 
 slow/release.sh releases each sample program from outside the package, as a user would. The gate doesn't run it, so run it after changing a proof.
 
