@@ -137,12 +137,6 @@ internal fn Loans.take_due(edit self, space: Space) -> List<u32> {
           and space.links_are_live(other))
     }
 
-    invariant every other: u32 {
-      if space.exposed.holds(other) and not due.has(other) {
-        @is_temporary(other) == (old self).is_temporary(other)
-      }
-    }
-
     if space.exposed.has(address) {
       // Marking trusts a protected object's links, so this one has to wait.
       if space.has_dangling_link(address) { continue }

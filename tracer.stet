@@ -150,8 +150,9 @@ internal fn Tracer.protect(edit self, edit space: Space, addresses: [u32]) {
   }
 
   for at, address in addresses {
+    // Each of these is listed for rescanning too, until it's dropped below.
     invariant @has_aged(space, old self, old space)
-    invariant every done in addresses[..at] { is_old_with_targets(space, done) }
+      and every done in addresses[..at] { is_old_with_targets(space, done) }
 
     @age_with_targets(edit space, address)
   }
@@ -164,7 +165,6 @@ internal fn Tracer.protect(edit self, edit space: Space, addresses: [u32]) {
   }
 
   @old_exposed.drop_protected(space)
-  proof spaces.stays_valid(old space, space)
   proof after_protecting(old self, old space, aged, aged_space, self, space, addresses)
 }
 
@@ -176,7 +176,6 @@ fn Tracer.age_with_targets(edit self, edit space: Space, address: u32) {
 
   @age(edit space.marked, address)
   for at, slot in space.memory.slots(address) {
-    invariant @has_aged(space, old self, old space) and space.marked.holds(address)
     invariant every done in space.memory.at(address).slots[..at] {
       if done.is_link() { space.marked.holds(done.address()) }
     }

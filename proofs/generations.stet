@@ -84,7 +84,6 @@ proof fn keeps_lent_objects(before: Space, after: Space, loans: Loans, starts: S
     if loans.is_open(loan) { before.graph().reaches(starts, loan.object.address) }
   } by {
     prove loans.links().has(Value.link(loan.object))
-    prove before.graph().is_live(Value.link(loan.object))
   }
 }
 
@@ -101,19 +100,6 @@ proof fn due_objects_are_protected(heap: Collector) {
     if heap.contents(object) is some(found) {
       is_due = heap.loans.is_due(heap.space, object.address)
       heap.as_survivor(object) == Contents { ..found, is_exposed: found.is_exposed and not is_due }
-    }
-  }
-
-  prove every value: Value {
-    if value.to_object() is some(target) {
-      heap.space.graph().is_live(value) == (heap.contents(target) is not none)
-    }
-  }
-
-  prove every object: Object {
-    if heap.space.is_alive(object) {
-      heap.loans.has_open_at(object.address)
-        == any loan: Loan { heap.loans.is_open(loan) and loan.object == object }
     }
   }
 }
@@ -145,9 +131,4 @@ proof fn protection_is_safe(heap: Collector, object: Object) {
   claim heap.space.exposed.holds(object.address) or not heap.needs_exposure(object)
 
   tracer.protected_links_are_live(heap.tracer, heap.space)
-  prove every value: Value {
-    if value.to_object() is some(target) {
-      heap.space.graph().is_live(value) == (heap.contents(target) is not none)
-    }
-  }
 }

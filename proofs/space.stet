@@ -411,11 +411,3 @@ internal spec fn Space.has_protected(self, before: Space, addresses: [u32]) -> B
         == (before.exposed.holds(address) and not any listed in addresses { listed == address })
     }
 }
-
-// Any object may be made old, or protected, without disturbing allocation.
-internal proof fn stays_valid(before: Space, space: Space) {
-  require before.is_valid(),
-    identical(space, Space { ..before, marked: space.marked, exposed: space.exposed })
-  require space.sizes_agree(), space.flags_agree()
-  claim space.is_valid()
-}

@@ -155,11 +155,6 @@ proof fn after_protecting(
 
   prove space.protected_links_are_live()
   prove tracer.has_valid_lists(space)
-  prove every address: u32 {
-    every slot: Size { tracer.has_recorded(space, address, slot) }
-  } by {
-    prove before.has_recorded(space_before, address, slot)
-  }
 }
 
 internal proof fn protected_links_are_live(tracer: Tracer, space: Space) {
