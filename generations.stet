@@ -337,12 +337,14 @@ spec fn Collector.has_counted(self, before: Collector, object: Object, new_loans
 pub fn Collector.raw_slots(self, exposed: Exposed) -> edit [Value] {
   require @has(exposed.object), @is_exposed(exposed.object)
 
-  @space.slots(@address_to_lend(exposed))
+  @space.slots(@exposed_address(exposed))
 }
 
-inline fn Collector.address_to_lend(self, exposed: Exposed) -> u32 {
+inline fn Collector.exposed_address(self, exposed: Exposed) -> u32 {
   claim result == exposed.object.address
-  claim if @contents(exposed.object) is some(found) and found.is_exposed { @may_lend(result) }
+  claim if @contents(exposed.object) is some(found) and found.is_exposed {
+    @may_write_unreported(result)
+  }
 
   exposed.object.address
 }
@@ -398,7 +400,7 @@ pub fn Collector.loan_slots(self, loan: Loan) -> edit [Value] {
 
 inline fn Collector.lent_address(self, loan: Loan) -> u32 {
   claim result == loan.object.address
-  claim if @loans.is_open(loan) { @may_lend(result) }
+  claim if @loans.is_open(loan) { @may_write_unreported(result) }
 
   loan.object.address
 }

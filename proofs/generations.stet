@@ -20,7 +20,7 @@ spec fn is_sound(lists: Tracer, now: Space, settled: Space) -> Bool {
 }
 
 // Whether each of the object's slots is among the words that may change.
-spec fn Collector.may_lend(self, address: u32) -> Bool {
+spec fn Collector.may_write_unreported(self, address: u32) -> Bool {
   body = @space.memory.at(address)
   first = address % layout.page_cells * layout.cell_words + 1
   body.cells > 0 and every word in first..first + body.slots.size {
