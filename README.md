@@ -9,7 +9,11 @@ Survivors keep their mark bits, so young collections skip them. An object that's
 Add the package with `stet add PATH/TO/THIS/FOLDER gc/generations`.
 
 ```stet
-import gc/generations { Collector, Value }
+import gc/generations { Collector, Exposed, Loan, Value }
+
+// Two extensions, which don't report their writes.
+fn remember(edit heap: Collector, loan: Loan, value: Value) { heap.loan_slots(loan)[0] = value }
+fn reset(edit heap: Collector, access: Exposed) { heap.raw_slots(access)[0] = Value.int(0) }
 
 fn main() {
   var heap = Collector.new()
@@ -21,9 +25,9 @@ fn main() {
   entry = heap.allocate(heap.declare_type("Entry"), 1)
   heap.write(entry, 0, Value.int(42))
 
-  // An extension doesn't. This one needs the cache for just one call, so it gets a loan.
+  // This extension needs the cache for just one call, so it gets a loan.
   loan = heap.lend(cache)
-  heap.loan_slots(loan)[0] = Value.link(entry)
+  remember(edit heap, loan, Value.link(entry))
   heap.return_loan(loan)
 
   _ = heap.collect_young(roots)
@@ -32,7 +36,7 @@ fn main() {
 
   // This one never says when it's done, so the entry is exposed for life.
   access = heap.expose(entry)
-  heap.raw_slots(access)[0] = Value.int(43)
+  reset(edit heap, access)
 
   _ = heap.collect_young(roots)
   for cost in heap.exposure_costs() {
@@ -65,7 +69,7 @@ fn main() {
 - **Protection comes back at the first collection that a lent object survives with no loan open.** That collection scans it as an exposed object one last time, and leaves it old, along with all that it links to. It stays exposed if it has ever been exposed for life, or for as long as it links to a reclaimed object.
 - **Using a reclaimed object panics,** as does a slot that's out of range, or using or returning a loan that has been returned. If an extension stores a link to a reclaimed object, collections ignore that link.
 - **Use objects, types and loans only with the collector that made them.** A mix-up isn't always detected, and can read or change the wrong object.
-- **If your program has claims, its release proves this package's too,** which takes a minute or two the first time. It also proves that each write through `raw_slots` or `loan_slots` stays in its object. If that's slow or fails in a long function, move the write to a small one.
+- **If your program has claims, its release proves this package's too,** which takes a minute or two the first time. It also proves that each write through `raw_slots` or `loan_slots` stays in its object. If that's slow or fails in a long function, move the write to a small one, as the example does.
 
 demo/main.stet is a small interpreter with two careless extensions. Build it with `stet build demo/main.stet -o tmp/demo`, and run `tmp/demo`.
 

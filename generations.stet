@@ -84,6 +84,8 @@ pub spec data Contents {
 
 // Returns none for an object that has been reclaimed.
 pub spec fn Collector.contents(self, object: Object) -> Contents? {
+  opaque
+
   if not @space.is_alive(object) { return none }
 
   body = @space.memory.at(object.address)
@@ -99,15 +101,19 @@ pub spec fn Collector.contents(self, object: Object) -> Contents? {
 // What a collection leaves of an object that survives it. All that can change is that its
 // protection comes back.
 pub spec fn Collector.as_survivor(self, object: Object) -> Contents? {
+  opaque
+
   found = try @contents(object)
   Contents { ..found, is_exposed: found.is_exposed and @needs_exposure(object) }
 }
 
 // Whether the object is exposed for life, has a loan open, or links to a reclaimed object.
 pub spec fn Collector.needs_exposure(self, object: Object) -> Bool {
+  opaque
+
   found = @contents(object) else return false
   found.is_exposed_for_life
-    or (any loan: Loan { @loans.is_open(loan) and loan.object == object })
+    or (any loan: Loan { @loans.has_open(loan) and loan.object == object })
     or any slot in found.slots {
       slot.to_object() is some(target) and @contents(target) is none
     }
@@ -141,6 +147,8 @@ pub spec fn Collector.has_same_loans(self, before: Collector, loan: Loan?) -> Bo
 
 // Whether a chain of links leads to the object from a root or an open loan.
 pub spec fn Collector.reaches(self, roots: [Value], object: Object) -> Bool {
+  opaque
+
   @space.is_alive(object)
     and @space.graph().reaches(graph.from_roots(roots + @loans.links()), object.address)
 }
@@ -148,6 +156,8 @@ pub spec fn Collector.reaches(self, roots: [Value], object: Object) -> Bool {
 // Whether the object is old, or a chain of links leads to it from a root, an open loan or an old
 // object.
 pub spec fn Collector.reaches_with_old(self, roots: [Value], object: Object) -> Bool {
+  opaque
+
   starts = Starts { roots: roots + @loans.links(), kept: @space.marked }
   @space.is_alive(object) and @space.graph().reaches(starts, object.address)
 }
@@ -255,11 +265,13 @@ pub inline fn Collector.write(edit self, object: Object, slot: Size, value: Valu
   claim @has_stored(old self, object, slot, value)
 
   if value.to_object() is some(target) {
+    prove value == Value.link(target)
     @write_link(object, slot, target)
   } else {
     @space.store(object, slot, value)
     proof tracer.after_writing(@tracer, old @space, @space, object.address)
     @settled = proof_only(@space)
+    proof changes_just_its_slot(old self, self, object, slot, value)
   }
 }
 
@@ -321,6 +333,8 @@ pub spec fn Collector.has_exposed(
 // Whether the object's type has counted these loans, and its exposure if it was protected. Neither
 // costs any scanning yet.
 spec fn Collector.has_counted(self, before: Collector, object: Object, new_loans: Int) -> Bool {
+  opaque
+
   before.contents(object) is some(found)
     and @costs.size == before.costs.size
     and every number, cost in @costs {
@@ -341,7 +355,7 @@ pub fn Collector.raw_slots(self, exposed: Exposed) -> edit [Value] {
 }
 
 inline fn Collector.exposed_address(self, exposed: Exposed) -> u32 {
-  claim result == exposed.object.address
+  claim result == exposed.object.address and @has_parts_of_soundness()
   claim if @contents(exposed.object) is some(found) and found.is_exposed {
     @may_write_unreported(result)
   }
@@ -392,15 +406,13 @@ pub fn Collector.is_open(self, loan: Loan) -> Bool {
 
 // Gives an extension the slots of a loan's object, which it can change without reporting it. Panics
 // if the loan has been returned.
-pub fn Collector.loan_slots(self, loan: Loan) -> edit [Value] {
-  require @is_open(loan)
-
-  @space.slots(@lent_address(loan))
-}
+pub fn Collector.loan_slots(self, loan: Loan) -> edit [Value] { @space.slots(@lent_address(loan)) }
 
 inline fn Collector.lent_address(self, loan: Loan) -> u32 {
-  claim result == loan.object.address
-  claim if @loans.is_open(loan) { @may_write_unreported(result) }
+  claim result == loan.object.address and @has_parts_of_soundness()
+  claim @loans.has_open(loan) and @may_write_unreported(result)
+
+  if not @loans.is_open(loan) { panic("the loan was already returned") }
 
   loan.object.address
 }
@@ -427,12 +439,7 @@ pub fn Collector.collect_young(edit self, roots: [Value]) -> Report {
 
   claim @has_kept_targets(old self, roots) and @has_aged_survivors()
   claim @space.epoch == values.next_epoch(old @space.epoch)
-  claim costs.has_charged(
-    @costs,
-    old @costs,
-    (old @space).memory,
-    tracer.rescanned(old @space, roots + (old @loans).links()),
-  )
+  claim @has_charged(old self, roots)
 
   // Starting from the old objects too can only keep more than the roots would.
   proof graph.reaches_more(@space.graph(), roots + @loans.links(), @space.marked)
@@ -447,6 +454,14 @@ pub fn Collector.collect_young(edit self, roots: [Value]) -> Report {
   proof sweep_keeps_survivors(old self, self, starts)
   @protect_returned()
   report
+}
+
+// Whether each type has been charged for a young collection's rescans of its objects.
+spec fn Collector.has_charged(self, before: Collector, roots: [Value]) -> Bool {
+  opaque
+
+  rescanned = tracer.rescanned(before.space, roots + before.loans.links())
+  costs.has_charged(@costs, before.costs, before.space.memory, rescanned)
 }
 
 // Reclaims every object that can't be reached from the roots or an open loan.
@@ -533,6 +548,8 @@ fn Collector.protect_returned(edit self) {
 // Whether a collection has made no root, and no survivor's link, dangle. This says what must never
 // happen without relying on how `reaches` is defined.
 pub spec fn Collector.has_kept_targets(self, before: Collector, roots: [Value]) -> Bool {
+  opaque
+
   every target: Object {
     if before.contents(target) is not none and @contents(target) is none {
       not roots.has(Value.link(target)) and every holder: Object {
@@ -544,6 +561,8 @@ pub spec fn Collector.has_kept_targets(self, before: Collector, roots: [Value]) 
 
 // Whether every protected object is old, and so is every object that one links to.
 pub spec fn Collector.has_aged_survivors(self) -> Bool {
+  opaque
+
   every object: Object {
     if @contents(object) is some(found) and not found.is_exposed {
       @has_old(object) and every slot in found.slots {

@@ -19,28 +19,45 @@ internal type Loans {
   // The most entries that the two maps have had since they were shrunk.
   peak_size: Int = 0,
 }
-  claim every number, _ in @open { number < @next_number }
-  claim every address, count in @lent {
-    count == @open.values().count(object => object.address == address)
+  claim are_counted(@open, @next_number, @lent)
+
+spec fn are_counted(open: Map<Int, Object>, next_number: Int, lent: Map<u32, Size>) -> Bool {
+  opaque
+
+  (every number, _ in open { number < next_number }) and every address, count in lent {
+    count == open.values().count(object => object.address == address)
   }
+}
 
 internal fn Loans.new() -> Loans {
-  claim every loan: Loan { not result.is_open(loan) }
+  claim every loan: Loan { not result.has_open(loan) }
 
   Loans {}
 }
 
-internal inline fn Loans.is_open(self, loan: Loan) -> Bool { @open.get(loan.number) == loan.object }
+internal inline fn Loans.is_open(self, loan: Loan) -> Bool {
+  claim result == @has_open(loan)
+
+  @open.get(loan.number) == loan.object
+}
+
+internal spec fn Loans.has_open(self, loan: Loan) -> Bool {
+  opaque
+
+  @open.get(loan.number) == loan.object
+}
 
 // Whether the loan has ended for good.
 internal spec fn Loans.has_returned(self, loan: Loan) -> Bool {
-  loan.number < @next_number and not @is_open(loan)
+  opaque
+
+  loan.number < @next_number and not @has_open(loan)
 }
 
 internal spec fn Loans.has_open_at(self, address: u32) -> Bool {
   opaque
 
-  any loan: Loan { @is_open(loan) and loan.object.address == address }
+  any loan: Loan { @has_open(loan) and loan.object.address == address }
 }
 
 proof fn counts_open_loans(loans: Loans, address: u32) {
@@ -51,7 +68,11 @@ proof fn counts_open_loans(loans: Loans, address: u32) {
 }
 
 // Whether an exposed object is exposed only because it was lent.
-internal spec fn Loans.is_temporary(self, address: u32) -> Bool { @lent.has(address) }
+internal spec fn Loans.is_temporary(self, address: u32) -> Bool {
+  opaque
+
+  @lent.has(address)
+}
 
 // Whether a change has opened and ended no loan but this one.
 internal spec fn Loans.differ_only_at(self, before: Loans, loan: Loan?) -> Bool {
@@ -59,15 +80,15 @@ internal spec fn Loans.differ_only_at(self, before: Loans, loan: Loan?) -> Bool 
 
   every other: Loan {
     other == loan
-      or @is_open(other) == before.is_open(other)
+      or @has_open(other) == before.has_open(other)
         and (@has_returned(other) or not before.has_returned(other))
   }
 }
 
 internal fn Loans.add(edit self, object: Object, was_exposed: Bool) -> Loan {
   proved require was_exposed or not @has_open_at(object.address)
-  claim result.object == object and @is_open(result) and @differ_only_at(old self, result)
-  claim not (old self).is_open(result) and not (old self).has_returned(result)
+  claim result.object == object and @has_open(result) and @differ_only_at(old self, result)
+  claim not (old self).has_open(result) and not (old self).has_returned(result)
   claim every address: u32 {
     @is_temporary(address)
       == ((old self).is_temporary(address) or address == object.address and not was_exposed)
@@ -88,7 +109,7 @@ internal fn Loans.add(edit self, object: Object, was_exposed: Bool) -> Loan {
 }
 
 internal fn Loans.remove(edit self, loan: Loan) {
-  proved require @is_open(loan)
+  proved require @has_open(loan)
   claim @has_returned(loan) and @differ_only_at(old self, loan)
   claim every address: u32 { @is_temporary(address) == (old self).is_temporary(address) }
 
@@ -186,18 +207,18 @@ internal spec fn Loans.links(self) -> [Value] {
   opaque
 
   claim every value: Value {
-    result.has(value) == any loan: Loan { @is_open(loan) and value == Value.link(loan.object) }
+    result.has(value) == any loan: Loan { @has_open(loan) and value == Value.link(loan.object) }
   } by {
     entries_are_open(self)
   }
 
-  claim result.is_empty() or any loan: Loan { @is_open(loan) } by { entries_are_open(self) }
+  claim result.is_empty() or any loan: Loan { @has_open(loan) } by { entries_are_open(self) }
 
   @open.values().map(object => Value.link(object))
 }
 
 proof fn entries_are_open(loans: Loans) {
-  claim every number, object in loans.open { loans.is_open(Loan { number, object }) }
+  claim every number, object in loans.open { loans.has_open(Loan { number, object }) }
 }
 
 internal fn Loans.added_to(self, roots: [Value]) -> List<Value> {

@@ -5,10 +5,12 @@ part of generations
 // Whether the space was valid as the collector last left it, and only exposed objects' slots have
 // changed since.
 //
-// Code that writes through raw_slots has to prove this, in a user's program too, and has no way to
-// give the prover a hint. So it's only asked which words it wrote, which the prover can follow
-// through a loop.
+// Code that writes through raw_slots or loan_slots has to prove this, in a user's program too, and
+// has no way to give the prover a hint. So it's only asked which words it wrote, which the prover
+// can follow through a loop.
 spec fn is_sound(lists: Tracer, now: Space, settled: Space) -> Bool {
+  opaque
+
   claim if result {
     now.is_valid() and lists.is_valid(now) and now.differs_only_in_exposed(settled)
   } by {
@@ -17,6 +19,12 @@ spec fn is_sound(lists: Tracer, now: Space, settled: Space) -> Bool {
   }
 
   settled.is_valid() and lists.is_valid(settled) and now.has_only_exposed_words(settled)
+}
+
+// What `is_sound` says. That's opaque, so that a long function's proof doesn't open it after every
+// call, and each unreported write is given this instead.
+spec fn Collector.has_parts_of_soundness(self) -> Bool {
+  @settled.is_valid() and @tracer.is_valid(@settled) and @space.has_only_exposed_words(@settled)
 }
 
 // Whether each of the object's slots is among the words that may change.
@@ -33,7 +41,7 @@ spec fn holds_lent_objects(now: Space, loans: Loans) -> Bool {
   opaque
 
   every loan: Loan {
-    if loans.is_open(loan) {
+    if loans.has_open(loan) {
       now.is_alive(loan.object) and now.exposed.holds(loan.object.address)
     }
   }
@@ -81,7 +89,7 @@ proof fn keeps_lent_objects(before: Space, after: Space, loans: Loans, starts: S
 
   graph.reaches_starts(before.graph(), starts)
   prove every loan: Loan {
-    if loans.is_open(loan) { before.graph().reaches(starts, loan.object.address) }
+    if loans.has_open(loan) { before.graph().reaches(starts, loan.object.address) }
   } by {
     prove loans.links().has(Value.link(loan.object))
   }
@@ -100,6 +108,20 @@ proof fn due_objects_are_protected(heap: Collector) {
     if heap.contents(object) is some(found) {
       is_due = heap.loans.is_due(heap.space, object.address)
       heap.as_survivor(object) == Contents { ..found, is_exposed: found.is_exposed and not is_due }
+    }
+  }
+
+  // Without these two steps, the search is long enough to put a user's release at risk.
+  prove every value: Value {
+    if value.to_object() is some(target) {
+      heap.space.graph().is_live(value) == (heap.contents(target) is not none)
+    }
+  }
+
+  prove every object: Object {
+    if heap.space.is_alive(object) {
+      heap.loans.has_open_at(object.address)
+        == any loan: Loan { heap.loans.has_open(loan) and loan.object == object }
     }
   }
 }
@@ -131,4 +153,17 @@ proof fn protection_is_safe(heap: Collector, object: Object) {
   claim heap.space.exposed.holds(object.address) or not heap.needs_exposure(object)
 
   tracer.protected_links_are_live(heap.tracer, heap.space)
+}
+
+proof fn changes_just_its_slot(
+  before: Collector,
+  after: Collector,
+  object: Object,
+  slot: Int,
+  value: Value,
+) {
+  require after.space.has_stored(before.space, object, slot, value)
+  require after.space.differs_only_in_slots(before.space, object.address)
+  require identical(after.loans, before.loans)
+  claim after.has_stored(before, object, slot, value)
 }
