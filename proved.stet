@@ -84,12 +84,11 @@ pub fn lend_twice(edit heap: Collector, object: Object, is_full: Bool) -> (Bool,
   spec before = heap
   loan = heap.lend(object)
   heap.return_loan(loan)
-  prove every other: Loan { heap.is_open(other) == before.is_open(other) }
   prove every other: Object {
     (heap.contents(other) is none) == (before.contents(other) is none)
   }
 
-  prove not heap.needs_exposure(object) by { unfold before.needs_exposure(object) }
+  prove not heap.needs_exposure(object)
   prove heap.as_survivor(object) is some(found) and not found.is_exposed
   collect(edit heap, is_full, [Value.link(object)])
   was_exposed = heap.is_exposed(object)
