@@ -65,7 +65,7 @@ fn main() {
 | `has`, `is_dangling`, `type_of`, `is_old`, `is_exposed`, `object_count`, `reserved_bytes` | Describe an object, a value or the heap. |
 
 - **You decide when to collect.** Allocation never does. Pass every value that you still need as the roots, including those that extensions hold through an exposure. An open loan is a root already.
-- **A protected object is old once it survives a collection.** An exposed one only becomes old when a collection finds a protected object linking to it. Exposing or lending an old object leaves it old. Only a full collection reclaims an old object, or makes an exposed one young again.
+- **A protected object is old once it survives a collection.** One that stays exposed only becomes old when a collection finds a protected object linking to it. Exposing or lending an old object leaves it old. Only a full collection reclaims an old object, or makes an exposed one young again.
 - **Protection comes back at the first collection that a lent object survives with no loan open.** That collection scans it as an exposed object one last time, and leaves it old, along with all that it links to. It stays exposed if it has ever been exposed for life, or for as long as it links to a reclaimed object.
 - **Using a reclaimed object panics,** as does a slot that's out of range, or using or returning a loan that has been returned. If an extension stores a link to a reclaimed object, collections ignore that link.
 - **Use objects, types and loans only with the collector that made them.** A mix-up isn't always detected, and can read or change the wrong object.
