@@ -1,7 +1,7 @@
 # Notes
 
 ## Open questions
-None.
+1. **Is it right for a copy to panic if it would put a link to a reclaimed object in a protected one?** An extension can leave such a link in an exposed source, and the ticket doesn't list this panic. Collections follow a protected object's links without checking them, so storing it would break rule 3, and storing nil would break rule 9. So the copy panics before it changes anything, where your loop's `write` panics partway. To a lent or exposed destination, the link is copied like any other value. Allowing it everywhere would take a check of every link in every collection.
 
 ## Rules that must always hold
 1. No collection loses or changes an object that I can still reach, even if an extension linked it in without reporting the write. That covers a write during a loan, both before and after the return.
@@ -12,12 +12,15 @@ None.
 6. The ranking charges each type for just the rescans of its exposed objects, with the costliest first.
 7. A returned loan never touches an object again, and an object with an open loan is never protected or reclaimed.
 8. An object that's exposed for life is never protected again. One that was only lent is protected by the first collection that it survives with no loan open and no link to a reclaimed object.
+9. After a copy, the destination's run holds what the source's run held before it, however the two overlap.
+10. A copy changes no slot outside the destination's run. It starts no collection, and leaves ages, protection, loans and the ranking as they were.
 
 ## Other rules
 - Two types may have the same name, and are ranked separately.
 - A type is in the ranking from its first loan or exposure, even at no cost, and its totals outlast its objects.
 - A rescan is charged in full, even if the object was given a young link, and so would have been scanned had it been protected.
 - A reported write is remembered for a stretch of 512 slots. A young collection scans that stretch, and its report counts the stretch's slots and one header.
+- A copy is remembered as the same writes would be: just for the stretches of an old, protected destination that it gives a link to a young object.
 - A collection also reads a returned object's slots to see whether it can be protected. That isn't counted as a scan, in the report or the ranking.
 - A young collection keeps the memory of emptied pages for the next objects. It frees an object of 512 slots or more at once, and a full collection frees every empty page.
 - A `Collector` is a value, so a copy of one is a separate heap with the same objects and loans. Returning a loan to one leaves it open in the other.
