@@ -298,6 +298,25 @@ fn Collector.write_link(edit self, object: Object, slot: Size, target: Object) {
   @settled = proof_only(@space)
 }
 
+// Copies a run of slots, and reports the writes. The two runs may overlap. Panics if either object
+// has been reclaimed, or either run doesn't fit.
+pub fn Collector.copy_slots(
+  edit self,
+  source: Object,
+  source_slot: Size,
+  destination: Object,
+  destination_slot: Size,
+  count: Size,
+) {
+  @space.check_run(source, source_slot, count)
+  @space.check_run(destination, destination_slot, count)
+  @space.memory.copy_slots(
+    source.address, source_slot, destination.address, destination_slot, count,
+  )
+  @tracer.record_run(edit @space, destination.address, destination_slot, destination_slot + count)
+  @settled = proof_only(@space)
+}
+
 // Makes an object unprotected for the rest of its life, and returns the access to give to an
 // extension. The objects that it links to stay protected. Exposing it again changes nothing.
 pub fn Collector.expose(edit self, object: Object) -> Exposed {

@@ -274,6 +274,34 @@ internal inline fn Memory.slots_if_born(self, address: u32, born: Epoch) -> edit
   }
 }
 
+// Copies a run of slots to another, which may overlap it.
+internal inline fn Memory.copy_slots(
+  edit self,
+  source: u32,
+  source_slot: Size,
+  destination: u32,
+  destination_slot: Size,
+  count: Size,
+) {
+  from = first_word(source) + 1 + source_slot
+  to = first_word(destination) + 1 + destination_slot
+  page = page_of(destination)
+  if page == page_of(source) {
+    return @words(u32(page * page_cells)).copy_items(from, to, count)
+  }
+
+  // The destination's page is taken out while the source's is read. Its words don't move.
+  if @is_small(page) {
+    var words = @small[page].take() else panic("the page is small")
+    words[to..][..count].copy_from(@slots(source)[source_slot..][..count])
+    @small[page] = words
+  } else {
+    var words = @large[page].take()
+    words[to..][..count].copy_from(@slots(source)[source_slot..][..count])
+    @large[page] = words
+  }
+}
+
 // Returns no slots for a large object.
 internal inline fn Memory.small_slots(self, address: u32) -> [Value] {
   claim if @at(address).cells > 0 { result == @at(address).small_slots() }

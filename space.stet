@@ -276,6 +276,11 @@ internal inline fn Space.store(edit self, object: Object, slot: Size, value: Val
   proof slots_are_apart(old self, self, object.address)
 }
 
+// Panics if the object has been reclaimed, or the run goes past its last slot.
+internal inline fn Space.check_run(self, object: Object, first_slot: Size, count: Size) {
+  if first_slot + count > @live_slots(object).size { panic("the run doesn't fit in its object") }
+}
+
 // This tests the mark first, which saves reading the header of an old object.
 internal inline fn Space.has_unmarked(self, object: Object) -> Bool {
   claim if @can_be_marked() {

@@ -93,7 +93,29 @@ fn Tracer.record_write(edit self, edit space: Space, address: u32, slot: Size, t
 
   if space.marked.has(target.address) or space.exposed.has(address) { return }
 
-  card = Card { address, index: slot / card_slots }
+  @add_dirty_card(edit space, Card { address, index: slot / card_slots })
+}
+
+// The write barrier for a run of slots. It dirties just the cards that a write to each slot would.
+internal inline fn Tracer.record_run(
+  edit self,
+  edit space: Space,
+  address: u32,
+  start: Size,
+  end: Size,
+) {
+  if not space.marked.has(address) or space.exposed.has(address) { return }
+
+  for index in start / card_slots..end.ceil_div(card_slots) {
+    written =
+      space.slots(address)[max(start, index * card_slots)..min(end, (index + 1) * card_slots)]
+    if written.any(value => value.is_link() and not space.marked.has(value.address())) {
+      @add_dirty_card(edit space, Card { address, index })
+    }
+  }
+}
+
+inline fn Tracer.add_dirty_card(edit self, edit space: Space, card: Card) {
   if space.is_dirty(card) { return }
 
   space.set_dirty(card, true)

@@ -1,0 +1,145 @@
+import generations { Collector, Object, ObjectType, Report, Value }
+import ./helpers { links, new_heap, panics }
+
+fn ints(numbers: [Int]) -> List<Value> { numbers.map(number => Value.int(number)) }
+
+fn allocate_with(edit heap: Collector, node: ObjectType, values: [Value]) -> Object {
+  object = heap.allocate(node, values.size)
+  for slot, value in values { heap.write(object, slot, value) }
+  object
+}
+
+test "a copy fills just its run, and copies links as links" {
+  var (heap, node) = new_heap()
+  x = heap.allocate(node, 0)
+  values: List<Value> = [Value.int(1), Value.nil(), Value.link(x), Value.int(4)]
+  a = allocate_with(edit heap, node, values)
+  b = allocate_with(edit heap, node, ints([9; 6]))
+  heap.copy_slots(a, 0, b, 1, 4)
+  expect heap.slots(b) == ints([9]) + values + ints([9]) and heap.slots(a) == values
+  expect heap.collect_young(links([b])) == Report { objects_reclaimed: 1, words_scanned: 8 }
+  expect not heap.has(a)
+}
+
+test "runs may overlap in either direction" {
+  var (heap, node) = new_heap()
+  object = allocate_with(edit heap, node, ints([1, 2, 3, 4, 5]))
+  heap.copy_slots(object, 0, object, 1, 4)
+  expect heap.slots(object) == ints([1, 1, 2, 3, 4])
+  heap.copy_slots(object, 2, object, 0, 3)
+  expect heap.slots(object) == ints([2, 3, 4, 3, 4])
+  heap.copy_slots(object, 0, object, 0, 5)
+  expect heap.slots(object) == ints([2, 3, 4, 3, 4])
+}
+
+test "a copy works between any two objects, small or large, in one page or two" {
+  var (heap, node) = new_heap()
+  sizes = [5, 511, 511, 511, 511, 6, 512, 1100]
+  objects = List.filled_by(
+    sizes.size,
+    at => allocate_with(
+      edit heap,
+      node,
+      List.filled_by(sizes[at], slot => Value.int(10 * slot + at)),
+    ),
+  )
+
+  var expected = objects.map(object => heap.slots(object).list())
+  (from, to) = (each(0..sizes.size), each(0..sizes.size))
+  count = min(sizes[from], sizes[to]) - 2
+  heap.copy_slots(objects[from], 1, objects[to], sizes[to] - count, count)
+  expected[to] = expected[to][..sizes[to] - count] + expected[from][1..1 + count]
+  expect objects.map(object => heap.slots(object).list()) == expected
+}
+
+test "an empty run may start just past the last slot" {
+  var (heap, node) = new_heap()
+  a = allocate_with(edit heap, node, ints([1, 2, 3]))
+  b = allocate_with(edit heap, node, ints([4, 5, 6]))
+  empty = heap.allocate(node, 0)
+  large = heap.allocate(node, 1024)
+  if each(false, true) { _ = heap.collect_young(links([a, b, empty, large])) }
+  heap.copy_slots(a, 3, b, 3, 0)
+  heap.copy_slots(empty, 0, empty, 0, 0)
+  heap.copy_slots(large, 1024, large, 1024, 0)
+  expect heap.slots(a) == ints([1, 2, 3]) and heap.slots(b) == ints([4, 5, 6])
+  expect heap.slots(empty).is_empty()
+}
+
+test "a run that doesn't fit is refused, even if it's empty" {
+  var (heap, node) = new_heap()
+  a = heap.allocate(node, 3)
+  b = heap.allocate(node, 3)
+  (count, from, to) = each((0, 4, 0), (0, 0, 4), (2, 2, 0), (2, 0, 2), (1 << 56, 1 << 56, 1 << 56))
+  expect panics(heap, (edit scratch) => scratch.copy_slots(a, from, b, to, count))
+}
+
+test "a reclaimed object is refused, even if another has its address" {
+  var (heap, node) = new_heap()
+  live = heap.allocate(node, 3)
+  slot_count = each(3, 600)
+  gone = heap.allocate(node, slot_count)
+  _ = heap.collect_young(links([live]))
+  if each(false, true) { _ = heap.allocate(node, slot_count) }
+  (source, destination) = each((gone, live), (live, gone), (gone, gone))
+  expect panics(heap, (edit scratch) => scratch.copy_slots(source, 0, destination, 0, 0))
+}
+
+test "a copy needs no loan or access, and leaves protection, loans and the ranking alone" {
+  var (heap, node) = new_heap()
+  a = allocate_with(edit heap, node, ints([1, 2, 3]))
+  b = heap.allocate(node, 3)
+  c = heap.allocate(node, 3)
+  roots = links([a, b, c])
+  _ = heap.collect_young(roots)
+  loan = heap.lend(a)
+  heap.loan_slots(loan)[0] = Value.int(7)
+  access = heap.expose(b)
+  ranking = heap.exposure_costs()
+
+  heap.copy_slots(a, 0, b, 0, 3)
+  heap.copy_slots(b, 0, c, 0, 3)
+  expect heap.raw_slots(access) == ints([7, 2, 3]) and heap.slots(c) == ints([7, 2, 3])
+  expect heap.is_old(c) and not heap.is_exposed(c)
+  expect heap.is_open(loan) and heap.exposure_costs() == ranking
+  expect heap.collect_young(roots).words_scanned == 8
+}
+
+test "shifting links to old objects costs no scanning" {
+  var (heap, node) = new_heap()
+  entries = List.filled_by(1500, _ => heap.allocate(node, 0))
+  table = allocate_with(edit heap, node, links(entries))
+  roots = links([table])
+  _ = heap.collect_young(roots)
+  heap.copy_slots(table, 1, table, 0, 1499)
+  expect heap.collect_young(roots) == Report { objects_reclaimed: 0, words_scanned: 0 }
+  expect heap.collect_full(roots) == Report { objects_reclaimed: 1, words_scanned: 3000 }
+  expect not heap.has(entries[0])
+}
+
+test "a young link that's copied to an old table costs a scan of just the stretch that it lands in" {
+  var (heap, node) = new_heap()
+  table = heap.allocate(node, 1500)
+  _ = heap.collect_young(links([table]))
+
+  (slot, slots_scanned) =
+    each((100, 512), (511, 512), (512, 512), (1023, 512), (1024, 476), (1399, 476))
+  child = heap.allocate(node, 0)
+  source = heap.allocate(node, 1300)
+  heap.write(source, slot - 100, Value.link(child))
+  heap.copy_slots(source, 0, table, 100, 1300)
+  expect heap.collect_young([]) == Report { objects_reclaimed: 1, words_scanned: slots_scanned + 2 }
+  expect heap.has(child)
+}
+
+test "a young link survives being shifted out of the stretch that it was written to" {
+  var (heap, node) = new_heap()
+  table = heap.allocate(node, 1024)
+  _ = heap.collect_young(links([table]))
+
+  (from, to) = each((0, 1), (1, 0))
+  child = heap.allocate(node, 0)
+  heap.write(table, 511 + from, Value.link(child))
+  heap.copy_slots(table, from, table, to, 1023)
+  expect heap.collect_young([]) == Report { objects_reclaimed: 0, words_scanned: 2 * 513 + 1 }
+}
