@@ -299,7 +299,8 @@ fn Collector.write_link(edit self, object: Object, slot: Size, target: Object) {
 }
 
 // Copies a run of slots, and reports the writes. The two runs may overlap. Panics if either object
-// has been reclaimed, or either run doesn't fit.
+// has been reclaimed, if either run doesn't fit, or if a protected object would be given a link to
+// a reclaimed one.
 pub fn Collector.copy_slots(
   edit self,
   source: Object,
@@ -310,6 +311,14 @@ pub fn Collector.copy_slots(
 ) {
   @space.check_run(source, source_slot, count)
   @space.check_run(destination, destination_slot, count)
+
+  // Only an exposed object may have a dangling link, since collections trust the others' links.
+  if @space.exposed.has(source.address)
+      and not @space.exposed.has(destination.address)
+      and @space.any_dangles(@space.slots(source.address)[source_slot..][..count]) {
+    panic("a copied link's target was already reclaimed")
+  }
+
   @space.memory.copy_slots(
     source.address, source_slot, destination.address, destination_slot, count,
   )

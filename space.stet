@@ -217,7 +217,11 @@ internal fn Space.has_dangling_link(self, address: u32) -> Bool {
   proved require @is_valid() and @has_object_at(address)
   claim result == not @links_are_live(address)
 
-  @slots(address).any(slot => slot.to_object() is some(target) and not @has_target(target))
+  @any_dangles(@slots(address))
+}
+
+internal fn Space.any_dangles(self, values: [Value]) -> Bool {
+  values.any(value => value.to_object() is some(target) and not @has_target(target))
 }
 
 inline fn Space.header_matches(self, object: Object) -> Bool {

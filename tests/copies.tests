@@ -143,3 +143,40 @@ test "a young link survives being shifted out of the stretch that it was written
   heap.copy_slots(table, from, table, to, 1023)
   expect heap.collect_young([]) == Report { objects_reclaimed: 0, words_scanned: 2 * 513 + 1 }
 }
+
+// Returns an exposed object that holds 1, a link to a reclaimed object, and a link to itself.
+fn allocate_with_dangling_link(edit heap: Collector, node: ObjectType) -> Object {
+  gone = heap.allocate(node, 0)
+  _ = heap.collect_young([])
+  if each(false, true) { _ = heap.allocate(node, 0) }
+  access = heap.expose(heap.allocate(node, 3))
+  heap.raw_slots(access).copy_from([Value.int(1), Value.link(gone), Value.link(access.object)])
+  access.object
+}
+
+test "a protected object can't be given a link to a reclaimed one, but can have the slots beside it" {
+  var (heap, node) = new_heap()
+  source = allocate_with_dangling_link(edit heap, node)
+  destination = heap.allocate(node, 3)
+  if each(false, true) { _ = heap.collect_young(links([source, destination])) }
+  (first, count) = each((0, 2), (1, 1), (1, 2))
+  expect panics(heap, (edit scratch) => scratch.copy_slots(source, first, destination, 0, count))
+
+  heap.copy_slots(source, 0, destination, 0, 1)
+  heap.copy_slots(source, 1, destination, 1, 0)
+  heap.copy_slots(source, 2, destination, 1, 1)
+  expect heap.slots(destination) == [Value.int(1), Value.link(source), Value.nil()]
+}
+
+test "an exposed object can be given a link to a reclaimed one, which collections ignore" {
+  var (heap, node) = new_heap()
+  source = allocate_with_dangling_link(edit heap, node)
+  dangling = heap.slots(source)[1]
+  destination = heap.allocate(node, 1)
+  heap.return_loan(heap.lend(destination))
+  heap.copy_slots(source, 1, source, 0, 2)
+  heap.copy_slots(source, 0, destination, 0, 1)
+  _ = heap.collect_full(links([destination]))
+  expect heap.slots(destination) == [dangling] and heap.is_exposed(destination)
+  expect heap.object_count() == 1
+}
