@@ -1,5 +1,6 @@
 import generations { Collector, Exposed, ExposureCost, Loan, Object, ObjectType, Report, Value }
 import random
+import ./helpers { panics }
 import ./model { Cost, Model, Node }
 
 // Takes each step in both the collector and the model, and compares them after each collection.
@@ -54,6 +55,15 @@ fn Twins.write_carelessly(edit self, id: Int, slot: Size, target: Int?) {
   }
 
   @model.write(id, slot, target)
+}
+
+fn Twins.copy_slots(edit self, source: Int, from: Size, destination: Int, to: Size, count: Size) {
+  (first, second) = (@objects[source], @objects[destination])
+  if @model.copy_slots(source, from, destination, to, count) {
+    @heap.copy_slots(first, from, second, to, count)
+  } else {
+    expect panics(@heap, (edit scratch) => scratch.copy_slots(first, from, second, to, count))
+  }
 }
 
 fn Twins.lend(edit self, id: Int) {
@@ -220,12 +230,29 @@ fn Twins.lend_at_random(edit self, edit rng: random.Rng, alive: [Int]) {
   if rng.chance(0.6) { @return_loan(@open_loans.size - 1) }
 }
 
+// Copies a run of any length that fits, often within one object.
+fn Twins.copy_at_random(edit self, edit rng: random.Rng, alive: [Int]) {
+  source = alive[rng.below(alive.size)]
+  destination = if rng.chance(0.3) { source } else { alive[rng.below(alive.size)] }
+  (source_size, destination_size) =
+    (@model.node(source).slots.size, @model.node(destination).slots.size)
+  count = rng.below(min(source_size, destination_size) + 1)
+  @copy_slots(
+    source,
+    rng.below(source_size - count + 1),
+    destination,
+    rng.below(destination_size - count + 1),
+    count,
+  )
+}
+
 fn run_at_random(
   seed: u32,
   collections: Int,
   max_steps_between: Int,
   sizes: [Int],
   has_loans: Bool,
+  has_copies: Bool = false,
 ) {
   var rng = random.new(seed), twins = Twins.new(), roots = List<Int>()
   exposure_rate = rng.float() * rng.float()
@@ -239,6 +266,7 @@ fn run_at_random(
       twins.write_at_random(edit rng, alive[rng.below(alive.size)], target)
       if rng.chance(exposure_rate) { twins.expose(alive[rng.below(alive.size)]) }
       if has_loans and rng.chance(0.5) { twins.lend_at_random(edit rng, alive) }
+      if has_copies { twins.copy_at_random(edit rng, alive) }
       if rng.chance(0.2) { roots.push(newest) }
     }
 
@@ -258,6 +286,42 @@ test "a small, busy heap agrees with the model" (seed: u32) {
 
 test "a small, busy heap with loans agrees with the model" (seed: u32) {
   run_at_random(seed, collections: 30, max_steps_between: 12, sizes: slot_counts, has_loans: true)
+}
+
+test "a small, busy heap with loans and copies agrees with the model" (seed: u32) {
+  run_at_random(
+    seed,
+    collections: 30,
+    max_steps_between: 12,
+    sizes: slot_counts,
+    has_loans: true,
+    has_copies: true,
+  )
+}
+
+test "a copy between objects of any ages and protection agrees with the model" {
+  var twins = Twins.new()
+  slot_count = each(5, 1026)
+  are_old = [each(false, true), each(false, true)]
+  old_ids = List.filled_by(3, _ => twins.allocate(slot_count))
+  twins.collect(false, old_ids)
+  ids = List.filled_by(2, at => if are_old[at] { old_ids[at] } else { twins.allocate(slot_count) })
+  for id in ids {
+    // It's protected, exposed, lent, or lent and returned.
+    use = each(0..4)
+    if use == 1 { twins.expose(id) }
+    if use >= 2 { twins.lend(id) }
+    if use == 3 { twins.return_loan(twins.open_loans.size - 1) }
+  }
+
+  (source, destination) = (ids[0], ids[each(0, 1)])
+  twins.write_carelessly(source, 1, old_ids[2])
+  twins.write_carelessly(source, slot_count - 2, twins.allocate(0))
+  (from, to) = each((0, 1), (1, 0))
+  twins.copy_slots(source, from, destination, to, slot_count - 1)
+  twins.expect_agreement()
+  twins.collect(each(false, true), [destination])
+  twins.collect(false, [])
 }
 
 test "a heap of many pages agrees with the model" {

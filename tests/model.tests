@@ -38,6 +38,22 @@ pub fn Model.write(edit self, id: Int, slot: Size, target: Int?) {
   if @node(id).is_old and not target_node.is_old { @cards.add((id, slot - slot % card_slots)) }
 }
 
+// Reads the whole run, and then writes it a slot at a time. Returns false if it's refused.
+pub fn Model.copy_slots(
+  edit self,
+  source: Int,
+  from: Size,
+  destination: Int,
+  to: Size,
+  count: Size,
+) -> Bool {
+  run = copy @node(source).slots[from..from + count]
+  if @any_dangles(run) and not @node(destination).is_exposed { return false }
+
+  for at, target in run { @write(destination, to + at, target) }
+  true
+}
+
 pub fn Model.expose(edit self, id: Int) {
   @unprotect(id)
   @node(id).is_exposed_for_life = true
@@ -118,7 +134,9 @@ fn Model.age_survivors(edit self) {
 }
 
 fn Model.must_stay_exposed(self, node: Node) -> Bool {
-  node.is_exposed_for_life
-    or node.open_loans > 0
-    or node.slots.any(slot => slot is some(target) and not @nodes.has(target))
+  node.is_exposed_for_life or node.open_loans > 0 or @any_dangles(node.slots)
+}
+
+fn Model.any_dangles(self, slots: [Int?]) -> Bool {
+  slots.any(slot => slot is some(target) and not @nodes.has(target))
 }
