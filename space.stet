@@ -220,8 +220,13 @@ internal fn Space.has_dangling_link(self, address: u32) -> Bool {
   @any_dangles(@slots(address))
 }
 
-internal fn Space.any_dangles(self, values: [Value]) -> Bool {
-  values.any(value => value.to_object() is some(target) and not @has_target(target))
+internal simd fn Space.any_dangles(self, values: [Value]) -> Bool {
+  value.any_link(values, link => not @has_target(link.target()))
+}
+
+// No link among the values may be dangling.
+internal simd fn Space.any_is_young(self, values: [Value]) -> Bool {
+  value.any_link(values, link => not @marked.has(link.address()))
 }
 
 inline fn Space.header_matches(self, object: Object) -> Bool {

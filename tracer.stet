@@ -109,9 +109,7 @@ internal inline fn Tracer.record_run(
   for index in start / card_slots..end.ceil_div(card_slots) {
     written =
       space.slots(address)[max(start, index * card_slots)..min(end, (index + 1) * card_slots)]
-    if written.any(value => value.is_link() and not space.marked.has(value.address())) {
-      @add_dirty_card(edit space, Card { address, index })
-    }
+    if space.any_is_young(written) { @add_dirty_card(edit space, Card { address, index }) }
   }
 }
 

@@ -4,6 +4,8 @@
 //   integer  the number (63 bits), 1
 //   link     the address (32 bits), the birth epoch (31 bits, never 0), 0
 
+import masks
+
 internal const last_epoch = (1 << 31) - 1
 
 // Numbers the stretches of time between collections. Only a collection frees memory, so the objects
@@ -67,5 +69,27 @@ internal inline fn Value.is_link(self) -> Bool {
   ((@bits & 1) == 0) & (u32.wrap(@bits) != 0)
 }
 
-// Only means something for a link.
+// These two only mean something for a link.
 internal inline fn Value.address(self) -> u32 { u32(@bits >> 32) }
+
+internal inline fn Value.target(self) -> Object {
+  Object { address: @address(), born: u32.wrap(@bits) >> 1 }
+}
+
+// Whether any link among the values passes a test. It finds them 64 at a time, so that a mix of
+// links and integers doesn't cost a mispredicted branch for every other value.
+internal inline fn any_link(values: [Value], passes: fn(Value) -> Bool) -> Bool {
+  var at = 0
+  while at + 64 <= values.size {
+    block = values[at..at + 64]
+    var mask = masks.bitmask_x64(lane => block[lane].is_link())
+    while mask != 0 {
+      if passes(block[masks.first_set_bit(mask)]) { return true }
+      mask = masks.clear_first_set_bit(mask)
+    }
+
+    at += 64
+  }
+
+  values[at..].any(value => value.is_link() and passes(value))
+}

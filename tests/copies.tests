@@ -180,3 +180,25 @@ test "an exposed object can be given a link to a reclaimed one, which collection
   expect heap.slots(destination) == [dangling] and heap.is_exposed(destination)
   expect heap.object_count() == 1
 }
+
+test "a young or dangling link is found anywhere in a long run" {
+  var (heap, node) = new_heap()
+  gone = heap.allocate(node, 0)
+  table = heap.allocate(node, 150)
+  _ = heap.collect_young(links([table]))
+  access = heap.expose(heap.allocate(node, 150))
+  for at, edit slot in heap.raw_slots(access) {
+    slot = [Value.nil(), Value.int(-at), Value.link(table)][at % 3]
+  }
+
+  heap.copy_slots(access.object, 0, table, 0, 150)
+  at = each(0..150)
+  heap.raw_slots(access)[at] = Value.link(gone)
+  expect panics(heap, (edit scratch) => scratch.copy_slots(access.object, 0, table, 0, 150))
+
+  child = heap.allocate(node, 0)
+  heap.raw_slots(access)[at] = Value.link(child)
+  heap.copy_slots(access.object, 0, table, 0, 150)
+  _ = heap.collect_young([])
+  expect heap.has(child)
+}
