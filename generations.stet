@@ -309,6 +309,8 @@ pub fn Collector.copy_slots(
   destination_slot: Size,
   count: Size,
 ) {
+  claim @has_copied(old self, source, source_slot, destination, destination_slot, count)
+
   @space.check_run(source, source_slot, count)
   @space.check_run(destination, destination_slot, count)
 
@@ -319,11 +321,41 @@ pub fn Collector.copy_slots(
     panic("a copied link's target was already reclaimed")
   }
 
-  @space.memory.copy_slots(
-    source.address, source_slot, destination.address, destination_slot, count,
+  @tracer.copy_slots(
+    edit @space,
+    source.address,
+    source_slot,
+    destination.address,
+    destination_slot,
+    count,
   )
-  @tracer.record_run(edit @space, destination.address, destination_slot, destination_slot + count)
   @settled = proof_only(@space)
+}
+
+// Whether a change has given the destination's run what the source's run held, and changed nothing
+// else.
+pub spec fn Collector.has_copied(
+  self,
+  before: Collector,
+  source: Object,
+  source_slot: Size,
+  destination: Object,
+  destination_slot: Size,
+  count: Size,
+) -> Bool {
+  opaque
+
+  @differs_only_at(before, destination)
+    and before.contents(source) is some(from)
+    and before.contents(destination) is some(found)
+    and source_slot + count <= from.slots.size
+    and destination_slot + count <= found.slots.size
+    and @contents(destination) == Contents {
+      ..found,
+      slots: found.slots[..destination_slot]
+        + from.slots[source_slot..source_slot + count]
+        + found.slots[destination_slot + count..],
+    }
 }
 
 // Makes an object unprotected for the rest of its life, and returns the access to give to an

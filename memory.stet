@@ -274,6 +274,35 @@ internal inline fn Memory.slots_if_born(self, address: u32, born: Epoch) -> edit
   }
 }
 
+internal spec fn Memory.has_run(self, address: Int, first_slot: Int, count: Int) -> Bool {
+  @at(address).cells > 0
+    and 0 <= first_slot
+    and 0 <= count
+    and first_slot + count <= @at(address).slots.size
+}
+
+// Whether the destination's run holds what the source's did, and its other slots are as they were.
+internal spec fn Memory.has_copied(
+  self,
+  before: Memory,
+  source: Int,
+  from: Int,
+  destination: Int,
+  to: Int,
+  count: Int,
+) -> Bool {
+  before.has_run(source, from, count)
+    and @has_same_shape(before, destination)
+    and every slot, value in @at(destination).slots {
+      value
+        == if to <= slot < to + count {
+          before.at(source).slots[from + slot - to]
+        } else {
+          before.at(destination).slots[slot]
+        }
+    }
+}
+
 // Copies a run of slots to another, which may overlap it.
 internal inline fn Memory.copy_slots(
   edit self,
@@ -283,6 +312,11 @@ internal inline fn Memory.copy_slots(
   destination_slot: Size,
   count: Size,
 ) {
+  proved require @has_run(source, source_slot, count)
+    and @has_run(destination, destination_slot, count)
+  claim @has_only_new_words(old self, destination)
+  claim @has_copied(old self, source, source_slot, destination, destination_slot, count)
+
   from = first_word(source) + 1 + source_slot
   to = first_word(destination) + 1 + destination_slot
   page = page_of(destination)

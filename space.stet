@@ -208,7 +208,12 @@ internal inline fn Space.has_target(self, object: Object) -> Bool {
 }
 
 internal spec fn Space.links_are_live(self, address: Int) -> Bool {
-  every value in @memory.at(address).slots {
+  @are_live(@memory.at(address).slots)
+}
+
+// Whether no link among the values is dangling.
+internal spec fn Space.are_live(self, values: [Value]) -> Bool {
+  every value in values {
     if value.is_link() { @graph().is_live(value) }
   }
 }
@@ -221,11 +226,16 @@ internal fn Space.has_dangling_link(self, address: u32) -> Bool {
 }
 
 internal simd fn Space.any_dangles(self, values: [Value]) -> Bool {
+  proved require @objects_fit() and @births_agree()
+  claim result == not @are_live(values)
+
   value.any_link(values, link => not @has_target(link.target()))
 }
 
-// No link among the values may be dangling.
 internal simd fn Space.any_is_young(self, values: [Value]) -> Bool {
+  proved require @sizes_agree() and @are_live(values)
+  claim result == any link in values { link.is_link() and not @marked.holds(link.address()) }
+
   value.any_link(values, link => not @marked.has(link.address()))
 }
 
@@ -287,7 +297,28 @@ internal inline fn Space.store(edit self, object: Object, slot: Size, value: Val
 
 // Panics if the object has been reclaimed, or the run goes past its last slot.
 internal inline fn Space.check_run(self, object: Object, first_slot: Size, count: Size) {
+  proved require @is_valid()
+  claim @is_alive(object) and first_slot + count <= @memory.at(object.address).slots.size
+
   if first_slot + count > @live_slots(object).size { panic("the run doesn't fit in its object") }
+}
+
+// Doesn't report the writes.
+internal inline fn Space.copy_slots(
+  edit self,
+  source: u32,
+  from: Size,
+  destination: u32,
+  to: Size,
+  count: Size,
+) {
+  proved require @is_valid() and @has_object_at(source) and @has_object_at(destination)
+  proved require @memory.has_run(source, from, count) and @memory.has_run(destination, to, count)
+  claim @is_valid() and @differs_only_in_slots(old self, destination)
+  claim @memory.has_copied(old @memory, source, from, destination, to, count)
+
+  @memory.copy_slots(source, from, destination, to, count)
+  proof slots_are_apart(old self, self, destination)
 }
 
 // This tests the mark first, which saves reading the header of an old object.

@@ -96,24 +96,65 @@ fn Tracer.record_write(edit self, edit space: Space, address: u32, slot: Size, t
   @add_dirty_card(edit space, Card { address, index: slot / card_slots })
 }
 
-// The write barrier for a run of slots. It dirties just the cards that a write to each slot would.
-internal inline fn Tracer.record_run(
+// Copies a run of slots, behind the write barrier.
+internal inline fn Tracer.copy_slots(
   edit self,
   edit space: Space,
-  address: u32,
-  start: Size,
-  end: Size,
+  source: u32,
+  from: Size,
+  destination: u32,
+  to: Size,
+  count: Size,
 ) {
-  if not space.marked.has(address) or space.exposed.has(address) { return }
+  proved require space.is_valid() and @is_valid(space)
+  proved require space.has_object_at(source) and space.memory.has_run(source, from, count)
+  proved require space.has_object_at(destination) and space.memory.has_run(destination, to, count)
+  proved require if space.exposed.holds(source) and not space.exposed.holds(destination) {
+    space.are_live(space.memory.at(source).slots[from..from + count])
+  }
+
+  claim space.memory.has_copied(old space.memory, source, from, destination, to, count)
+  claim every other: Int {
+    if other != destination and space.has_object_at(other) {
+      space.memory.at(other) == (old space).memory.at(other)
+    }
+  }
+
+  claim space.is_valid() and @is_valid(space)
+
+  space.copy_slots(source, from, destination, to, count)
+  proof after_copying(self, old space, space, source, from, destination, to, count)
+  if space.marked.has(destination) and not space.exposed.has(destination) {
+    @record_run(edit space, destination, to, to + count)
+  }
+}
+
+// Dirties just the cards that a write to each of these slots would.
+fn Tracer.record_run(edit self, edit space: Space, address: u32, start: Size, end: Size) {
+  proved require space.is_valid()
+    and space.marked.holds(address)
+    and not space.exposed.holds(address)
+  proved require start <= end <= space.memory.at(address).slots.size
+  proved require @is_valid_outside(space, address, start, end)
+  claim space.is_valid() and @is_valid(space)
 
   for index in start / card_slots..end.ceil_div(card_slots) {
-    written =
-      space.slots(address)[max(start, index * card_slots)..min(end, (index + 1) * card_slots)]
-    if space.any_is_young(written) { @add_dirty_card(edit space, Card { address, index }) }
+    invariant space.is_valid()
+      and @is_valid_outside(space, address, max(start, index * card_slots), end)
+
+    first = max(start, index * card_slots)
+    if space.any_is_young(space.slots(address)[first..min(end, (index + 1) * card_slots)]) {
+      @add_dirty_card(edit space, Card { address, index })
+    }
   }
 }
 
 inline fn Tracer.add_dirty_card(edit self, edit space: Space, card: Card) {
+  proved require space.is_valid() and @has_valid_lists(space) and space.marked.holds(card.address)
+  proved require card.index == 0 or card.address % layout.page_cells == 0
+  claim space.is_valid() and @has_valid_lists(space) and @dirty_cards.has(card)
+  claim every other in old @dirty_cards { @dirty_cards.has(other) }
+
   if space.is_dirty(card) { return }
 
   space.set_dirty(card, true)

@@ -73,19 +73,44 @@ internal inline fn Value.is_link(self) -> Bool {
 internal inline fn Value.address(self) -> u32 { u32(@bits >> 32) }
 
 internal inline fn Value.target(self) -> Object {
+  claim if @is_link() { @to_object() == result }
+
   Object { address: @address(), born: u32.wrap(@bits) >> 1 }
 }
 
 // Whether any link among the values passes a test. It finds them 64 at a time, so that a mix of
 // links and integers doesn't cost a mispredicted branch for every other value.
 internal inline fn any_link(values: [Value], passes: fn(Value) -> Bool) -> Bool {
+  claim result == any value in values { value.is_link() and passes(value) }
+
   var at = 0
   while at + 64 <= values.size {
+    invariant 0 <= at <= values.size
+    invariant every done in 0..at { not (values[done].is_link() and passes(values[done])) }
+
     block = values[at..at + 64]
     var mask = masks.bitmask_x64(lane => block[lane].is_link())
+    spec var from = 0
     while mask != 0 {
-      if passes(block[masks.first_set_bit(mask)]) { return true }
+      invariant 0 <= from <= 64 and every lane in 0..64 {
+        has_bit(mask, lane) == (lane >= from and block[lane].is_link())
+      }
+
+      invariant every done in 0..at + from { not (values[done].is_link() and passes(values[done])) }
+
+      next = masks.first_set_bit(mask)
+      prove every skipped in at + from..at + next { not values[skipped].is_link() } by {
+        prove not has_bit(mask, skipped - at)
+      }
+
+      prove block[next] == values[at + next] and block[next].is_link()
+      if passes(block[next]) { return true }
+      spec from = next + 1
       mask = masks.clear_first_set_bit(mask)
+    }
+
+    prove every skipped in at + from..at + 64 { not values[skipped].is_link() } by {
+      prove not has_bit(mask, skipped - at)
     }
 
     at += 64

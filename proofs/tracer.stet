@@ -88,6 +88,49 @@ internal proof fn after_writing(tracer: Tracer, before: Space, space: Space, add
   prove every slot: Size { tracer.has_recorded(before, address, slot) }
 }
 
+// Whether all that's missing from `is_valid` is the write barrier for these slots.
+spec fn Tracer.is_valid_outside(self, space: Space, address: u32, start: Int, end: Int) -> Bool {
+  space.protected_links_are_live() and @has_valid_lists(space) and every other: u32 {
+    every slot: Size {
+      other == address and start <= slot < end or @has_recorded(space, other, slot)
+    }
+  }
+}
+
+// A copy needs no barrier unless its destination is old and protected, and then only for its run.
+proof fn after_copying(
+  tracer: Tracer,
+  before: Space,
+  space: Space,
+  source: u32,
+  from: Size,
+  destination: u32,
+  to: Size,
+  count: Size,
+) {
+  require before.is_valid(), tracer.is_valid(before), before.has_object_at(source)
+  require space.differs_only_in_slots(before, destination)
+  require space.memory.has_copied(before.memory, source, from, destination, to, count)
+  require if before.exposed.holds(source) and not before.exposed.holds(destination) {
+    before.are_live(before.memory.at(source).slots[from..from + count])
+  }
+
+  claim tracer.is_valid_outside(space, destination, to, to + count)
+  claim if not space.marked.holds(destination) or space.exposed.holds(destination) {
+    tracer.is_valid(space)
+  }
+
+  after_writing(tracer, before, space, destination)
+  prove space.protected_links_are_live()
+  prove every other: u32 {
+    every slot: Size {
+      other == destination and to <= slot < to + count or tracer.has_recorded(space, other, slot)
+    }
+  } by {
+    prove tracer.has_recorded(before, other, slot)
+  }
+}
+
 // Extensions may store anything in exposed objects.
 internal proof fn after_extensions(tracer: Tracer, before: Space, space: Space) {
   require before.is_valid(), tracer.is_valid(before), space.differs_only_in_exposed(before)
