@@ -121,7 +121,6 @@ proof fn after_copying(
   }
 
   after_writing(tracer, before, space, destination)
-  prove space.protected_links_are_live()
   prove every other: u32 {
     every slot: Size {
       other == destination and to <= slot < to + count or tracer.has_recorded(space, other, slot)
