@@ -34,7 +34,10 @@ fn main() {
   Console.print("kept: {heap.has(entry)}")  // kept: true
   Console.print("exposed: {heap.is_exposed(cache)}")  // exposed: false
 
-  // This one never says when it's done, so the entry is exposed for life.
+  // One call moves a run of slots. This shifts seven of the cache's up by one.
+  heap.copy_slots(cache, 0, cache, 1, count: 7)
+
+  // This extension never says when it's done, so the entry is exposed for life.
   access = heap.expose(entry)
   reset(edit heap, access)
 
@@ -53,6 +56,7 @@ fn main() {
 | `allocate(type, slot_count)` | Makes a young, protected object whose slots are nil. |
 | `slots(object)` | Returns its slots for reading. Each is a `Value`: nil, a 63-bit integer or a link. Read one with `is_nil()`, `to_int()` or `to_object()`. |
 | `write(object, slot, value)` | Stores a value, and reports the write. |
+| `copy_slots(source, source_slot, destination, destination_slot, count)` | Gives the destination's run what the source's run held, and reports the writes. |
 | `expose(object)` | Makes the object unprotected for life, and returns the access to give to an extension. |
 | `raw_slots(access)` | Returns an exposed object's slots for unreported writes. |
 | `lend(object)` | Exposes the object, and returns a `Loan` to give to an extension. An object may have any number open. |
@@ -67,6 +71,7 @@ fn main() {
 - **You decide when to collect.** Allocation never does. Pass every value that you still need as the roots, including those that extensions hold through an exposure. An open loan is a root already.
 - **A protected object is old once it survives a collection.** One that stays exposed only becomes old when a collection finds a protected object linking to it. Exposing or lending an old object leaves it old. Only a full collection reclaims an old object, or makes an exposed one young again.
 - **Protection comes back at the first collection that a lent object survives with no loan open.** That collection scans it as an exposed object one last time, and leaves it old, along with all that it links to. It stays exposed if it has ever been exposed for life, or for as long as it links to a reclaimed object.
+- **`copy_slots` works between any two live objects, or within one,** however the runs overlap, and needs no loan or access. A run fits if its first slot plus the count is at most the object's number of slots. It panics if either object has been reclaimed or either run doesn't fit, even with a count of 0. It also panics if it would give a protected object a link to a reclaimed one, which only an exposed source can hold. Later collections scan just what they would after a `write` to each slot.
 - **Using a reclaimed object panics,** as does a slot that's out of range, or using or returning a loan that has been returned. If an extension stores a link to a reclaimed object, collections ignore that link.
 - **Use objects, types and loans only with the collector that made them.** A mix-up isn't always detected, and can read or change the wrong object.
 - **If your program has claims, its release proves this package's too,** which takes a minute or two the first time. It also proves that each write through `raw_slots` or `loan_slots` stays in its object. If that's slow or fails in a long function, move the write to a small one, as the example does.
@@ -86,6 +91,8 @@ bench/main.stet shows how collections grow with the heap. Build it with `stet bu
 | 60 million (1.8 GiB) | 0.15 ms | 6 ms | 0.7 s |
 
 bench/loans/main.stet times loans. Lending an object of any size, writing to it and returning it take about 50 ns. That's the same work with 2 million other loans open, but cache misses make it about 160 ns. With 2 million old records and 400 loans between collections, a young collection takes 0.05 ms, however many loans there have been. To protect an object again, a collection reads its slots twice more, on one thread. So a huge object that's lent before nearly every collection is cheaper to expose for life: for 2 million links, a young collection takes 16 ms with loans, and 2.5 ms with an exposure.
+
+bench/copies/main.stet times copies, and with the argument `all` it tries more kinds. Where a loop takes 17 ms for a million links, `copy_slots` takes 1 to 3 ms to a young or exposed object, and 4 ms to an old, protected one. From an exposed object to a protected one it also checks that each link is alive, and takes 5 to 7 ms. Links that are scattered over pages of mixed ages make that 34 ms, and the loop 90 ms. A copy of 4 slots takes about 45 ns in an object of any size.
 
 A collection with much to scan uses several threads, and gives the same answers on any number. `STET_CORES=1` keeps it to one.
 
@@ -112,6 +119,7 @@ The limits come from packing a link, and an object's header, into one word each.
 - **An object with an open loan is alive and exposed.** Only `return_loan` ends a loan. It ends just that one, and changes no object. A returned loan is never open again, and no write gets through it.
 - **A collection protects exactly the exposed survivors** that have never been exposed for life, have no loan open and link to no reclaimed object.
 - **Objects never overlap** each other, or the gaps that allocation hands out. `allocate` makes one protected object with the type and the nil slots that were asked for, and changes no other. If it fails, it changes none. A write, reported or not, changes just its slot.
+- **A copy leaves the destination's run as the source's run began,** however the two overlap. It changes no other slot, and no object's age or protection, no loan and no type's totals. It never returns if either object has been reclaimed or either run doesn't fit.
 - **`has`, `is_dangling`, `slots` and `write` agree** on which objects are alive. `slots` and `write` never return for a reclaimed object, and `write` never stores a link to one.
 - **A young collection charges each type** one rescan, with the header and the slots, for each of its survivors that was exposed when it began, and was old or made before the last collection. `expose` and `lend` count an object if it was protected. `lend` adds one to its type's open loans, and `return_loan` takes one away. No other call changes a type's totals.
 - **`exposure_costs` lists exactly the types that have had a loan or an exposure,** with the most words first, and ties in the order of declaration.
@@ -122,7 +130,7 @@ The claims are in generations.stet, and those about several calls in proved.stet
 
 **Where the proofs stop.** They cover the calls that return, and the roots that you pass. They take a parallel loop as if it ran in order, and rely on Stet to give that result on threads. An object is known by its address and its birth epoch, so the exceptions above still apply: after 2^31 − 1 collections, and between collectors.
 
-**Checked on every call:** an object or a root hasn't been reclaimed, a slot is in range, a type has been declared, `raw_slots` is given an exposed object, and `loan_slots` and `return_loan` are given an open loan. The compiler also stops callers from making an access or a loan themselves, or writing through `slots`.
+**Checked on every call:** an object or a root hasn't been reclaimed, a slot or a run is in range, a copy gives a protected object no link to a reclaimed one, a type has been declared, `raw_slots` is given an exposed object, and `loan_slots` and `return_loan` are given an open loan. The compiler also stops callers from making an access or a loan themselves, or writing through `slots`.
 
 **Only tested:**
 - That a valid call ends and doesn't panic, and that `allocate` fails only when no page can be added.
@@ -130,9 +138,10 @@ The claims are in generations.stet, and those about several calls in proved.stet
 - The numbers in a `Report`, `object_count` and `reserved_bytes`, when memory is reused or freed, and how much a collection takes.
 - That the calls which describe an object or the heap, such as `reserved_bytes`, are quick enough to make after every allocation.
 - That a loan takes no longer for a large object or with many open, and that past loans cost neither time nor memory.
+- That a copy is quicker than a loop, that a short one takes no longer in a large object, and that it causes no more scanning than the same writes.
 - Just when an object that stays exposed becomes old, or young again.
 
-Besides examples, the tests compare the survivors, their contents, their ages, the words scanned and the ranking with those of a plain collector that searches the whole graph. They do so for every graph of three one-slot objects, exposed or lent before or after a collection or never, for random runs on larger heaps, and for a heap that gives each of a large collection's four workers several stretches to scan. test/requests.sh runs the whole of the interpreter's load on several threads, and expects the answers that the collector gave before it was tuned. test/loans.sh runs the loads in bench/loans/ at full size.
+Besides examples, the tests compare the survivors, their contents, their ages, the words scanned and the ranking with those of a plain collector that searches the whole graph. They do so for every graph of three one-slot objects, exposed or lent before or after a collection or never, for copies between objects of every age and protection, for random runs on larger heaps, and for a heap that gives each of a large collection's four workers several stretches to scan. test/requests.sh runs the whole of the interpreter's load on several threads, and expects the answers that the collector gave before it was tuned. test/loans.sh runs the loads in bench/loans/ at full size. test/copies.sh copies a table of a million links, and fails if that takes over half as long as a loop.
 
 slow/release.sh releases each sample program from outside the package, as a user would. The gate doesn't run it, so run it after changing a proof.
 
