@@ -108,27 +108,29 @@ Freed pages go back to Stet's allocator, so the process may not shrink.
 The limits come from packing a link, and an object's header, into one word each.
 - A heap has at most 2^22 pages. A page holds 16 KiB of small objects, or one object of 512 slots or more. Once they're all in use, an `allocate` that needs another fails with `HeapFull`. Running out of the machine's memory is a panic.
 - A collector has at most 2^24 types.
-- A reference to a reclaimed object could be taken for an object that's made at the same address a multiple of 2^31 − 1 collections later. An exposed object that's still young at exactly such an age isn't charged for that one rescan.
+- A reference to a reclaimed object could be taken for a new one at the same address, if the two were made a multiple of 2^31 − 1 collections apart. An exposed object that's still young at exactly such an age isn't charged for that one rescan.
 
 ## What's proved, and what's tested
 
 **Proved,** for every heap that the calls above can make, whatever extensions have stored through `raw_slots` or `loan_slots`:
 - **No collection loses an object that the roots or the open loans reach, or changes its slots,** even if an extension linked it in without reporting the write, and whether or not that loan has been returned. No collection makes a root, or a survivor's link, dangle.
 - **A full collection leaves exactly what the roots and the open loans reach,** whatever the objects' ages or protection. A young one leaves exactly the old objects, and what they, the roots or the open loans reach. After either, every protected survivor is old, and so is all that it links to.
-- **Exposure takes effect before `expose` or `lend` returns.** From then on, an old object is among those that every young collection scans, for as long as it's old and exposed.
+- **Exposure takes effect before `expose` or `lend` returns.** Every young collection scans every object that's both old and exposed.
 - **An object with an open loan is alive and exposed.** Only `return_loan` ends a loan. It ends just that one, and changes no object. A returned loan is never open again, and no write gets through it.
-- **A collection protects exactly the exposed survivors** that have never been exposed for life, have no loan open and link to no reclaimed object.
-- **Objects never overlap** each other, or the gaps that allocation hands out. `allocate` makes one protected object with the type and the nil slots that were asked for, and changes no other. If it fails, it changes none. A write, reported or not, changes just its slot.
-- **A copy leaves the destination's run as the source's run began,** however the two overlap. It changes no other slot, and no object's age or protection, no loan and no type's totals. It never returns if either object has been reclaimed or either run doesn't fit.
-- **`has`, `is_dangling`, `slots` and `write` agree** on which objects are alive. `slots` and `write` never return for a reclaimed object, and `write` never stores a link to one.
-- **A young collection charges each type** one rescan, with the header and the slots, for each of its survivors that was exposed when it began, and was old or made before the last collection. `expose` and `lend` count an object if it was protected. `lend` adds one to its type's open loans, and `return_loan` takes one away. No other call changes a type's totals.
+- **A collection protects a lent object again** exactly when it survives with no loan open and no link to a reclaimed object. An object that has been exposed for life is never protected again.
+- **Objects never overlap** each other, or the gaps that allocation hands out. `allocate` makes one protected object of the type and size that you asked for, with nil in each slot. It changes no other object, even if it fails.
+- **A write changes just its slot,** whether or not it's reported.
+- **A copy leaves the destination's run as the source's run began,** however the two overlap. It changes no other slot, and no object's age or protection, no loan and no type's totals. It's refused if either object has been reclaimed or either run doesn't fit.
+- **`has`, `is_dangling`, `slots` and `write` agree** on which objects are alive. `slots` and `write` refuse a reclaimed object, and `write` never stores a link to one.
+- **A young collection charges a type for each of its exposed objects that survives,** unless this is the object's first collection. The charge is one rescan, of the header and all the slots. An object that this collection protects again is charged too.
+- **A type's other totals are exact.** `expose` and `lend` add one to `objects_exposed` if the object was protected. `lend` adds one to `open_loans`, and `return_loan` takes one away. Apart from these calls and young collections, nothing changes a type's totals.
 - **`exposure_costs` lists exactly the types that have had a loan or an exposure,** with the most words first, and ties in the order of declaration.
-- **An old reference isn't taken for a new object** until 2^31 − 1 collections have passed.
+- **A reference to a reclaimed object isn't taken for a new one** until 2^31 − 1 collections after the first was *made*. So the longer an object lived, the sooner that can happen once it's reclaimed.
 - Nil, integers and links read back from a `Value` as they went in, and none is taken for another.
 
 The claims are in generations.stet, and those about several calls in proved.stet. graph.stet defines what's reachable, and proofs/ has most of the invariants and lemmas. A first `stet prove` takes three or four minutes on four cores.
 
-**Where the proofs stop.** They cover the calls that return, and the roots that you pass. They take a parallel loop as if it ran in order, and rely on Stet to give that result on threads. An object is known by its address and its birth epoch, so the exceptions above still apply: after 2^31 − 1 collections, and between collectors.
+**Where the proofs stop.** They say what's true when a call returns, and not that it will return. They can't know of a root that you didn't pass. They treat a parallel loop as if it ran in order, and rely on Stet to give that result on threads. An object is known only by its address and by how many collections came before it. So the proofs don't rule out mistaking an object or a loan from another collector for one of this one's, and that count starts over after 2^31 − 1 collections, as the limits above describe.
 
 **Checked on every call:** an object or a root hasn't been reclaimed, a slot or a run is in range, a copy gives a protected object no link to a reclaimed one, a type has been declared, `raw_slots` is given an exposed object, and `loan_slots` and `return_loan` are given an open loan. The compiler also stops callers from making an access or a loan themselves, or writing through `slots`.
 
@@ -141,7 +143,7 @@ The claims are in generations.stet, and those about several calls in proved.stet
 - That a copy is quicker than a loop, that a short one takes no longer in a large object, and that it causes no more scanning than the same writes.
 - Just when an object that stays exposed becomes old, or young again.
 
-Besides examples, the tests compare the survivors, their contents, their ages, the words scanned and the ranking with those of a plain collector that searches the whole graph. They do so for every graph of three one-slot objects, exposed or lent before or after a collection or never, for copies between objects of every age and protection, for random runs on larger heaps, and for a heap that gives each of a large collection's four workers several stretches to scan. test/requests.sh runs the whole of the interpreter's load on several threads, and expects the answers that the collector gave before it was tuned. test/loans.sh runs the loads in bench/loans/ at full size. test/copies.sh copies a table of a million links, and fails if that takes over half as long as a loop.
+Besides examples, the tests compare the survivors, their contents, their ages, the words scanned and the ranking with those of a plain collector that searches the whole graph. They do so for every graph of three one-slot objects, exposed or lent before or after a collection or never, for copies between objects of every age and protection, for random runs on larger heaps, and for a heap that gives each of a large collection's four workers several stretches to scan. test/requests.sh runs the whole of the interpreter's load on several threads, and expects the answers that the collector gave before it was tuned. test/loans.sh runs the loads in bench/loans/ at full size. test/copies.sh copies a million links from a protected table to a new object, and fails if that takes over half as long as a loop. The gate times no other kind of long copy.
 
 slow/release.sh releases each sample program from outside the package, as a user would. The gate doesn't run it, so run it after changing a proof.
 
