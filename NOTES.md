@@ -1,7 +1,7 @@
 # Notes
 
 ## Open questions
-1. **Is it right for a copy to panic if it would put a link to a reclaimed object in a protected one?** An extension can leave such a link in an exposed source, and the ticket doesn't list this panic. Collections follow a protected object's links without checking them, so storing it would break rule 3, and storing nil would break rule 9. So the copy panics before it changes anything, where your loop's `write` panics partway. To a lent or exposed destination, the link is copied like any other value. Allowing it everywhere would take a check of every link in every collection.
+None.
 
 ## Rules that must always hold
 1. No collection loses or changes an object that I can still reach, even if an extension linked it in without reporting the write. That covers a write during a loan, both before and after the return.
@@ -14,6 +14,7 @@
 8. An object that's exposed for life is never protected again. One that was only lent is protected by the first collection that it survives with no loan open and no link to a reclaimed object.
 9. After a copy, the destination's run holds what the source's run held before it, however the two overlap.
 10. A copy changes no slot outside the destination's run. It starts no collection, and leaves ages, protection, loans and the ranking as they were.
+11. A copy that's refused changes nothing. One that would give a protected object a link to a reclaimed one panics, and a lent or exposed destination takes that link.
 
 ## Other rules
 - Two types may have the same name, and are ranked separately.

@@ -181,6 +181,23 @@ test "an exposed object can be given a link to a reclaimed one, which collection
   expect heap.object_count() == 1
 }
 
+test "a dangling link that was stored through a loan can be copied only to another lent object" {
+  var (heap, node) = new_heap()
+  gone = Value.link(heap.allocate(node, 0))
+  _ = heap.collect_young([])
+  (x, y, z) = (heap.allocate(node, 2), heap.allocate(node, 2), heap.allocate(node, 2))
+  loan = heap.lend(x)
+  heap.loan_slots(loan).copy_from([Value.int(5), gone])
+  expect panics(heap, (edit scratch) => scratch.copy_slots(x, 0, y, 0, 2))
+
+  heap.copy_slots(x, 0, y, 0, 1)
+  expect heap.slots(y) == [Value.int(5), Value.nil()]
+
+  _ = heap.lend(z)
+  heap.copy_slots(x, 0, z, 0, 2)
+  expect heap.slots(z) == [Value.int(5), gone] and heap.is_dangling(gone)
+}
+
 test "a young or dangling link is found anywhere in a long run" {
   var (heap, node) = new_heap()
   gone = heap.allocate(node, 0)
