@@ -15,6 +15,7 @@ None.
 9. After a copy, the destination's run holds what the source's run held before it, however the two overlap.
 10. A copy changes no slot outside the destination's run. It starts no collection, and leaves ages, protection, loans and the ranking as they were.
 11. A copy that's refused changes nothing. One that would give a protected object a link to a reclaimed one panics, and a lent or exposed destination takes that link.
+12. A full collection of a small heap is quick, however large the heap once was.
 
 ## Other rules
 - Two types may have the same name, and are ranked separately.

@@ -72,6 +72,8 @@ internal type Space {
   open_pages: OpenPages = OpenPages.new(),
   // The pages that have no memory.
   vacant_pages: List<Size> = [],
+  // All the others. The tables above never shrink, so a full collection visits only these.
+  used_pages: Set<Size> = Set(),
   // The pages that may have an unmarked object. A young collection sweeps only these.
   nursery: List<Size> = [],
   is_in_nursery: List<Bool> = [],
@@ -184,6 +186,8 @@ internal spec fn Space.has_swept(self, before: Space, address: Int) -> Bool {
     and @exposed.holds(address) == (is_kept and before.exposed.holds(address))
     and not @queued.holds(address)
 }
+
+internal fn Space.used_page_count(self) -> Size { @used_pages.size }
 
 internal inline fn Space.slots(self, address: u32) -> edit [Value] { @memory.slots(address) }
 
@@ -565,7 +569,11 @@ fn Space.take_vacant_page(edit self) -> Size {
     @is_unlisted(result) and @is_unused(result) and not @memory.has_small(result)
   }
 
-  if @vacant_pages.pop() is some(page) { return page }
+  if @vacant_pages.pop() is some(page) {
+    @used_pages.add(page)
+    return page
+  }
+
   if @memory.page_count() == @max_pages {
     page = @open_pages.take_empty() else fail HeapFull {}
     @memory.release(page)
@@ -580,6 +588,7 @@ inline fn Space.add_page(edit self) -> Size {
   claim @is_valid() and @has_same_objects(old self)
   claim @is_unlisted(result) and @is_unused(result) and not @memory.has_small(result)
 
+  @used_pages.add(@memory.page_count())
   @memory.add_page()
   @allocated.add_page()
   @marked.add_page()
@@ -598,13 +607,10 @@ internal fn Space.clear_marks(edit self) {
   claim @is_consistent()
   claim every address: Int { not @marked.holds(address) }
 
-  for page in 0..@memory.page_count() {
-    invariant every at in 0..page * groups_per_page { @marked.groups[at] == 0 }
-
+  for page in @used_pages {
     @marked.page(page).fill(0)
+    @is_in_nursery[page] = true
   }
-
-  @is_in_nursery.fill(true)
 }
 
 // Frees every object that wasn't reached, and gives back the memory of the pages that are empty.
@@ -613,27 +619,8 @@ internal fn Space.sweep_all(edit self) {
   claim @is_valid() and @keeps_just_reached(old self)
   claim @epoch == value.next_epoch(old @epoch)
 
-  @start_epoch()
-  @vacant_pages.clear()
   @nursery.clear()
-  spec before = self
-  for page in reverse 0..@memory.page_count() {
-    invariant @is_consistent() and @has_no_cursor()
-    invariant @memory.page_count() == before.memory.page_count() and @has_no_new_cards(before)
-    invariant every other in @vacant_pages { other >= page }
-    invariant every other in @nursery { other >= page }
-
-    invariant every address: Int {
-      if address / page_cells >= page {
-        @has_swept(before, address)
-      } else {
-        @has_left(before, address)
-      }
-    }
-
-    @sweep_page(page)
-  }
-
+  @sweep_pages(@used_pages.keys())
   while @open_pages.take_empty() is some(page) {
     invariant @is_valid() and @has_no_cursor() and @keeps_just_reached(old self)
 
@@ -651,9 +638,29 @@ internal fn Space.sweep_nursery(edit self) {
   claim @is_valid() and @keeps_just_reached(old self)
   claim @epoch == value.next_epoch(old @epoch)
 
+  @sweep_pages(@nursery.take())
+}
+
+// Sweeps these pages, and starts an epoch. No other page may have anything to sweep.
+fn Space.sweep_pages(edit self, pages: [Size]) {
+  proved require @is_consistent() and @nursery.is_empty() and is_distinct(pages)
+  proved require every page in pages {
+    page < @memory.page_count() and not includes(@vacant_pages, page)
+  }
+
+  proved require every page: Int {
+    if @is_nursery(page) { includes(pages, page) }
+  }
+
+  proved require every address: Int {
+    if @queued.holds(address) { includes(pages, address / page_cells) }
+  }
+
+  claim @is_valid() and @has_no_cursor() and @keeps_just_reached(old self)
+  claim @epoch == value.next_epoch(old @epoch)
+
   @start_epoch()
   spec before = self
-  pages = @nursery.take()
   for at, page in pages {
     invariant @is_consistent() and @has_no_cursor()
     invariant every later in at..pages.size {
@@ -819,5 +826,6 @@ fn Space.vacate(edit self, page: Size) {
 
   @memory.release(page)
   @dirty_cards[page] = []
+  @used_pages.swap_remove(page)
   @vacant_pages.push(page)
 }

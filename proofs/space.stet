@@ -21,6 +21,7 @@ internal spec fn Space.is_consistent(self) -> Bool {
     and @cursors_agree()
     and @open_pages_agree()
     and @vacant_pages_agree()
+    and are_complements(@used_pages, @vacant_pages, @memory.page_count())
     and @nursery_agrees()
 }
 
@@ -224,7 +225,16 @@ spec fn Space.vacant_pages_agree(self) -> Bool {
     page < @memory.page_count()
       and not @memory.has_small(page)
       and @is_unused(page)
-      and not includes(@nursery, page)
+      and not @is_nursery(page)
+  }
+}
+
+// Whether the set has just the pages that the list doesn't.
+spec fn are_complements(used: Set<Size>, vacant: [Size], page_count: Int) -> Bool {
+  opaque
+
+  every page: Size {
+    used.has(page) == (page < page_count and not includes(vacant, page))
   }
 }
 
