@@ -1,3 +1,5 @@
+import ./layout { SmallSize }
+
 test "objects of every size keep their own slots, across several pages" {
   var space = Space.new(), objects = List<Object>(), sizes = List<Int>()
   for slot_count in 0..layout.max_small_words + 3 {
@@ -130,4 +132,42 @@ test "the reserved bytes are those of the pages that have memory" (steps: List<S
     words = pages.sum(page => space.memory.words(page).size)
     expect space.memory.reserved_bytes() == 8 * words
   }
+}
+
+// A space that serves requests. Moving to a new gap takes as long as making several objects,
+// so the number of gaps stands for the time.
+type Server { space: Space = Space.new(), objects: Int = 0, gaps: Int = 0, live_cells: Int = 0 }
+
+fn Server.keep(edit self, address: u32) {
+  @space.marked.add(address)
+  @live_cells += layout.cells_for(@space.slot_count(address))
+}
+
+fn Server.add_old_pages(edit self, count: Size) {
+  for _ in 0..4 * count { @keep(@space.allocate(0, 511).address) }
+  @space.sweep_nursery()
+}
+
+// Each request makes 100 objects, with the sizes in turn, and its last few survive.
+fn Server.serve(edit self, rounds: Size, requests: Size, sizes: [SmallSize], survivors: Size) {
+  for _ in 0..rounds {
+    var ends = Set<Int>()
+    for number in 0..100 * requests {
+      slot_count = sizes[number % 100 % sizes.size]
+      address = @space.allocate(0, slot_count).address
+      if number % 100 >= 100 - survivors { @keep(address) }
+      if not ends.swap_remove(address) { @gaps += 1 }
+      ends.add(address + layout.cells_for(slot_count))
+      @objects += 1
+    }
+
+    @space.sweep_nursery()
+  }
+}
+
+test "an interpreter's new objects share gaps, though two of each request survive" {
+  var server = Server {}
+  server.add_old_pages(100)
+  server.serve(rounds: 500, requests: 10, [1, 2, 2, 2, 2, 3, 3, 4, 6, 9, 16, 40], survivors: 2)
+  expect server.objects / server.gaps >= 8
 }
