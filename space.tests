@@ -171,3 +171,26 @@ test "an interpreter's new objects share gaps, though two of each request surviv
   server.serve(rounds: 500, requests: 10, [1, 2, 2, 2, 2, 3, 3, 4, 6, 9, 16, 40], survivors: 2)
   expect server.objects / server.gaps >= 8
 }
+
+const mixes: List<List<SmallSize>> = [[1], [3], [7], [9], [40, 1], [1, 40], [2, 20, 5]]
+
+test "scattered survivors of any size leave gaps that hold several objects" {
+  sizes = mixes[each(0..mixes.size)]
+  var server = Server {}
+  server.add_old_pages(600)
+  server.serve(rounds: 500, requests: 10, sizes, survivors: 2)
+  expect server.gaps * 100 / server.objects <= 18
+}
+
+test "avoiding narrow gaps takes at most a fifth more memory than pages that are 3/4 full" {
+  sizes = mixes[each(0..mixes.size)]
+  old_pages = each(0, 30)
+  var server = Server {}
+  server.add_old_pages(old_pages)
+  server.serve(rounds: 500, requests: 10, sizes, survivors: 2)
+
+  survivors = server.live_cells - old_pages * page_cells
+  round = 1000 / sizes.size * sizes.sum(size => layout.cells_for(size))
+  packed = (old_pages + server.space.cursors.size) * page_cells + survivors * 4 / 3 + round
+  expect server.space.memory.reserved_bytes() / 16 <= packed * 6 / 5
+}
