@@ -289,7 +289,7 @@ pub spec fn Collector.has_stored(
     and @contents(object) == Contents { ..found, slots: found.slots.with_item_at(slot, value) }
 }
 
-fn Collector.write_link(edit self, object: Object, slot: Size, target: Object) {
+inline fn Collector.write_link(edit self, object: Object, slot: Size, target: Object) {
   claim (old @space).is_alive(target) and @has_stored(old self, object, slot, Value.link(target))
 
   if not @space.has_target(target) { panic("the link's target was already reclaimed") }

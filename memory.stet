@@ -205,6 +205,8 @@ internal fn Memory.release(edit self, page: Size) {
 
 internal fn Memory.reserved_bytes(self) -> Int { 8 * @word_count }
 
+internal fn Memory.reserved_cells(self) -> Size { @word_count / cell_words }
+
 // Lends the words from this address to the end of its page.
 internal inline fn Memory.words(self, address: u32) -> edit [Value] {
   if edit @small[page_of(address)] is some(page) {

@@ -14,14 +14,19 @@ import ./open_pages { OpenPages }
 import ./sweep
 import ./value { Epoch, Object, Value }
 
-// An object with more cells than this doesn't end a gap that it's too large for, since the next few
-// objects may well fit.
+// Objects with more cells than this have a cursor of their own, so that they don't have to step
+// around the tiny survivors.
 const max_tiny_cells = 4
 
 // A page is only worth filling and sweeping again if it has this many free cells in all, or this
 // many in one gap, or if no page can be added.
 const min_free_cells = page_cells / 4
 const min_gap_cells = 64
+
+// With no such gap and fewer free cells than this, a page is slow to fill. So a young collection
+// sets it aside, as long as all such pages' free cells are at most a sixth of the heap.
+const min_quick_cells = page_cells * 9 / 16
+const heap_per_idle_cell = 6
 
 // All 2^32 addresses belong to pages that are in use.
 pub data HeapFull {}
@@ -67,9 +72,11 @@ internal type Space {
   dirty_cards: List<List<Bool>> = [],
   // For each page, the epoch in which all of its objects were born, or 0 if they may differ.
   shared_births: List<u32> = [],
-  // The second takes the larger objects that the first has no room for.
+  // The first is for tiny objects.
   cursors: [Cursor; 2] = [Cursor {}, Cursor {}],
   open_pages: OpenPages = OpenPages.new(),
+  // The free cells of the pages that are set aside until the next full collection.
+  idle_cells: Size = 0,
   // The pages that have no memory.
   vacant_pages: List<Size> = [],
   // All the others. The tables above never shrink, so a full collection visits only these.
@@ -378,12 +385,9 @@ internal inline fn Space.allocate(edit self, type_number: TypeNumber, slot_count
   if slot_count >= max_small_words { return @allocate_large(type_number, slot_count) }
 
   cells = layout.cells_for(slot_count)
-  address = if cells <= @cursors[0].gap.cells() {
-    @take_cells(0, cells)
-  } else {
-    @find_cells(cells)
-  }
-
+  cursor = Int(cells > max_tiny_cells)
+  if @cursors[cursor].gap.cells() < cells { @advance(cursor, cells) }
+  address = @take_cells(cursor, cells)
   @add_small(address, Header { born: @epoch, type_number, slot_count })
 }
 
@@ -429,17 +433,6 @@ inline fn Space.take_cells(edit self, cursor: Size, cells: Size) -> u32 {
   address
 }
 
-// Finds room for an object that doesn't fit in the first cursor's gap.
-fn Space.find_cells(edit self, cells: Size) -> u32 {
-  proved require @is_valid() and 0 < cells <= page_cells
-  claim @is_valid() and @has_same_objects(old self)
-  claim if succeeds { @can_fill(result, result + cells) }
-
-  cursor = Int(cells > max_tiny_cells)
-  if @cursors[cursor].gap.cells() < cells { @advance(cursor, cells) }
-  @take_cells(cursor, cells)
-}
-
 // Moves a cursor to a gap that has at least this many cells.
 fn Space.advance(edit self, cursor: Size, cells: Size) {
   proved require @is_valid() and cursor < @cursors.size and 0 < cells <= page_cells
@@ -458,10 +451,16 @@ fn Space.advance(edit self, cursor: Size, cells: Size) {
     }
 
     spec before = self
-    page = @open_pages.take_fitting(cells) else return @set_gap(cursor, @new_small_page())
+    page = @take_open_page(cells) else return @set_gap(cursor, @new_small_page())
     prove before.open_pages.lists(page)
     @list_gaps(cursor, page)
   }
+}
+
+// Larger objects take an empty page first, which leaves the narrow gaps to the tiny ones.
+inline fn Space.take_open_page(edit self, cells: Size) -> Size? {
+  if cells > max_tiny_cells and @open_pages.take_empty() is some(page) { return page }
+  @open_pages.take_fitting(cells)
 }
 
 inline fn Space.take_later(edit self, cursor: Size) -> Gap? {
@@ -620,7 +619,8 @@ internal fn Space.sweep_all(edit self) {
   claim @epoch == value.next_epoch(old @epoch)
 
   @nursery.clear()
-  @sweep_pages(@used_pages.keys())
+  @idle_cells = 0
+  @sweep_pages(@used_pages.keys(), is_full: true)
   while @open_pages.take_empty() is some(page) {
     invariant @is_valid() and @has_no_cursor() and @keeps_just_reached(old self)
 
@@ -638,11 +638,11 @@ internal fn Space.sweep_nursery(edit self) {
   claim @is_valid() and @keeps_just_reached(old self)
   claim @epoch == value.next_epoch(old @epoch)
 
-  @sweep_pages(@nursery.take())
+  @sweep_pages(@nursery.take(), is_full: false)
 }
 
 // Sweeps these pages, and starts an epoch. No other page may have anything to sweep.
-fn Space.sweep_pages(edit self, pages: [Size]) {
+fn Space.sweep_pages(edit self, pages: [Size], is_full: Bool) {
   proved require @is_consistent() and @nursery.is_empty() and is_distinct(pages)
   proved require every page in pages {
     page < @memory.page_count() and not includes(@vacant_pages, page)
@@ -680,7 +680,7 @@ fn Space.sweep_pages(edit self, pages: [Size]) {
     }
 
     if pages.get(at + 2) is some(later) { @prefetch_bitmaps(later) }
-    @sweep_page(page)
+    @sweep_page(page, is_full)
   }
 }
 
@@ -715,7 +715,7 @@ fn Space.start_epoch(edit self) {
   @epoch = value.next_epoch(@epoch)
 }
 
-simd fn Space.sweep_page(edit self, page: Size) {
+simd fn Space.sweep_page(edit self, page: Size, is_full: Bool) {
   proved require @is_consistent() and @has_no_cursor() and page < @memory.page_count()
   proved require not includes(@vacant_pages, page) and not includes(@nursery, page)
   claim @is_consistent() and @memory.page_count() == (old self).memory.page_count()
@@ -742,7 +742,9 @@ simd fn Space.sweep_page(edit self, page: Size) {
   (free_cells, has_young) = @free_unreached(page)
   proof sweep_is_consistent(before, self, page)
   @set_nursery(page, has_young)
-  @offer_gaps(page, free_cells)
+
+  // The next collection will sweep a page with a young object again, and would count it twice.
+  @offer_gaps(page, free_cells, may_set_aside: not is_full and not has_young)
 }
 
 // Returns the number of the page's cells that are free, and whether it still has a young object.
@@ -790,7 +792,7 @@ inline fn Space.set_nursery(edit self, page: Size, has_young: Bool) {
 }
 
 // Lists a page that was swept where allocation will find it.
-inline fn Space.offer_gaps(edit self, page: Size, free_cells: Size) {
+inline fn Space.offer_gaps(edit self, page: Size, free_cells: Size, may_set_aside: Bool) {
   proved require @is_consistent() and @has_no_cursor() and @is_unlisted(page)
   proved require gaps.are_separate(@gap_starts.groups_of(page), @allocated.groups_of(page))
   proved require if @is_empty(page) { @is_unused(page) and not includes(@nursery, page) }
@@ -808,12 +810,26 @@ inline fn Space.offer_gaps(edit self, page: Size, free_cells: Size) {
     return
   }
 
-  is_wanted = free_cells >= (if @memory.page_count() == @max_pages { 1 } else { min_free_cells })
+  can_grow = @memory.page_count() < @max_pages
+  is_wanted = free_cells >= (if can_grow { min_free_cells } else { 1 })
   if not is_wanted and free_cells < min_gap_cells { return }
 
   proof bitmap.page_bits(@allocated, page)
   largest_gap = gaps.largest(@gap_starts.page(page), @allocated.page(page))
-  if is_wanted or largest_gap >= min_gap_cells { @open_pages.add(page, largest_gap) }
+  if largest_gap < min_gap_cells {
+    if not is_wanted { return }
+    if may_set_aside and can_grow and @is_worth_setting_aside(free_cells) {
+      @idle_cells += free_cells
+      return
+    }
+  }
+
+  @open_pages.add(page, largest_gap)
+}
+
+inline fn Space.is_worth_setting_aside(self, free_cells: Size) -> Bool {
+  free_cells < min_quick_cells
+    and @idle_cells + free_cells <= @memory.reserved_cells() / heap_per_idle_cell
 }
 
 fn Space.vacate(edit self, page: Size) {

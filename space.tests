@@ -97,6 +97,22 @@ test "a page is refilled if a quarter of it is free, or 64 cells in one gap, and
   expect space.allocate(0, 1).address == if is_refilled { 0 } else { page_cells }
 }
 
+test "a young sweep sets aside a page of narrow gaps in a large heap, until the next full one" {
+  (survivors, old_pages, is_set_aside) = each((449, 3, true), (448, 3, false), (449, 2, false))
+  var server = Server {}
+  server.add_old_pages(old_pages)
+  for at in 0..page_cells {
+    address = server.space.allocate(0, 1).address
+    if at * survivors % page_cells < survivors { server.keep(address) }
+  }
+
+  server.space.sweep_nursery()
+  is_full = each(false, true)
+  if is_full { server.space.sweep_all() }
+  page = page_of(server.space.allocate(0, 1).address)
+  expect page == old_pages + Int(is_set_aside and not is_full)
+}
+
 test "young collections stop sweeping a page once its objects are all old" {
   var space = Space.new()
   address = space.allocate(0, each(1, 600)).address

@@ -1,6 +1,6 @@
 // Times an interpreter that has no extensions. Two objects of each request survive, so later ones
-// go into the gaps between them. It logs the time, and panics if a collection reclaims too little or
-// the heap grows too large.
+// go into the gaps between them. It logs the time, and panics if a collection reclaims too little
+// or the heap grows too large.
 
 import generations { Collector, ObjectType, Value }
 import random
