@@ -76,6 +76,36 @@ fn time_long_copies(filling: Filling, is_exposed: Bool, is_to_old: Bool) {
   if copying * 2 > looping { panic("the copies took over half as long as the loops") }
 }
 
+fn median(times: [Duration]) -> Duration { times.sorted()[times.size / 2] }
+
+// A loop that's written in line, with a destination that's in the cache, is the quickest to beat.
+fn time_lent_copies(is_for_life: Bool, is_to_old: Bool) {
+  var heap = Collector.new(), copying = List<Duration>(), looping = List<Duration>()
+  node = heap.declare_type("Node")
+  x = heap.allocate(node, table_size)
+  for at in 0..table_size { heap.write(x, at, Value.link(heap.allocate(node, 0))) }
+  _ = heap.collect_young([Value.link(x)])
+  y = heap.allocate(node, table_size)
+  if is_to_old { _ = heap.collect_young([Value.link(y)]) }
+  if is_for_life { _ = heap.expose(x) } else { _ = heap.lend(x) }
+
+  for _ in 0..101 {
+    start = Clock.monotonic()
+    heap.copy_slots(x, 0, y, 0, table_size)
+    middle = Clock.monotonic()
+    for at in 0..table_size { heap.write(y, at, heap.slots(x)[at]) }
+    copying.push(middle - start)
+    looping.push(Clock.monotonic() - middle)
+  }
+
+  title =
+    "{if is_for_life { "exposed" } else { "lent" }} to {if is_to_old { "old" } else { "young" }}"
+  Log.line("{title}: {median(copying)}, against {median(looping)} slot by slot")
+  if median(copying) * 2 > median(looping) {
+    panic("the copies took over half as long as the loops")
+  }
+}
+
 // Shifts four slots back and forth.
 fn Bench.time_short_copies(edit self, object: Object) {
   start = Clock.monotonic()
@@ -96,6 +126,9 @@ fn time_short_copies() {
 
 fn main() {
   time_short_copies()
+  time_lent_copies(is_for_life: false, is_to_old: true)
+  time_lent_copies(is_for_life: true, is_to_old: true)
+  time_lent_copies(is_for_life: false, is_to_old: false)
   if not Env.args().any(arg => arg == "all") {
     return time_long_copies(:links, is_exposed: false, is_to_old: false)
   }
