@@ -1,9 +1,9 @@
 #!/bin/sh
 # Runs copies in a table of a million links through an optimized build, which panics if they're
-# wrong or too slow.
+# wrong or too slow. The gate's other scripts keep the cores busy, so this uses just one.
 set -eu
 
 folder=$(mktemp -d)
 trap 'rm -r "$folder"' EXIT
 stet build bench/copies/main.stet -o "$folder/copies"
-"$folder/copies"
+STET_CORES=1 "$folder/copies"
