@@ -5,7 +5,8 @@
 
 part proofs/space
 
-import ./bitmap { Bitmap, groups_per_page, is_set }
+import parallel
+import ./bitmap { Bitmap, group_size, groups_per_page, is_set }
 import ./gaps { Gap }
 import ./graph { Graph }
 import ./layout { Header, TypeNumber, cell_words, max_small_words, page_cells, page_of }
@@ -27,6 +28,9 @@ const min_gap_cells = 64
 // sets it aside, as long as all such pages' free cells are at most a sixth of the heap.
 const min_quick_cells = page_cells * 9 / 16
 const heap_per_idle_cell = 6
+
+// Checking this many slots is enough work to be worth handing to another thread.
+internal const slots_per_thread = 1 << 15
 
 // All 2^32 addresses belong to pages that are in use.
 pub data HeapFull {}
@@ -236,18 +240,62 @@ internal fn Space.has_dangling_link(self, address: u32) -> Bool {
   @any_dangles(@slots(address))
 }
 
-internal simd fn Space.any_dangles(self, values: [Value]) -> Bool {
-  proved require @objects_fit() and @births_agree()
+internal fn Space.any_dangles(self, values: [Value]) -> Bool {
+  proved require @sizes_agree() and @objects_fit() and @births_agree()
   claim result == not @are_live(values)
 
-  value.any_link(values, link => not @has_target(link.target()))
+  if values.size <= slots_per_thread { return @any_dangles_here(values) }
+
+  parts = parallel.filled_by(
+    values.size.ceil_div(slots_per_thread),
+    part => @any_dangles_here(values.chunk_up_to(part, slots_per_thread)),
+  )
+
+  parts.has(true)
+}
+
+simd fn Space.any_dangles_here(self, values: [Value]) -> Bool {
+  proved require @sizes_agree() and @objects_fit() and @births_agree()
+  claim result == not @are_live(values)
+
+  value.any_link(
+    values,
+    neighbors => @are_surely_live(neighbors),
+    link => not @has_target(link.target()),
+  )
+}
+
+// Checks links that have one page and one birth, and reads none of their targets.
+inline fn Space.are_surely_live(self, neighbors: [Value]) -> Bool {
+  claim if result
+      and @sizes_agree()
+      and @births_agree()
+      and every link in neighbors { link.is_neighbor_of(neighbors[0]) } {
+    @are_live(neighbors)
+  }
+
+  first = neighbors[0].target()
+  page = page_of(first.address)
+  if @shared_births.get(page) != first.born { return false }
+
+  groups = @allocated.page(page)[..groups_per_page]
+  var all: u64 = 1
+  for link in neighbors {
+    all &= groups[link.address() / group_size % groups_per_page] >> (link.address() % group_size)
+  }
+
+  all != 0
 }
 
 internal simd fn Space.any_is_young(self, values: [Value]) -> Bool {
-  proved require @sizes_agree() and @are_live(values)
+  proved require @sizes_agree() and @flags_agree() and @are_live(values)
   claim result == any link in values { link.is_link() and not @marked.holds(link.address()) }
 
-  value.any_link(values, link => not @marked.has(link.address()))
+  value.any_link(
+    values,
+    neighbors => not @may_be_unmarked(neighbors[0].address()),
+    link => not @marked.has(link.address()),
+  )
 }
 
 inline fn Space.header_matches(self, object: Object) -> Bool {

@@ -5,6 +5,7 @@
 
 part proofs/tracer
 
+import parallel
 import ./bitmap { Bitmap }
 import ./costs as totals { ExposureCost }
 import ./graph { Starts }
@@ -138,15 +139,36 @@ fn Tracer.record_run(edit self, edit space: Space, address: u32, start: Size, en
   proved require @is_valid_outside(space, address, start, end)
   claim space.is_valid() and @is_valid(space)
 
-  for index in start / card_slots..end.ceil_div(card_slots) {
+  first_card = start / card_slots
+  end_card = end.ceil_div(card_slots)
+  is_long = end - start > spaces.slots_per_thread
+  found: List<Bool> = if is_long {
+    parallel.filled_by(
+      end_card - first_card,
+      at => has_young_link(space, address, first_card + at, start, end),
+    )
+  } else {
+    []
+  }
+
+  for index in first_card..end_card {
     invariant space.is_valid()
       and @is_valid_outside(space, address, max(start, index * card_slots), end)
 
-    first = max(start, index * card_slots)
-    if space.any_is_young(space.slots(address)[first..min(end, (index + 1) * card_slots)]) {
-      @add_dirty_card(edit space, Card { address, index })
+    is_dirty = if is_long {
+      found[index - first_card]
+    } else {
+      has_young_link(space, address, index, start, end)
     }
+
+    if is_dirty { @add_dirty_card(edit space, Card { address, index }) }
   }
+}
+
+// Looks at the part of a run that's in one card.
+inline fn has_young_link(space: Space, address: u32, index: Size, start: Size, end: Size) -> Bool {
+  first = max(start, index * card_slots)
+  space.any_is_young(space.slots(address)[first..min(end, (index + 1) * card_slots)])
 }
 
 inline fn Tracer.add_dirty_card(edit self, edit space: Space, card: Card) {

@@ -5,8 +5,12 @@
 //   link     the address (32 bits), the birth epoch (31 bits, never 0), 0
 
 import masks
+import ./layout { page_cells }
 
 internal const last_epoch = (1 << 31) - 1
+
+// The bits of a link that say where its object is in its page.
+const cell_bits = u64(page_cells - 1) << 32
 
 // Numbers the stretches of time between collections. Only a collection frees memory, so the objects
 // that use an address in turn are born in different epochs.
@@ -78,9 +82,47 @@ internal inline fn Value.target(self) -> Object {
   Object { address: @address(), born: u32.wrap(@bits) >> 1 }
 }
 
+// Whether both are links, to objects that have the same page and the same birth.
+internal spec fn Value.is_neighbor_of(self, other: Value) -> Bool {
+  @is_link()
+    and other.is_link()
+    and @address() / page_cells == other.address() / page_cells
+    and @target().born == other.target().born
+}
+
+internal inline fn are_neighbors(values: [Value]) -> Bool {
+  proved require not values.is_empty()
+  claim if result {
+    every value in values { value.is_neighbor_of(values[0]) }
+  }
+
+  var differences: u64 = 0
+  for at, value in values {
+    invariant if differences & ~cell_bits == 0 {
+      every done in values[..at] { done.bits & ~cell_bits == values[0].bits & ~cell_bits }
+    }
+
+    differences |= value.bits ^ values[0].bits
+  }
+
+  values[0].is_link() and (differences & ~cell_bits) == 0
+}
+
 // Whether any link among the values passes a test. It finds them 64 at a time, so that a mix of
-// links and integers doesn't cost a mispredicted branch for every other value.
-internal inline fn any_link(values: [Value], passes: fn(Value) -> Bool) -> Bool {
+// links and integers doesn't cost a mispredicted branch for every other value. If all 64 are
+// neighbors, `rules_out` may say that none of them passes.
+internal inline fn any_link(
+  values: [Value],
+  rules_out: fn([Value]) -> Bool,
+  passes: fn(Value) -> Bool,
+) -> Bool {
+  proved require every at in 0..=values.size - 64 {
+    block = values[at..at + 64]
+    if (every value in block { value.is_neighbor_of(block[0]) }) and rules_out(block) {
+      every value in block { not passes(value) }
+    }
+  }
+
   claim result == any value in values { value.is_link() and passes(value) }
 
   var at = 0
@@ -89,6 +131,11 @@ internal inline fn any_link(values: [Value], passes: fn(Value) -> Bool) -> Bool 
     invariant every done in 0..at { not (values[done].is_link() and passes(values[done])) }
 
     block = values[at..at + 64]
+    if are_neighbors(block) and rules_out(block) {
+      at += 64
+      continue
+    }
+
     var mask = masks.bitmask_x64(lane => block[lane].is_link())
     spec var from = 0
     while mask != 0 {

@@ -219,3 +219,48 @@ test "a young or dangling link is found anywhere in a long run" {
   _ = heap.collect_young([])
   expect heap.has(child)
 }
+
+// The run is long enough to be checked in several parts, and most of its links are to neighbors.
+test "a young or dangling link is found among links to one page, in any part of a long run" {
+  var (heap, node) = new_heap()
+  count = 70_000
+  (first, at) = (each(0, 5), each(5, 63, 64, 100, 32_767, 32_768, 32_773, 69_999))
+  targets = List.filled_by(count, _ => heap.allocate(node, 0))
+  source = allocate_with(edit heap, node, links(targets))
+  table = heap.allocate(node, count + 300)
+  heap.write(source, at, Value.nil())
+  _ = heap.collect_young(links([source, table]))
+
+  // This link differs from the ones beside it only in its cell.
+  loan = heap.lend(source)
+  heap.loan_slots(loan)[at] = Value.link(targets[at])
+  expect panics(
+    heap,
+    (edit scratch) => scratch.copy_slots(source, first, table, 300, count - first),
+  )
+
+  child = heap.allocate(node, 0)
+  heap.loan_slots(loan)[at] = Value.link(child)
+  heap.copy_slots(source, first, table, 300, count - first)
+  heap.loan_slots(loan)[at] = Value.nil()
+  stretch = min(512, count + 300 - (300 + at - first) / 512 * 512)
+  expect heap.collect_young([]).words_scanned == (count + 1) + (stretch + 1) + 1
+  expect heap.has(child)
+}
+
+test "a run of links to neighbors is refused once they're reclaimed, and kept if they're young" {
+  var (heap, node) = new_heap()
+  table = heap.allocate(node, 128)
+  access = heap.expose(heap.allocate(node, 128))
+  gone = List.filled_by(128, _ => heap.allocate(node, 0))
+  _ = heap.collect_young(links([table, access.object]))
+
+  heirs = List.filled_by(128, _ => heap.allocate(node, 0))
+  heap.raw_slots(access).copy_from(links(gone))
+  expect panics(heap, (edit scratch) => scratch.copy_slots(access.object, 0, table, 0, 128))
+
+  heap.raw_slots(access).copy_from(links(heirs))
+  heap.copy_slots(access.object, 0, table, 0, 128)
+  _ = heap.collect_young([])
+  expect heirs.all(heir => heap.has(heir))
+}
