@@ -1,4 +1,4 @@
-import generations { Collector, Object, ObjectType, Value }
+import generations { Collector, Object, ObjectType, Report, Value }
 import tasks
 import ./helpers { links, new_heap }
 
@@ -121,4 +121,18 @@ test "many loans slow down neither each other nor the collections after them" {
   lend_all_at_once(edit heap, objects)
   expect heap.collect_young([]).words_scanned == objects.size
   for _ in objects { expect heap.collect_young([]).words_scanned == 0 }
+}
+
+test "an open loan takes no memory for each root" {
+  set_time_limit(120s)
+  root_count = 10_000_000
+  reports = tasks.isolated(limits: tasks.Limits { memory: 8 * root_count + (5 << 20) }, () => {
+    var (heap, node) = new_heap()
+    var roots = List.filled_by(root_count, number => Value.int(number))
+    roots[0] = Value.link(heap.allocate(node, 1))
+    _ = heap.lend(heap.allocate(node, 1))
+    [heap.collect_young(roots), heap.collect_full(roots)]
+  })
+
+  expect reports.all(report => report == Report { objects_reclaimed: 0, words_scanned: 4 })
 }
