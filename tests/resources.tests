@@ -1,4 +1,5 @@
 import generations { Collector, Object, ObjectType, Report, Value }
+import sim
 import tasks
 import ./helpers { links, new_heap }
 
@@ -135,4 +136,37 @@ test "an open loan takes no memory for each root" {
   })
 
   expect reports.all(report => report == Report { objects_reclaimed: 0, words_scanned: 4 })
+}
+
+type Role = root | exposed | lent | returned | linked
+
+test "more roots to the same objects don't make a collection allocate more" (
+  roles: List<Role>,
+  is_old: Bool,
+  is_full: Bool,
+) {
+  var (heap, node) = new_heap()
+  table = heap.allocate(node, roles.size)
+  if is_old { _ = heap.collect_young(links([table])) }
+  var roots: List<Value> = [Value.link(table), Value.nil(), Value.int(1)]
+  for at, role in roles {
+    object = heap.allocate(node, 1)
+    match role {
+      :root => roots.push(Value.link(object))
+      :exposed => roots.push(Value.link(heap.expose(object).object))
+      :lent => _ = heap.lend(object)
+      :returned => heap.return_loan(heap.lend(object))
+      :linked => heap.write(table, at, Value.link(object))
+    }
+  }
+
+  many = List.filled_by(10_000, at => roots[at % roots.size])
+  expect bytes_to_collect(heap, many, is_full) == bytes_to_collect(heap, roots, is_full)
+}
+
+fn bytes_to_collect(heap: Collector, roots: [Value], is_full: Bool) -> Int {
+  var scratch = copy heap
+  sim.bytes_allocated(() => {
+    _ = if is_full { scratch.collect_full(roots) } else { scratch.collect_young(roots) }
+  })
 }
