@@ -504,12 +504,7 @@ pub fn Collector.collect_young(edit self, roots: [Value]) -> Report {
   // Starting from the old objects too can only keep more than the roots would.
   proof graph.reaches_more(@space.graph(), roots + @loans.links(), @space.marked)
   @check_roots(roots)
-  report = if @loans.are_all_returned() {
-    @reclaim_young(roots)
-  } else {
-    @reclaim_young(@loans.added_to(roots))
-  }
-
+  report = @reclaim_young(roots, @loans.list_links())
   spec starts = Starts { roots: roots + @loans.links(), kept: (old @space).marked }
   proof sweep_keeps_survivors(old self, self, starts)
   @protect_returned()
@@ -535,21 +530,16 @@ pub fn Collector.collect_full(edit self, roots: [Value]) -> Report {
   claim @space.epoch == values.next_epoch(old @space.epoch)
 
   @check_roots(roots)
-  report = if @loans.are_all_returned() {
-    @reclaim_all(roots)
-  } else {
-    @reclaim_all(@loans.added_to(roots))
-  }
-
+  report = @reclaim_all(roots, @loans.list_links())
   proof sweep_keeps_survivors(old self, self, graph.from_roots(roots + @loans.links()))
   @protect_returned()
   report
 }
 
-// The roots of these two include the open loans.
-fn Collector.reclaim_young(edit self, roots: [Value]) -> Report {
-  proved require every link in @loans.links() { roots.has(link) }
-  spec starts = Starts { roots, kept: old @space.marked }
+// In these two, `lent` has a link for each open loan.
+fn Collector.reclaim_young(edit self, roots: [Value], lent: [Value]) -> Report {
+  proved require every link in @loans.links() { lent.has(link) }
+  spec starts = Starts { roots: roots + lent, kept: old @space.marked }
   claim @keeps_just_reached(old self, starts)
   claim every object: Object {
     if (old self).has_old(object) { @has_old(object) }
@@ -559,11 +549,11 @@ fn Collector.reclaim_young(edit self, roots: [Value]) -> Report {
     @costs,
     old @costs,
     (old @space).memory,
-    tracer.rescanned(old @space, roots),
+    tracer.rescanned(old @space, roots + lent),
   )
 
   count_before = @object_count()
-  words_scanned = @tracer.mark_young(edit @space, edit @costs, roots)
+  words_scanned = @tracer.mark_young(edit @space, edit @costs, roots, lent)
   spec marked = @space
   @space.sweep_nursery()
   @settled = proof_only(@space)
@@ -573,18 +563,19 @@ fn Collector.reclaim_young(edit self, roots: [Value]) -> Report {
   Report { objects_reclaimed: count_before - @object_count(), words_scanned }
 }
 
-fn Collector.reclaim_all(edit self, roots: [Value]) -> Report {
-  proved require every link in @loans.links() { roots.has(link) }
-  claim @keeps_just_reached(old self, graph.from_roots(roots))
+fn Collector.reclaim_all(edit self, roots: [Value], lent: [Value]) -> Report {
+  proved require every link in @loans.links() { lent.has(link) }
+  spec starts = graph.from_roots(roots + lent)
+  claim @keeps_just_reached(old self, starts)
 
   count_before = @object_count()
-  words_scanned = @tracer.mark_all(edit @space, roots)
+  words_scanned = @tracer.mark_all(edit @space, roots, lent)
   spec marked = @space
   @space.sweep_all()
   @settled = proof_only(@space)
   proof tracer.after_sweeping(@tracer, marked, @space)
-  proof keeps_lent_objects(old @space, @space, @loans, graph.from_roots(roots))
-  proof keeps_targets(old self, self, graph.from_roots(roots))
+  proof keeps_lent_objects(old @space, @space, @loans, starts)
+  proof keeps_targets(old self, self, starts)
   Report { objects_reclaimed: count_before - @object_count(), words_scanned }
 }
 

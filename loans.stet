@@ -196,12 +196,6 @@ fn Loans.returned_objects(self) -> List<u32> {
   @lent.filter_map((address, count) => if count == 0 { address } else { none })
 }
 
-internal fn Loans.are_all_returned(self) -> Bool {
-  claim if result { @links().is_empty() }
-
-  @open.is_empty()
-}
-
 // A link to the object of each open loan.
 internal spec fn Loans.links(self) -> [Value] {
   opaque
@@ -221,8 +215,8 @@ proof fn entries_are_open(loans: Loans) {
   claim every number, object in loans.open { loans.has_open(Loan { number, object }) }
 }
 
-internal fn Loans.added_to(self, roots: [Value]) -> List<Value> {
-  claim result == roots + @links()
+internal fn Loans.list_links(self) -> List<Value> {
+  claim result == @links()
 
-  roots + @open.values().map(object => Value.link(object))
+  @open.values().map(object => Value.link(object))
 }

@@ -309,10 +309,11 @@ internal spec fn has_reached_all(space: Space, values: [Value]) -> Bool {
   }
 }
 
-// Follows the roots, and then scans until nothing more can be reached.
-internal fn Search.finish(edit self, edit space: Space, roots: [Value]) {
-  proved require @is_valid(space) and @starts.roots == roots
-  claim @continues(space, old self, old space) and has_reached_all(space, roots)
+// Follows the roots, and then scans until nothing more can be reached. The open loans' links come
+// in a list of their own, since joining the two would copy every root.
+internal fn Search.finish(edit self, edit space: Space, roots: [Value], lent: [Value]) {
+  proved require @is_valid(space) and @starts.roots == roots + lent
+  claim @continues(space, old self, old space) and has_reached_all(space, roots + lent)
   claim every address: Int {
     every value: Value {
       if is_loose(space, address, value) { @misses(space, address, value) }
@@ -321,9 +322,10 @@ internal fn Search.finish(edit self, edit space: Space, roots: [Value]) {
 
   proof graph.reaches_starts(space.graph(), @starts)
   @follow_unprotected(edit space, roots)
+  @follow_unprotected(edit space, lent)
   var links = List<Value>(), words_at_last_flood: Size = 0
   while not @exposed.is_empty() or not @protected.is_empty() {
-    invariant @continues(space, old self, old space) and has_reached_all(space, roots)
+    invariant @continues(space, old self, old space) and has_reached_all(space, roots + lent)
 
     while not @exposed.is_empty() { @scan_exposed(edit space, edit links) }
 

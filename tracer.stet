@@ -287,20 +287,21 @@ internal spec fn Tracer.has_marked(self, space: Space, starts: Starts) -> Bool {
   }
 }
 
-// Marks the young objects that the roots or old objects reach, and returns the number of words that
-// it scanned.
+// Marks the young objects that the roots, the links in `lent` or old objects reach, and returns the
+// number of words that it scanned.
 internal fn Tracer.mark_young(
   edit self,
   edit space: Space,
   edit costs: [ExposureCost],
   roots: [Value],
+  lent: [Value],
 ) -> Size {
   proved require space.is_valid() and @is_valid(space) and costs.size <= layout.max_types
-  spec starts = Starts { roots, kept: old space.marked }
+  spec starts = Starts { roots: roots + lent, kept: old space.marked }
   claim space.is_valid()
     and @has_marked(space, starts)
     and (old space.marked).is_within(space.marked)
-  claim totals.has_charged(costs, old costs, space.memory, rescanned(old space, roots))
+  claim totals.has_charged(costs, old costs, space.memory, rescanned(old space, roots + lent))
 
   var cards = @take_dirty_cards(edit space)
 
@@ -313,11 +314,16 @@ internal fn Tracer.mark_young(
   @old_exposed.begin_scan(space, edit costs)
   proof worklist_holds_the_rest(self, space)
   search.rescan(edit space, @old_exposed.worklist)
-  search.finish(edit space, roots)
+  search.finish(edit space, roots, lent)
   proof searches.has_reached_exactly(search, space)
   proof spaces.stays_consistent(first_space, space)
   charge_young(edit costs, space, search.exposed_reached)
-  proof charges_add_up(old space, roots, @old_exposed.worklist.objects, search.exposed_reached)
+  proof charges_add_up(
+    old space,
+    roots + lent,
+    @old_exposed.worklist.objects,
+    search.exposed_reached,
+  )
   @old_exposed.add_all(search.exposed_marked)
   search.words_scanned
 }
@@ -366,18 +372,20 @@ fn charge_young(edit costs: [ExposureCost], space: Space, addresses: [u32]) {
   }
 }
 
-// Marks exactly what the roots reach, and returns the number of words that it scanned.
-internal fn Tracer.mark_all(edit self, edit space: Space, roots: [Value]) -> Size {
+// Marks exactly what the roots and the links in `lent` reach, and returns the number of words that
+// it scanned.
+internal fn Tracer.mark_all(edit self, edit space: Space, roots: [Value], lent: [Value]) -> Size {
   proved require space.is_valid() and @is_valid(space)
-  claim space.is_consistent() and @has_marked(space, graph.from_roots(roots))
+  spec starts = graph.from_roots(roots + lent)
+  claim space.is_consistent() and @has_marked(space, starts)
 
   _ = @take_dirty_cards(edit space)
   space.clear_marks()
 
   // Everything is scanned here, so exposure costs nothing extra.
-  var search = Search.new(proof_only(graph.from_roots(roots)))
+  var search = Search.new(proof_only(starts))
   proof searches.begins_well(search, space, [])
-  search.finish(edit space, roots)
+  search.finish(edit space, roots, lent)
   proof searches.has_reached_exactly(search, space)
   @old_exposed = Rescans.new(search.exposed_marked)
   search.words_scanned
