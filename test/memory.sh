@@ -1,0 +1,15 @@
+#!/bin/sh
+# Compares an optimized build's peak memory with the README's list, for objects of one size.
+set -eu
+
+if [ ! -r /proc/self/status ]; then
+  echo "it reads the peak from Linux's /proc" > "$SKIP_FILE"
+  exit 0
+fi
+
+folder=$(mktemp -d)
+trap 'rm -r "$folder"' EXIT
+stet build bench/memory/main.stet -o "$folder/memory"
+"$folder/memory" 640 200000
+"$folder/memory" 1024 100000
+"$folder/memory" 2048 50000
