@@ -13,3 +13,10 @@ stet build bench/memory/main.stet -o "$folder/memory"
 "$folder/memory" 640 200000
 "$folder/memory" 1024 100000
 "$folder/memory" 2048 50000
+
+# Each size is a sixteenth more than the last, and each heap has 128 MiB of objects.
+slots=0
+while [ $slots -lt 500000 ]; do
+  "$folder/memory" $slots $((8 * 1024 * 1024 / (slots / 2 + 1)))
+  slots=$((slots + slots / 16 + 1))
+done
