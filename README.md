@@ -96,9 +96,28 @@ bench/copies/main.stet times copies, and with the argument `all` it tries more k
 
 A collection with much to scan uses several threads, and gives the same answers on any number. `STET_CORES=1` keeps it to one.
 
-An object takes 8 bytes for its header and 8 for each slot, rounded up to a multiple of 16. Memory is also used in these ways, of which `reserved_bytes` counts only the gaps:
-- The collector's tables take about 700 bytes for each page that the heap has ever had. That's 4% for small objects, and 17% for objects of just 512 slots.
-- While it marks, a large collection takes about as much again as those tables. It also takes up to 100 MiB for the links that it's following, and 4 bytes for each object that's waiting to be scanned.
+An object needs 8 bytes for its header and 8 for each slot. What it takes depends on its size:
+- **Under 512 slots,** that's rounded up to a multiple of 16, and objects share pages of 16 KiB. A page holds only whole objects, so one of 408 slots takes a quarter of a page, or 4,096 bytes.
+- **From 512 slots,** an object is a page by itself, and Stet's allocator rounds it up:
+
+  | Slots | Bytes |
+  |-|-|
+  | 512 to 519 | 4,370 |
+  | 520 to 639 | 5,460 |
+  | 640 to 767 | 6,550 |
+  | 768 to 895 | 7,280 |
+  | 896 to 1,031 | 9,360 |
+  | 1,032 to 1,279 | 10,920 |
+  | 1,280 to 1,535 | 13,110 |
+  | 1,536 to 2,047 | 16,380 |
+  | 2,048 or more | The next multiple of 4 KiB. Over 4 MiB, and where the system has huge pages, it's the next multiple of 2 MiB if that's under 964 KiB away. |
+
+- **The collector's tables** take about 850 bytes more for each page that the heap has ever had.
+
+So 200,000 objects of 640 slots take 200,000 × (6,550 + 850) bytes, or 1,411 MiB. The process needs about 3 MiB besides. These figures were measured on Linux, in a program that collects. One that never does is built with another allocator, which hardly rounds.
+
+`reserved_bytes` counts the shared pages, and what each larger object needs, but not the allocator's rounding or the tables. Memory is also used in these ways, of which it counts only the gaps:
+- While it marks, a large collection takes about as much again as the tables. It also takes up to 100 MiB for the links that it's following, and 4 bytes for each object that's waiting to be scanned.
 - Listing an exposed object takes up to about 16 bytes.
 - An open loan and its object's entry take about 70 to 140 bytes, and up to 24 more during a collection. A collection gives that memory back once three quarters of it is out of use.
 - Scattered gaps in a page that's over three-quarters full aren't reused until more of it dies, or a full collection finds that no page can be added.

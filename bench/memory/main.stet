@@ -6,13 +6,36 @@ import generations { Collector, Value }
 import io
 
 const page_bytes = 16 << 10
-const table_bytes = 700
+const table_bytes = 850
+const huge_page_bytes = 2 << 20
 
-// The README's list, which has to change whenever this does.
+// These three are the README's list, which has to change whenever they do.
 fn listed_bytes(slot_count: Size, count: Size) -> Int {
-  bytes = (8 + 8 * slot_count).round_up(16)
-  pages = if slot_count < 512 { (count * bytes).ceil_div(page_bytes) } else { count }
-  count * bytes + pages * table_bytes
+  if slot_count >= 512 { return count * (large_bytes(slot_count) + table_bytes) }
+
+  per_page = page_bytes / (8 + 8 * slot_count).round_up(16)
+  count.ceil_div(per_page) * (page_bytes + table_bytes)
+}
+
+table large_bytes(slot_count: Size) -> Int {
+  512..=519   => 4370
+  520..=639   => 5460
+  640..=767   => 6550
+  768..=895   => 7280
+  896..=1031  => 9360
+  1032..=1279 => 10_920
+  1280..=1535 => 13_110
+  1536..=2047 => 16_380
+  else        => in_system_pages(8 + 8 * slot_count)
+}
+
+fn in_system_pages(bytes: Int) -> Int {
+  huge = bytes.round_up(huge_page_bytes)
+  if bytes > 2 * huge_page_bytes and huge - bytes < 964 << 10 {
+    huge
+  } else {
+    bytes.round_up(4 << 10)
+  }
 }
 
 fn peak_bytes() -> Int {
