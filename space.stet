@@ -13,7 +13,7 @@ import ./layout { Header, TypeNumber, cell_words, max_small_words, page_cells, p
 import ./memory { Body, Memory }
 import ./open_pages { OpenPages }
 import ./sweep
-import ./value { Epoch, Object, Value }
+import ./value { Epoch, Object, Value, block_size }
 
 // Objects with more cells than this have a cursor of their own, so that they don't have to step
 // around the tiny survivors.
@@ -251,6 +251,11 @@ internal fn Space.any_dangles(self, values: [Value]) -> Bool {
     part => @any_dangles_here(values.chunk_up_to(part, slots_per_thread)),
   )
 
+  prove every at, item in values {
+    item == values.chunk_up_to(at / slots_per_thread, slots_per_thread)[at % slots_per_thread]
+      and (parts[at / slots_per_thread] or not item.is_link() or @graph().is_live(item))
+  }
+
   parts.has(true)
 }
 
@@ -258,21 +263,22 @@ simd fn Space.any_dangles_here(self, values: [Value]) -> Bool {
   proved require @sizes_agree() and @objects_fit() and @births_agree()
   claim result == not @are_live(values)
 
-  value.any_link(
-    values,
-    neighbors => @are_surely_live(neighbors),
-    link => not @has_target(link.target()),
-  )
+  for start in 0..values.size by block_size {
+    invariant @are_live(values[..start])
+
+    block = values[start..].first_items(block_size)
+    if value.are_neighbors(block) and @are_surely_live(block) { continue }
+    if value.any_link(block, link => not @has_target(link.target())) { return true }
+  }
+
+  false
 }
 
 // Checks links that have one page and one birth, and reads none of their targets.
 inline fn Space.are_surely_live(self, neighbors: [Value]) -> Bool {
-  claim if result
-      and @sizes_agree()
-      and @births_agree()
-      and every link in neighbors { link.is_neighbor_of(neighbors[0]) } {
-    @are_live(neighbors)
-  }
+  proved require @sizes_agree() and @births_agree() and not neighbors.is_empty()
+  proved require every link in neighbors { link.is_neighbor_of(neighbors[0]) }
+  claim if result { @are_live(neighbors) }
 
   first = neighbors[0].target()
   page = page_of(first.address)
@@ -280,7 +286,10 @@ inline fn Space.are_surely_live(self, neighbors: [Value]) -> Bool {
 
   groups = @allocated.page(page)[..groups_per_page]
   var all: u64 = 1
-  for link in neighbors {
+  for at, link in neighbors {
+    invariant all <= 1
+      and every done in neighbors[..at] { all == 0 or @allocated.holds(done.address()) }
+
     all &= groups[link.address() / group_size % groups_per_page] >> (link.address() % group_size)
   }
 
@@ -291,11 +300,15 @@ internal simd fn Space.any_is_young(self, values: [Value]) -> Bool {
   proved require @sizes_agree() and @flags_agree() and @are_live(values)
   claim result == any link in values { link.is_link() and not @marked.holds(link.address()) }
 
-  value.any_link(
-    values,
-    neighbors => not @may_be_unmarked(neighbors[0].address()),
-    link => not @marked.has(link.address()),
-  )
+  for start in 0..values.size by block_size {
+    invariant every link in values[..start] { not link.is_link() or @marked.holds(link.address()) }
+
+    block = values[start..].first_items(block_size)
+    if value.are_neighbors(block) and not @may_be_unmarked(block[0].address()) { continue }
+    if value.any_link(block, link => not @marked.has(link.address())) { return true }
+  }
+
+  false
 }
 
 inline fn Space.header_matches(self, object: Object) -> Bool {
@@ -655,8 +668,25 @@ internal fn Space.clear_marks(edit self) {
   claim every address: Int { not @marked.holds(address) }
 
   for page in @used_pages {
+    invariant every other in @used_pages {
+      _rest.has(other)
+        or @is_nursery(other)
+          and every at in other * groups_per_page..(other + 1) * groups_per_page {
+            @marked.groups[at] == 0
+          }
+    }
+
+    invariant every other: Size { @used_pages.has(other) or not @is_nursery(other) }
+    invariant @marked.is_within((old self).marked)
+
     @marked.page(page).fill(0)
     @is_in_nursery[page] = true
+  }
+
+  prove every address: Int {
+    if (old self).has_object_at(address) {
+      @used_pages.has(address / page_cells) and @marked.groups[address / group_size] == 0
+    }
   }
 }
 
@@ -668,7 +698,9 @@ internal fn Space.sweep_all(edit self) {
 
   @nursery.clear()
   @idle_cells = 0
-  @sweep_pages(@used_pages.keys(), is_full: true)
+  pages = @used_pages.keys()
+  prove every page: Size { includes(pages, page) == @used_pages.has(page) }
+  @sweep_pages(pages, is_full: true)
   while @open_pages.take_empty() is some(page) {
     invariant @is_valid() and @has_no_cursor() and @keeps_just_reached(old self)
 
@@ -843,7 +875,7 @@ inline fn Space.set_nursery(edit self, page: Size, has_young: Bool) {
 inline fn Space.offer_gaps(edit self, page: Size, free_cells: Size, may_set_aside: Bool) {
   proved require @is_consistent() and @has_no_cursor() and @is_unlisted(page)
   proved require gaps.are_separate(@gap_starts.groups_of(page), @allocated.groups_of(page))
-  proved require if @is_empty(page) { @is_unused(page) and not includes(@nursery, page) }
+  proved require if @is_empty(page) { @is_unused(page) and not @is_nursery(page) }
   proved require if free_cells == page_cells { @is_empty(page) }
   claim @is_consistent() and @memory.page_count() == (old self).memory.page_count()
   claim @has_no_new_cards(old self)
@@ -882,7 +914,7 @@ inline fn Space.is_worth_setting_aside(self, free_cells: Size) -> Bool {
 
 fn Space.vacate(edit self, page: Size) {
   proved require @is_consistent() and @has_no_cursor() and @is_unlisted(page)
-  proved require @is_unused(page) and not includes(@nursery, page)
+  proved require @is_unused(page) and not @is_nursery(page)
   claim @is_consistent() and @memory.page_count() == (old self).memory.page_count()
   claim @has_no_new_cards(old self)
   claim every address: Int { @has_left(old self, address) }

@@ -139,19 +139,11 @@ fn Tracer.record_run(edit self, edit space: Space, address: u32, start: Size, en
   proved require @is_valid_outside(space, address, start, end)
   claim space.is_valid() and @is_valid(space)
 
-  first_card = start / card_slots
-  end_card = end.ceil_div(card_slots)
+  // A short run is checked card by card below, which needs no list.
   is_long = end - start > spaces.slots_per_thread
-  found: List<Bool> = if is_long {
-    parallel.filled_by(
-      end_card - first_card,
-      at => has_young_link(space, address, first_card + at, start, end),
-    )
-  } else {
-    []
-  }
-
-  for index in first_card..end_card {
+  found: List<Bool> = if is_long { find_young_links(space, address, start, end) } else { [] }
+  first_card = start / card_slots
+  for index in first_card..end.ceil_div(card_slots) {
     invariant space.is_valid()
       and @is_valid_outside(space, address, max(start, index * card_slots), end)
 
@@ -165,8 +157,26 @@ fn Tracer.record_run(edit self, edit space: Space, address: u32, start: Size, en
   }
 }
 
+// Looks at each card of a run, on several threads.
+fn find_young_links(space: Space, address: u32, start: Size, end: Size) -> List<Bool> {
+  proved require can_look_at(space, address, start, end)
+  claim result.size == end.ceil_div(card_slots) - start / card_slots
+  claim every at, is_found in result {
+    is_found or has_only_old_links(space, address, start / card_slots + at, start, end)
+  }
+
+  first_card = start / card_slots
+  parallel.filled_by(
+    end.ceil_div(card_slots) - first_card,
+    at => has_young_link(space, address, first_card + at, start, end),
+  )
+}
+
 // Looks at the part of a run that's in one card.
 inline fn has_young_link(space: Space, address: u32, index: Size, start: Size, end: Size) -> Bool {
+  proved require can_look_at(space, address, start, end)
+  claim result or has_only_old_links(space, address, index, start, end)
+
   first = max(start, index * card_slots)
   space.any_is_young(space.slots(address)[first..min(end, (index + 1) * card_slots)])
 }

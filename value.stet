@@ -90,11 +90,16 @@ internal spec fn Value.is_neighbor_of(self, other: Value) -> Bool {
     and @target().born == other.target().born
 }
 
+// Long runs of values are checked this many at a time.
+internal const block_size = 64
+
+// Whether these are a whole block of neighbors, as the links to objects that were made in turn are.
 internal inline fn are_neighbors(values: [Value]) -> Bool {
-  proved require not values.is_empty()
   claim if result {
-    every value in values { value.is_neighbor_of(values[0]) }
+    not values.is_empty() and every value in values { value.is_neighbor_of(values[0]) }
   }
+
+  if values.size != block_size { return false }
 
   var differences: u64 = 0
   for at, value in values {
@@ -108,60 +113,37 @@ internal inline fn are_neighbors(values: [Value]) -> Bool {
   values[0].is_link() and (differences & ~cell_bits) == 0
 }
 
-// Whether any link among the values passes a test. It finds them 64 at a time, so that a mix of
-// links and integers doesn't cost a mispredicted branch for every other value. If all 64 are
-// neighbors, `rules_out` may say that none of them passes.
-internal inline fn any_link(
-  values: [Value],
-  rules_out: fn([Value]) -> Bool,
-  passes: fn(Value) -> Bool,
-) -> Bool {
-  proved require every at in 0..=values.size - 64 {
-    block = values[at..at + 64]
-    if (every value in block { value.is_neighbor_of(block[0]) }) and rules_out(block) {
-      every value in block { not passes(value) }
-    }
-  }
-
+// Whether any link among the values passes a test. It finds a whole block's links at once, so that
+// a mix of links and integers doesn't cost a mispredicted branch for every other value.
+internal inline fn any_link(values: [Value], passes: fn(Value) -> Bool) -> Bool {
   claim result == any value in values { value.is_link() and passes(value) }
 
-  var at = 0
-  while at + 64 <= values.size {
-    invariant 0 <= at <= values.size
-    invariant every done in 0..at { not (values[done].is_link() and passes(values[done])) }
-
-    block = values[at..at + 64]
-    if are_neighbors(block) and rules_out(block) {
-      at += 64
-      continue
-    }
-
-    var mask = masks.bitmask_x64(lane => block[lane].is_link())
-    spec var from = 0
-    while mask != 0 {
-      invariant 0 <= from <= 64 and every lane in 0..64 {
-        has_bit(mask, lane) == (lane >= from and block[lane].is_link())
-      }
-
-      invariant every done in 0..at + from { not (values[done].is_link() and passes(values[done])) }
-
-      next = masks.first_set_bit(mask)
-      prove every skipped in at + from..at + next { not values[skipped].is_link() } by {
-        prove not has_bit(mask, skipped - at)
-      }
-
-      prove block[next] == values[at + next] and block[next].is_link()
-      if passes(block[next]) { return true }
-      spec from = next + 1
-      mask = masks.clear_first_set_bit(mask)
-    }
-
-    prove every skipped in at + from..at + 64 { not values[skipped].is_link() } by {
-      prove not has_bit(mask, skipped - at)
-    }
-
-    at += 64
+  if values.size != block_size {
+    return values.any(value => value.is_link() and passes(value))
   }
 
-  values[at..].any(value => value.is_link() and passes(value))
+  var mask = masks.bitmask_x64(lane => values[lane].is_link())
+  spec var from = 0
+  while mask != 0 {
+    invariant 0 <= from <= block_size and every lane in 0..block_size {
+      has_bit(mask, lane) == (lane >= from and values[lane].is_link())
+    }
+
+    invariant every done in 0..from { not (values[done].is_link() and passes(values[done])) }
+
+    next = masks.first_set_bit(mask)
+    prove every skipped in from..next { not values[skipped].is_link() } by {
+      prove not has_bit(mask, skipped)
+    }
+
+    if passes(values[next]) { return true }
+    spec from = next + 1
+    mask = masks.clear_first_set_bit(mask)
+  }
+
+  prove every skipped in from..block_size { not values[skipped].is_link() } by {
+    prove not has_bit(mask, skipped)
+  }
+
+  false
 }

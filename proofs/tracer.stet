@@ -97,6 +97,22 @@ spec fn Tracer.is_valid_outside(self, space: Space, address: u32, start: Int, en
   }
 }
 
+spec fn can_look_at(space: Space, address: u32, start: Int, end: Int) -> Bool {
+  space.sizes_agree()
+    and space.flags_agree()
+    and space.memory.has_run(address, start, end - start)
+    and space.links_are_live(address)
+}
+
+// Whether the part of a run that's in one card links to no young object.
+spec fn has_only_old_links(space: Space, address: u32, index: Int, start: Int, end: Int) -> Bool {
+  every slot, value in space.memory.at(address).slots {
+    if start <= slot < end and slot / card_slots == index and value.is_link() {
+      space.marked.holds(value.address())
+    }
+  }
+}
+
 // A copy needs no barrier unless its destination is old and protected, and then only for its run.
 proof fn after_copying(
   tracer: Tracer,
