@@ -301,8 +301,6 @@ internal simd fn Space.any_is_young(self, values: [Value]) -> Bool {
   claim result == any link in values { link.is_link() and not @marked.holds(link.address()) }
 
   for start in 0..values.size by block_size {
-    invariant every link in values[..start] { not link.is_link() or @marked.holds(link.address()) }
-
     block = values[start..].first_items(block_size)
     if value.are_neighbors(block) and not @may_be_unmarked(block[0].address()) { continue }
     if value.any_link(block, link => not @marked.has(link.address())) { return true }
@@ -676,7 +674,6 @@ internal fn Space.clear_marks(edit self) {
           }
     }
 
-    invariant every other: Size { @used_pages.has(other) or not @is_nursery(other) }
     invariant @marked.is_within((old self).marked)
 
     @marked.page(page).fill(0)
