@@ -165,18 +165,21 @@ fn Server.add_old_pages(edit self, count: Size) {
 }
 
 // Each request makes 100 objects, with the sizes in turn, and its last few survive.
+fn Server.allocate(edit self, requests: Size, sizes: [SmallSize], survivors: Size) {
+  var ends = Set<Int>()
+  for number in 0..100 * requests {
+    slot_count = sizes[number % 100 % sizes.size]
+    address = @space.allocate(0, slot_count).address
+    if number % 100 >= 100 - survivors { @keep(address) }
+    if not ends.swap_remove(address) { @gaps += 1 }
+    ends.add(address + layout.cells_for(slot_count))
+    @objects += 1
+  }
+}
+
 fn Server.serve(edit self, rounds: Size, requests: Size, sizes: [SmallSize], survivors: Size) {
   for _ in 0..rounds {
-    var ends = Set<Int>()
-    for number in 0..100 * requests {
-      slot_count = sizes[number % 100 % sizes.size]
-      address = @space.allocate(0, slot_count).address
-      if number % 100 >= 100 - survivors { @keep(address) }
-      if not ends.swap_remove(address) { @gaps += 1 }
-      ends.add(address + layout.cells_for(slot_count))
-      @objects += 1
-    }
-
+    @allocate(requests, sizes, survivors)
     @space.sweep_nursery()
   }
 }
@@ -208,5 +211,21 @@ test "avoiding narrow gaps takes at most a fifth more memory than pages that are
   survivors = server.live_cells - old_pages * page_cells
   round = 1000 / sizes.size * sizes.sum(size => layout.cells_for(size))
   packed = (old_pages + server.space.cursors.size) * page_cells + survivors * 4 / 3 + round
+  expect server.space.memory.reserved_bytes() / 16 <= packed * 6 / 5
+}
+
+test "survivors of one size don't spoil the empty pages that much larger objects need" {
+  sizes: [SmallSize; 4] = [0, 0, 0, each(3, 9, 16)]
+  var server = Server {}
+  server.add_old_pages(each(0, 100))
+  before = server.space.memory.reserved_bytes() / 16
+  for _ in 0..100 {
+    server.allocate(requests: 80, sizes, survivors: 1)
+    server.allocate(requests: 1, [511], survivors: 0)
+    server.space.sweep_nursery()
+  }
+
+  round = 2000 * sizes.sum(size => layout.cells_for(size)) + 100 * layout.cells_for(511)
+  packed = before + (server.live_cells - before) * 4 / 3 + round + 2 * page_cells
   expect server.space.memory.reserved_bytes() / 16 <= packed * 6 / 5
 }
