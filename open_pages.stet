@@ -15,6 +15,8 @@ internal type OpenPages {
   occupied: [u64; bin_count / 64 + 1] = [0; bin_count / 64 + 1],
   // Where each page is listed, by its number.
   places: List<Place?> = [],
+  // How many of the pages aren't empty.
+  internal readonly partly_filled: Size = 0,
 }
   claim @bins.size <= bin_count
   // The bins and the places agree.
@@ -63,6 +65,7 @@ internal fn OpenPages.add(edit self, page: Size, largest_gap: Size) {
   @places.grow_to(page + 1, none)
   @places[page] = Place { bin: u16(bin), position: u32(@bins[bin].size) }
   @bins[bin].push(u32(page))
+  @partly_filled += Int(bin != empty_bin)
   @occupied[bin / 64] |= u64(1) << (bin % 64)
 }
 
@@ -73,6 +76,7 @@ internal fn OpenPages.remove(edit self, page: Size) {
   if page >= @places.size { return }
 
   place = @places[page].take() else return
+  @partly_filled -= Int(place.bin != empty_bin)
   edit bin = @bins[place.bin]
   bin.swap_remove(place.position)
   if bin.get(place.position) is some(moved) { @places[moved] = place }

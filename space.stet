@@ -29,6 +29,9 @@ const min_gap_cells = 64
 const min_quick_cells = page_cells * 9 / 16
 const heap_per_idle_cell = 6
 
+// Larger objects pass over the partly filled pages only while those are a small part of the heap.
+const heap_per_open_page = 16
+
 // Checking this many slots is enough work to be worth handing to another thread.
 internal const slots_per_thread = 1 << 15
 
@@ -197,8 +200,6 @@ internal spec fn Space.has_swept(self, before: Space, address: Int) -> Bool {
     and @exposed.holds(address) == (is_kept and before.exposed.holds(address))
     and not @queued.holds(address)
 }
-
-internal fn Space.used_page_count(self) -> Size { @used_pages.size }
 
 internal inline fn Space.slots(self, address: u32) -> edit [Value] { @memory.slots(address) }
 
@@ -516,9 +517,15 @@ fn Space.advance(edit self, cursor: Size, cells: Size) {
   }
 }
 
-// Larger objects take an empty page first, which leaves the narrow gaps to the tiny ones.
+// Larger objects take an empty page first, which leaves the narrow gaps to the tiny ones. If those
+// don't keep up, this would scatter survivors over ever more pages, so it stops.
 inline fn Space.take_open_page(edit self, cells: Size) -> Size? {
-  if cells > max_tiny_cells and @open_pages.take_empty() is some(page) { return page }
+  if cells > max_tiny_cells
+      and @open_pages.partly_filled <= @used_pages.size / heap_per_open_page
+      and @open_pages.take_empty() is some(page) {
+    return page
+  }
+
   @open_pages.take_fitting(cells)
 }
 
