@@ -25,5 +25,5 @@ None.
 - A copy is remembered as the same writes would be: just for the stretches of an old, protected destination that it gives a link to a young object.
 - A collection also reads a returned object's slots to see whether it can be protected. That isn't counted as a scan, in the report or the ranking.
 - A young collection keeps the memory of emptied pages for the next objects. It frees an object of 512 slots or more at once, and a full collection frees every empty page.
-- Objects of up to 7 slots and larger ones are put in separate pages as they're made, so a heap with both reserves at least two.
+- Between two collections, objects of up to 7 slots and larger ones go in separate pages, so a heap with both reserves at least two.
 - A `Collector` is a value, so a copy of one is a separate heap with the same objects and loans. Returning a loan to one leaves it open in the other.

@@ -71,7 +71,7 @@ fn main() {
 - **You decide when to collect.** Allocation never does. Pass every value that you still need as the roots, including those that extensions hold through an exposure. An open loan is a root already.
 - **A protected object is old once it survives a collection.** One that stays exposed only becomes old when a collection finds a protected object linking to it. Exposing or lending an old object leaves it old. Only a full collection reclaims an old object, or makes an exposed one young again.
 - **Protection comes back at the first collection that a lent object survives with no loan open.** That collection scans it as an exposed object one last time, and leaves it old, along with all that it links to. It stays exposed if it has ever been exposed for life, or for as long as it links to a reclaimed object.
-- **`copy_slots` works between any two live objects, or within one,** however the runs overlap, and needs no loan or access. A run fits if its first slot plus the count is at most the object's number of slots. It panics if either object has been reclaimed or either run doesn't fit, even with a count of 0. It also panics if it would give a protected object a link to a reclaimed one, which only an exposed source can hold. Later collections scan just what they would after a `write` to each slot.
+- **`copy_slots` works between any two live objects, or within one,** however the runs overlap, and needs no loan or access. A run fits if its first slot plus the count is at most the object's number of slots. It panics if either object has been reclaimed or either run doesn't fit, even with a count of 0. It also panics if it would give a protected object a link to a reclaimed one, which only an exposed source can hold. A copy that panics has changed nothing. Later collections scan just what they would after a `write` to each slot.
 - **Using a reclaimed object panics,** as does a slot that's out of range, or using or returning a loan that has been returned. If an extension stores a link to a reclaimed object, collections ignore that link.
 - **Use objects, types and loans only with the collector that made them.** A mix-up isn't always detected, and can read or change the wrong object.
 - **If your program has claims, its release proves this package's too,** which takes a minute or two the first time. It also proves that each write through `raw_slots` or `loan_slots` stays in its object. If that's slow or fails in a long function, move the write to a small one, as the example does.
@@ -80,7 +80,9 @@ demo/main.stet is a small interpreter with two careless extensions. Build it wit
 
 ## Speed and limits
 
-bench/requests/main.stet is an interpreter that serves requests over 5 million old objects, with 500 rounds of 100,000 allocations. Build it with `stet build bench/requests/main.stet -o tmp/requests`. On four cores it takes about 8.5 s and 595 MB, and on one about 12 s. Most of that time is spent making, writing and reading objects. A young collection takes 3 ms, and a full one 0.11 s. All of these times are rough.
+bench/requests/main.stet is an interpreter that serves requests over 5 million old objects, with 500 rounds of 100,000 allocations. Build it with `stet build bench/requests/main.stet -o tmp/requests`. On four cores it takes about 8 s and 600 MiB, and on one about 12 s. Most of that time is spent making, writing and reading objects. A young collection takes 3 ms, and a full one 0.11 s. All of these times are rough.
+
+bench/survivors/main.stet is an interpreter with no extensions, which keeps two objects of each request. Its 50 million allocations take about 1.5 s, and leave 230 MiB reserved.
 
 bench/main.stet shows how collections grow with the heap. Build it with `stet build bench/main.stet -o tmp/bench`, and run `tmp/bench 10000000`. Objects have three slots, and each young collection follows 100,000 allocations, of which 1,000 survive.
 
@@ -90,11 +92,21 @@ bench/main.stet shows how collections grow with the heap. Build it with `stet bu
 | 10 million (305 MiB) | 0.1 ms | 0.9 ms | 0.1 s |
 | 60 million (1.8 GiB) | 0.15 ms | 6 ms | 0.7 s |
 
-bench/loans/main.stet times loans. Lending an object of any size, writing to it and returning it take about 50 ns. That's the same work with 2 million other loans open, but cache misses make it about 160 ns. With 2 million old records and 400 loans between collections, a young collection takes 0.05 ms, however many loans there have been. To protect an object again, a collection reads its slots twice more, on one thread. So a huge object that's lent before nearly every collection is cheaper to expose for life: for 2 million links, a young collection takes 16 ms with loans, and 2.5 ms with an exposure.
+A collection visits only the pages that the heap has now. In bench/bursts/main.stet, 10 million allocations and 1,000 full collections take 30 ms, both before and after a burst of 200,000 large objects. A heap of millions of objects can still take up to about four times as long to mark if it once had many times as many pages.
 
-bench/copies/main.stet times copies, and with the argument `all` it tries more kinds. Where a loop takes 17 ms for a million links, `copy_slots` takes 1 to 3 ms to a young or exposed object, and 4 ms to an old, protected one. From an exposed object to a protected one it also checks that each link is alive, and takes 5 to 7 ms. Links that are scattered over pages of mixed ages make that 34 ms, and the loop 90 ms. A copy of 4 slots takes about 45 ns in an object of any size.
+bench/loans/main.stet times loans. Lending an object of any size, writing to it and returning it take about 50 ns. That's the same work with 2 million other loans open, but cache misses make it about 160 ns. With 2 million old records and 400 loans between collections, a young collection takes 0.05 ms, however many loans there have been. To protect an object again, a collection reads its slots twice more, and one of those reads is on one thread. So a huge object that's lent before nearly every collection is cheaper to expose for life: for 2 million links, a young collection takes 7 ms with loans, and 1.2 ms with an exposure.
 
-A collection with much to scan uses several threads, and gives the same answers on any number. `STET_CORES=1` keeps it to one.
+bench/copies/main.stet times copies, and with the argument `all` it tries more kinds. It compares them with a loop that's written in line. These times are for a million links, from a lent or exposed object to an old, protected one, which is the copy that has the most to check:
+
+| The links | `copy_slots` | On one core | The loop |
+|-|-|-|-|
+| To objects in the order that they were made | 0.9 ms | 1.5 ms | 4.5 ms |
+| In a random order | 1.6 ms | 4 ms | 5 ms |
+| Scattered over pages of mixed ages | 6 ms | 22 ms | 45 ms |
+
+From a protected object to a young one, any million slots take 0.6 ms. The first writes to a huge object also wait for the system to supply its memory, which can add several milliseconds to a copy or a loop. A copy of 4 slots takes about 20 ns in an object of any size.
+
+A collection with much to scan, or a copy of over 32,768 slots, uses several threads, and gives the same answers on any number. `STET_CORES=1` keeps it to one.
 
 An object needs 8 bytes for its header and 8 for each slot. What it takes depends on its size:
 - **Under 512 slots,** that's rounded up to a multiple of 16, and objects share pages of 16 KiB. A page holds only whole objects, so one of 408 slots takes a quarter of a page, or 4,096 bytes.
@@ -119,8 +131,9 @@ So 200,000 objects of 640 slots take 200,000 × (6,550 + 850) bytes, or 1,411 Mi
 `reserved_bytes` counts the shared pages, and what each larger object needs, but not the allocator's rounding or the tables. Memory is also used in these ways, of which it counts only the gaps:
 - While it marks, a large collection takes about as much again as the tables. It also takes up to 100 MiB for the links that it's following, and 4 bytes for each object that's waiting to be scanned.
 - Listing an exposed object takes up to about 16 bytes.
-- An open loan and its object's entry take about 70 to 140 bytes, and up to 24 more during a collection. A collection gives that memory back once three quarters of it is out of use.
+- An open loan and its object's entry take about 70 to 140 bytes, and up to 24 more during a collection, however many roots there are. A collection gives that memory back once three quarters of it is out of use.
 - Scattered gaps in a page that's over three-quarters full aren't reused until more of it dies, or a full collection finds that no page can be added.
+- Narrow gaps are slow to fill, so a young collection also sets aside a page that's under 9/16 free in gaps of under 1 KiB, until the next full collection. It stops once such gaps are a sixth of the heap. So a heap whose survivors are scattered takes up to about a fifth more memory.
 
 Freed pages go back to Stet's allocator, so the process may not shrink.
 
@@ -151,19 +164,21 @@ The claims are in generations.stet, and those about several calls in proved.stet
 
 **Where the proofs stop.** They say what's true when a call returns, and not that it will return. They can't know of a root that you didn't pass. They treat a parallel loop as if it ran in order, and rely on Stet to give that result on threads. An object is known only by its address and by how many collections came before it. So the proofs don't rule out mistaking an object or a loan from another collector for one of this one's, and that count starts over after 2^31 − 1 collections, as the limits above describe.
 
-**Checked on every call:** an object or a root hasn't been reclaimed, a slot or a run is in range, a copy gives a protected object no link to a reclaimed one, a type has been declared, `raw_slots` is given an exposed object, and `loan_slots` and `return_loan` are given an open loan. The compiler also stops callers from making an access or a loan themselves, or writing through `slots`.
+**Checked on every call:** an object or a root hasn't been reclaimed, a slot or a run is in range, a copy gives a protected object no link to a reclaimed one, a type has been declared, `raw_slots` is given an exposed object, and `loan_slots` and `return_loan` are given an open loan. The compiler also stops callers from making an access or a loan themselves, or writing through `slots`. A copy makes all of its checks before it changes anything.
 
 **Only tested:**
 - That a valid call ends and doesn't panic, and that `allocate` fails only when no page can be added.
 - That young collections skip the protected old objects that weren't written to, and scan each exposed object just once.
 - The numbers in a `Report`, `object_count` and `reserved_bytes`, when memory is reused or freed, and how much a collection takes.
 - That the calls which describe an object or the heap, such as `reserved_bytes`, are quick enough to make after every allocation.
-- That a loan takes no longer for a large object or with many open, and that past loans cost neither time nor memory.
+- That a small heap's collections are quick however large it once was, and that new objects seldom have to use narrow gaps.
+- That the list above gives the process's peak to within a tenth, for objects of one size.
+- That a loan takes no longer for a large object or with many open, that it costs nothing for each root, and that past loans cost neither time nor memory.
 - That a copy is quicker than a loop, that a short one takes no longer in a large object, and that it causes no more scanning than the same writes.
 - Just when an object that stays exposed becomes old, or young again.
 
-Besides examples, the tests compare the survivors, their contents, their ages, the words scanned and the ranking with those of a plain collector that searches the whole graph. They do so for every graph of three one-slot objects, exposed or lent before or after a collection or never, for copies between objects of every age and protection, for random runs on larger heaps, and for a heap that gives each of a large collection's four workers several stretches to scan. test/requests.sh runs the whole of the interpreter's load on several threads, and expects the answers that the collector gave before it was tuned. test/loans.sh runs the loads in bench/loans/ at full size. test/copies.sh copies a million links from a protected table to a new object, and fails if that takes over half as long as a loop. The gate times no other kind of long copy.
+Besides examples, the tests compare the survivors, their contents, their ages, the words scanned and the ranking with those of a plain collector that searches the whole graph. They do so for every graph of three one-slot objects, exposed or lent before or after a collection or never, for copies between objects of every age and protection, for random runs on larger heaps, and for a heap that gives each of a large collection's four workers several stretches to scan. test/requests.sh runs the whole of the interpreter's load on several threads, and expects the answers that the collector gave before it was tuned. test/loans.sh runs the loads in bench/loans/ at full size. test/bursts.sh fails if a burst makes a small heap's load three times as slow. test/survivors.sh checks bench/survivors's reports and memory, but not its time. test/memory.sh compares the peak memory with the list above, for sizes of up to 500,000 slots. test/copies.sh copies a million links, in the order that they were made, from a protected, lent or exposed table to a young or old object, and fails if that takes over half as long as the loop on one core.
 
-slow/release.sh releases each sample program from outside the package, as a user would. The gate doesn't run it, so run it after changing a proof.
+slow/release.sh releases each sample program from outside the package, as a user would. The gate doesn't run it, so run it after changing a proof. Nor does it run slow/copies.sh, which holds five other kinds of contents to half of the loop's time, on four cores.
 
 That an object never moves in the machine's memory is neither proved nor tested. Its address in the heap never changes, and a page's words are never resized.
