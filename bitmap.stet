@@ -123,6 +123,15 @@ internal inline fn Bitmap.remove(edit self, address: u32) {
   @groups[address / group_size] &= ~bit_of(address)
 }
 
+internal inline fn Bitmap.clear_page(edit self, number: Size) {
+  claim @groups.size == old @groups.size
+  claim every address: Int {
+    @holds(address) == (address / page_cells != number and (old self).holds(address))
+  }
+
+  @page(number).fill(0)
+}
+
 // A page's groups can span three cache lines.
 internal inline fn Bitmap.prefetch_page(self, number: Size) {
   for at in [0, 8, 15] { @groups.prefetch(number * groups_per_page + at) }

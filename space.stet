@@ -672,25 +672,17 @@ internal fn Space.clear_marks(edit self) {
   claim @is_consistent()
   claim every address: Int { not @marked.holds(address) }
 
+  proof objects_are_in_used_pages(self)
   for page in @used_pages {
-    invariant every other in @used_pages {
-      _rest.has(other)
-        or @is_nursery(other)
-          and every at in other * groups_per_page..(other + 1) * groups_per_page {
-            @marked.groups[at] == 0
-          }
-    }
-
     invariant @marked.is_within((old self).marked)
-
-    @marked.page(page).fill(0)
-    @is_in_nursery[page] = true
-  }
-
-  prove every address: Int {
-    if (old self).has_object_at(address) {
-      @used_pages.has(address / page_cells) and @marked.groups[address / group_size] == 0
+      and @marked.groups.size == old @marked.groups.size
+    invariant every other in @used_pages { _rest.has(other) or @is_nursery(other) }
+    invariant every address: Int {
+      if @marked.holds(address) { _rest.has(address / page_cells) }
     }
+
+    @marked.clear_page(page)
+    @is_in_nursery[page] = true
   }
 }
 

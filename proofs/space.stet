@@ -238,6 +238,14 @@ spec fn are_complements(used: Set<Size>, vacant: [Size], page_count: Int) -> Boo
   }
 }
 
+proof fn objects_are_in_used_pages(space: Space) {
+  require space.sizes_agree(), space.vacant_pages_agree()
+  require are_complements(space.used_pages, space.vacant_pages, space.memory.page_count())
+  claim every address: Int {
+    if space.has_object_at(address) { space.used_pages.has(address / page_cells) }
+  }
+}
+
 spec fn Space.nursery_agrees(self) -> Bool {
   is_distinct(@nursery) and every page in @nursery { @is_nursery(page) }
 }
