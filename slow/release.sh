@@ -11,6 +11,7 @@ trap 'rm -r "$folder"' EXIT
 cd "$folder"
 stet new . tool empty > /dev/null
 stet add "$package" gc/generations > /dev/null
+cp package.stet package.first
 
 # Reads the program from standard input, and gives it a claim.
 release() {
@@ -18,6 +19,10 @@ release() {
   sed -e 's|^import generations|import gc/generations|' \
     -e 's|^fn main().*{$|&\n  _ = doubled(1)|' > src/main.stet
   printf '\nfn doubled(n: u8) -> Int {\n  claim result >= 0\n\n  2 * Int(n)\n}\n' >> src/main.stet
+
+  # Only bench/memory reads a file, so only it is given more than a new project allows.
+  cp package.first package.stet
+  if [ "$1" = bench/memory/main.stet ]; then stet needs src/main.stet --fix > /dev/null; fi
   stet release > log 2>&1 || { cat log; exit 1; }
 }
 
