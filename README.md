@@ -74,6 +74,7 @@ fn main() {
 - **`copy_slots` works between any two live objects, or within one,** however the runs overlap, and needs no loan or access. A run fits if its first slot plus the count is at most the object's number of slots. It panics if either object has been reclaimed or either run doesn't fit, even with a count of 0. It also panics if it would give a protected object a link to a reclaimed one, which only an exposed source can hold. A copy that panics has changed nothing. Later collections scan just what they would after a `write` to each slot.
 - **Using a reclaimed object panics,** as does a slot that's out of range, or using or returning a loan that has been returned. If an extension stores a link to a reclaimed object, collections ignore that link.
 - **Use objects, types and loans only with the collector that made them.** A mix-up isn't always detected, and can read or change the wrong object.
+- **A saved copy of a collector counts as another collector.** It starts with the same objects and loans, and returning a loan to one leaves it open in the other. After going back to it, don't use the objects or loans that were made since.
 - **If your program has claims, its release proves this package's too,** which takes a minute or two the first time. It also proves that each write through `raw_slots` or `loan_slots` stays in its object. If that's slow or fails in a long function, move the write to a small one, as the example does.
 
 demo/main.stet is a small interpreter with two careless extensions. Build it with `stet build demo/main.stet -o tmp/demo`, and run `tmp/demo`.
