@@ -144,6 +144,19 @@ test "a young link survives being shifted out of the stretch that it was written
   expect heap.collect_young([]) == Report { objects_reclaimed: 0, words_scanned: 2 * 513 + 1 }
 }
 
+test "a long shift among integers costs a scan of just the stretches that a young link was in" {
+  var (heap, node) = new_heap()
+  table = allocate_with(edit heap, node, List.filled_by(100_000, slot => Value.int(slot)))
+  _ = heap.collect_young(links([table]))
+
+  link = Value.link(heap.allocate(node, 0))
+  heap.write(table, 51_199, link)
+  heap.copy_slots(table, 0, table, 1, 99_999)
+  expect heap.slots(table)[..2] == ints([0, 0]) and heap.slots(table)[51_200] == link
+  expect heap.slots(table)[99_999] == Value.int(99_998)
+  expect heap.collect_young([]) == Report { objects_reclaimed: 0, words_scanned: 1027 }
+}
+
 // Returns an exposed object that holds 1, a link to a reclaimed object, and a link to itself.
 fn allocate_with_dangling_link(edit heap: Collector, node: ObjectType) -> Object {
   gone = heap.allocate(node, 0)

@@ -212,3 +212,42 @@ test "an object that's exposed for life isn't taken for a lent one that had its 
   _ = heap.collect_young(links([heir]))
   expect heap.is_exposed(heir)
 }
+
+test "a saved copy of a collector keeps its own slots and loans" {
+  var (heap, node) = new_heap()
+  x = heap.allocate(node, 1)
+  loan = heap.lend(x)
+  var saved = copy heap
+  heap.loan_slots(loan)[0] = Value.int(7)
+  heap.return_loan(loan)
+  expect saved.is_open(loan) and saved.slots(x) == [Value.nil()]
+  expect heap.collect_full([]) == Report { objects_reclaimed: 1, words_scanned: 0 }
+  expect saved.collect_full([]) == Report { objects_reclaimed: 0, words_scanned: 2 }
+}
+
+test "a dangling link in the last slot of a long object keeps it exposed" {
+  var (heap, node) = new_heap()
+  dead = heap.allocate(node, 0)
+  table = heap.allocate(node, 40_000)
+  roots = links([table])
+  _ = heap.collect_young(roots)
+  loan = heap.lend(table)
+  heap.loan_slots(loan)[39_999] = Value.link(dead)
+  heap.return_loan(loan)
+  expect scans(edit heap, roots, 2) == [40_001, 40_001] and heap.is_exposed(table)
+
+  heap.write(table, 39_999, Value.nil())
+  expect scans(edit heap, roots, 1) == [40_001] and not heap.is_exposed(table)
+  expect scans(edit heap, roots, 1) == [0] and top_cost(heap) == (1, 3, 120_003, 0)
+}
+
+test "a young object that an open loan kept is charged for the scan that protects it" {
+  var (heap, node) = new_heap()
+  object = heap.allocate(node, 0)
+  loan = heap.lend(object)
+  expect heap.collect_young([]) == Report { objects_reclaimed: 0, words_scanned: 1 }
+
+  heap.return_loan(loan)
+  expect scans(edit heap, links([object]), 1) == [1]
+  expect is_old_and_protected(heap, object) and top_cost(heap) == (1, 1, 1, 0)
+}

@@ -41,3 +41,14 @@ test "a type that this collector never declared is refused" {
     _ = scratch.allocate(foreign, 1) catch _ { return }
   })
 }
+
+fn bytes_reserved_for(slot_counts: [Int]) -> Int {
+  var (heap, node) = new_heap()
+  for slot_count in slot_counts { _ = heap.allocate(node, slot_count) }
+  heap.reserved_bytes()
+}
+
+test "objects of up to 7 slots share no page with larger ones, and a page holds only whole ones" {
+  expect bytes_reserved_for([0, 7]) == 16_384 and bytes_reserved_for([7, 8]) == 32_768
+  expect bytes_reserved_for([407; 5]) == 16_384 and bytes_reserved_for([408; 5]) == 32_768
+}

@@ -1,4 +1,4 @@
-import generations { Collector, ExposureCost, Value }
+import generations { Collector, ExposureCost, Report, Value }
 import ./helpers { links, new_heap }
 
 test "types are ranked by words rescanned, and ties by the order of declaration" {
@@ -31,6 +31,28 @@ test "a type isn't charged for scans that protection wouldn't have saved" {
   _ = heap.collect_young(links([object]))
   _ = heap.collect_full([])
   expect heap.exposure_costs() == [ExposureCost { ..free, rescans: 1, words_rescanned: 10 }]
+}
+
+test "two types with the same name are ranked separately" {
+  var heap = Collector.new()
+  (first, second) = (heap.declare_type("Buffer"), heap.declare_type("Buffer"))
+  objects = [heap.allocate(first, 1), heap.allocate(second, 3)]
+  _ = heap.collect_young(links(objects))
+  for object in objects { _ = heap.expose(object) }
+  expect heap.collect_young(links(objects)).words_scanned == 6
+
+  ranking = heap.exposure_costs().map(cost => (cost.object_type, cost.words_rescanned))
+  expect ranking == [(second, 4), (first, 2)]
+}
+
+test "a rescan is charged in full, even after a reported write of a young link" {
+  var (heap, node) = new_heap()
+  table = heap.allocate(node, 1024)
+  _ = heap.collect_young(links([table]))
+  _ = heap.expose(table)
+  heap.write(table, 600, Value.link(heap.allocate(node, 0)))
+  expect heap.collect_young([]) == Report { objects_reclaimed: 0, words_scanned: 1026 }
+  expect heap.exposure_costs().map(cost => (cost.rescans, cost.words_rescanned)) == [(1, 1025)]
 }
 
 test "each type has its own open loans, which don't change the order" {
