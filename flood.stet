@@ -134,13 +134,13 @@ internal fn mark_from(
   Outcome { remaining, words_scanned: workers.sum(worker => worker.words_scanned) }
 }
 
-// Marks what a level links to, which becomes the next level or is set aside. Returns the size of
-// the next level.
+// Marks what a level links to. The large or exposed objects are added to `remaining`, and the
+// others become the next level. Returns that level's size.
 inline fn mark_level(
   edit space: Space,
   edit workers: [Worker],
   edit level: Bitmap,
-  edit set_aside: List<u32>,
+  edit remaining: List<u32>,
 ) -> Size {
   proved require space.can_be_marked() and workers.size == worker_count
   proved require level.groups.size == space.marked.groups.size
@@ -152,7 +152,7 @@ inline fn mark_level(
 
   proved require every worker in workers { worker.reached.is_within(space.marked) }
   claim every worker in workers { worker.reached.is_within(space.marked) }
-  claim has_marked_level(old space, space, old level, level, old set_aside, set_aside)
+  claim has_marked_level(old space, space, old level, level, old remaining, remaining)
 
   workers.parallel_each((number, edit worker) => {
     invariant every done in 0..number {
@@ -166,12 +166,12 @@ inline fn mark_level(
   stripes = mark_reached(edit space, workers, edit level)
   for at, stripe in stripes {
     invariant every address: u32 {
-      set_aside.count_of(address)
-        == (old set_aside).count_of(address)
-          + Int(stripe_of(address) < at and is_set_aside(old space, workers, address))
+      remaining.count_of(address)
+        == (old remaining).count_of(address)
+          + Int(stripe_of(address) < at and is_new_special(old space, workers, address))
     }
 
-    set_aside.extend(stripe.set_aside)
+    remaining.extend(stripe.special)
   }
 
   stripes.sum(stripe => stripe.level_size)
@@ -242,7 +242,7 @@ inline fn Worker.add_targets(edit self, links: [Value]) {
 
 // Counts the objects that a stripe has in the next level, and lists the large or exposed ones that
 // were marked along with them.
-type Stripe { level_size: Size = 0, set_aside: List<u32> = [] }
+type Stripe { level_size: Size = 0, special: List<u32> = [] }
 
 // Marks what the workers have reached, and makes the next level.
 fn mark_reached(edit space: Space, workers: [Worker], edit level: Bitmap) -> List<Stripe> {
@@ -266,8 +266,8 @@ fn mark_reached(edit space: Space, workers: [Worker], edit level: Bitmap) -> Lis
 
   claim every number, stripe in result {
     every address: u32 {
-      stripe.set_aside.count_of(address)
-        == Int(stripe_of(address) == number and is_set_aside(old space, workers, address))
+      stripe.special.count_of(address)
+        == Int(stripe_of(address) == number and is_new_special(old space, workers, address))
     }
   }
 
@@ -290,14 +290,14 @@ fn mark_reached(edit space: Space, workers: [Worker], edit level: Bitmap) -> Lis
 
     invariant every done in 0..number {
       every address: u32 {
-        stripes[done].set_aside.count_of(address)
-          == Int(stripe_of(address) == done and has_set_aside_bit(before, workers, address))
+        stripes[done].special.count_of(address)
+          == Int(stripe_of(address) == done and has_new_special_bit(before, workers, address))
       }
     }
 
     edit found = next.chunk_up_to(number, stripe_groups)
     mark_stripe(workers, number, edit marked.chunk_up_to(number, stripe_groups), edit found)
-    stripes[number] = set_aside(memory, exposed, number, edit found)
+    stripes[number] = take_special(memory, exposed, number, edit found)
   })
 
   proof bits_agree(before, workers)
@@ -328,7 +328,8 @@ simd fn mark_stripe(workers: [Worker], number: Size, edit marked: [u64], edit fo
   }
 }
 
-simd fn set_aside(memory: Memory, exposed: Bitmap, number: Size, edit found: [u64]) -> Stripe {
+// Moves the large or exposed objects out of `found`, which leaves a stripe of the next level.
+simd fn take_special(memory: Memory, exposed: Bitmap, number: Size, edit found: [u64]) -> Stripe {
   spec first = number * stripe_groups
   claim every at in 0..found.size {
     found[at] == (old found)[at] & ~special_bits(memory, exposed, first + at)
@@ -336,7 +337,7 @@ simd fn set_aside(memory: Memory, exposed: Bitmap, number: Size, edit found: [u6
 
   claim every address: u32 {
     group = address / group_size
-    result.set_aside.count_of(address) == Int(
+    result.special.count_of(address) == Int(
       first <= group < first + found.size
         and has_bit(
           (old found)[group - first] & special_bits(memory, exposed, group),
@@ -349,7 +350,7 @@ simd fn set_aside(memory: Memory, exposed: Bitmap, number: Size, edit found: [u6
   for at, edit bits in found {
     invariant every address: u32 {
       group = address / group_size
-      stripe.set_aside.count_of(address) == Int(
+      stripe.special.count_of(address) == Int(
         first <= group < first + at
           and has_bit(
             (old found)[group - first] & special_bits(memory, exposed, group),
@@ -362,7 +363,7 @@ simd fn set_aside(memory: Memory, exposed: Bitmap, number: Size, edit found: [u6
     special = if memory.is_small(group / groups_per_page) { exposed.groups[group] } else { bits }
     prove bits & special == bits & special_bits(memory, exposed, group)
       and bits & ~special == bits & ~special_bits(memory, exposed, group)
-    bitmap.list_group(group, bits & special, edit stripe.set_aside)
+    bitmap.list_group(group, bits & special, edit stripe.special)
     bits &= ~special
     stripe.level_size += bits.count_ones()
   }

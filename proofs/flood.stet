@@ -46,7 +46,7 @@ spec fn is_reached(workers: [Worker], address: Int) -> Bool {
   any worker in workers { worker.reached.holds(address) }
 }
 
-spec fn is_set_aside(space: Space, workers: [Worker], address: Int) -> Bool {
+spec fn is_new_special(space: Space, workers: [Worker], address: Int) -> Bool {
   is_reached(workers, address)
     and not space.marked.holds(address)
     and is_special(space.memory, space.exposed, address)
@@ -84,8 +84,8 @@ spec fn has_marked_level(
   space: Space,
   level: Bitmap,
   next: Bitmap,
-  set_aside_before: [u32],
-  set_aside: [u32],
+  remaining_before: [u32],
+  remaining: [u32],
 ) -> Bool {
   (every address: Int {
     space.marked.holds(address)
@@ -98,8 +98,8 @@ spec fn has_marked_level(
           and not is_special(space.memory, space.exposed, address))
     })
     and every address: u32 {
-      set_aside.count_of(address)
-        == set_aside_before.count_of(address) + Int(
+      remaining.count_of(address)
+        == remaining_before.count_of(address) + Int(
           space.marked.holds(address)
             and not before.marked.holds(address)
             and is_special(space.memory, space.exposed, address)
@@ -107,13 +107,13 @@ spec fn has_marked_level(
     }
 }
 
-// Each object that a flood was given or has marked is in the level, or is set aside, or is done.
+// Each object that a flood was given or has marked is in the level, or remains, or is done.
 spec fn is_under_way(
   space: Space,
   marked_before: Bitmap,
   first: Bitmap,
   level: Bitmap,
-  set_aside: [u32],
+  remaining: [u32],
 ) -> Bool {
   (every address: Int {
     is_new = space.marked.holds(address) and not marked_before.holds(address)
@@ -124,7 +124,7 @@ spec fn is_under_way(
     }
   })
     and every address: u32 {
-      set_aside.count_of(address) == Int(
+      remaining.count_of(address) == Int(
         space.marked.holds(address)
           and not marked_before.holds(address)
           and is_special(space.memory, space.exposed, address)
@@ -140,8 +140,8 @@ proof fn level_is_done(
   first: Bitmap,
   level: Bitmap,
   next: Bitmap,
-  set_aside_before: [u32],
-  set_aside: [u32],
+  remaining_before: [u32],
+  remaining: [u32],
 ) {
   require space.has_only_new_marks(before), before.can_be_marked()
   require every address: Int {
@@ -153,11 +153,11 @@ proof fn level_is_done(
   }
 
   require has_marked_reachable(before, marked_before, starts)
-  require is_under_way(before, marked_before, first, level, set_aside_before)
-  require has_marked_level(before, space, level, next, set_aside_before, set_aside)
+  require is_under_way(before, marked_before, first, level, remaining_before)
+  require has_marked_level(before, space, level, next, remaining_before, remaining)
   require identical(space.queued, before.queued)
   claim space.can_be_marked() and has_marked_reachable(space, marked_before, starts)
-  claim is_under_way(space, marked_before, first, next, set_aside)
+  claim is_under_way(space, marked_before, first, next, remaining)
 
   graph.reaches_onward(before.graph(), starts)
   prove every address: Int {
@@ -185,7 +185,7 @@ spec fn new_bits(space: Space, workers: [Worker], group: Int) -> u64 {
   reached_bits(workers, group) & ~(space.marked.groups.get(group) else 0)
 }
 
-spec fn has_set_aside_bit(space: Space, workers: [Worker], address: Int) -> Bool {
+spec fn has_new_special_bit(space: Space, workers: [Worker], address: Int) -> Bool {
   group = address / group_size
   group < space.marked.groups.size
     and has_bit(
@@ -209,7 +209,7 @@ proof fn bits_agree(space: Space, workers: [Worker]) {
     has_bit(reached_bits(workers, group), address % group_size) == is_reached(workers, address)
       and has_bit(special_bits(space.memory, space.exposed, group), address % group_size)
         == is_special(space.memory, space.exposed, address)
-      and has_set_aside_bit(space, workers, address) == is_set_aside(space, workers, address)
+      and has_new_special_bit(space, workers, address) == is_new_special(space, workers, address)
   } by {
     reached_bit(workers, address)
   }
