@@ -3,7 +3,7 @@
 // New objects go side by side into the gaps between survivors, so those that are made together are
 // read together. Their state is kept in bitmaps, so that a sweep never touches them.
 
-part proofs/space
+part space/cards, space/links, proofs/space
 
 import parallel
 import ./bitmap { Bitmap, group_size, groups_per_page, is_set }
@@ -32,9 +32,6 @@ const heap_per_idle_cell = 6
 // Larger objects pass over the partly filled pages only while those are a small part of the heap.
 const heap_per_open_page = 16
 
-// Checking this many slots is enough work to be worth handing to another thread.
-internal const slots_per_thread = 1 << 15
-
 // All 2^32 addresses belong to pages that are in use.
 pub data HeapFull {}
 
@@ -48,18 +45,6 @@ type Cursor {
   gap: Gap = Gap {},
   // The next one is last.
   later: List<Gap> = [],
-}
-
-// A stretch of an object's slots. Writes are remembered by card, so that one write to a huge array
-// doesn't cost a scan of all of it.
-internal data Card { address: u32, index: Size }
-
-// A small object is a single card.
-internal const card_slots = max_small_words
-
-internal spec fn Card.slots(self, memory: Memory) -> [Value] {
-  slots = memory.at(@address).slots
-  slots[min(@index * card_slots, slots.size)..min((@index + 1) * card_slots, slots.size)]
 }
 
 internal type Space {
@@ -112,15 +97,6 @@ internal spec fn Space.has_object_at(self, address: Int) -> Bool { @allocated.ho
 internal spec fn Space.is_alive(self, object: Object) -> Bool {
   @has_object_at(object.address)
     and layout.birth_epoch(@memory.at(object.address).header) == object.born
-}
-
-internal spec fn Space.has_dirty(self, card: Card) -> Bool {
-  if card.index == 0 { return @queued.holds(card.address) }
-  page = card.address / page_cells
-  card.address % page_cells == 0
-    and page < @dirty_cards.size
-    and card.index <= @dirty_cards[page].size
-    and @dirty_cards[page][card.index - 1]
 }
 
 // Whether a change has left alone the objects that there were, and what's recorded about them.
@@ -223,93 +199,6 @@ internal inline fn Space.has_target(self, object: Object) -> Bool {
     and (@shared_births[page_of(object.address)] == object.born or @header_matches(object))
 }
 
-internal spec fn Space.links_are_live(self, address: Int) -> Bool {
-  @are_live(@memory.at(address).slots)
-}
-
-// Whether no link among the values is dangling.
-internal spec fn Space.are_live(self, values: [Value]) -> Bool {
-  every value in values {
-    if value.is_link() { @graph().is_live(value) }
-  }
-}
-
-internal fn Space.has_dangling_link(self, address: u32) -> Bool {
-  proved require @is_valid() and @has_object_at(address)
-  claim result == not @links_are_live(address)
-
-  @any_dangles(@slots(address))
-}
-
-internal fn Space.any_dangles(self, values: [Value]) -> Bool {
-  proved require @sizes_agree() and @objects_fit() and @births_agree()
-  claim result == not @are_live(values)
-
-  if values.size <= slots_per_thread { return @any_dangles_here(values) }
-
-  parts = parallel.filled_by(
-    values.size.ceil_div(slots_per_thread),
-    part => @any_dangles_here(values.chunk_up_to(part, slots_per_thread)),
-  )
-
-  prove every at, item in values {
-    item == values.chunk_up_to(at / slots_per_thread, slots_per_thread)[at % slots_per_thread]
-      and (parts[at / slots_per_thread] or not item.is_link() or @graph().is_live(item))
-  }
-
-  parts.has(true)
-}
-
-simd fn Space.any_dangles_here(self, values: [Value]) -> Bool {
-  proved require @sizes_agree() and @objects_fit() and @births_agree()
-  claim result == not @are_live(values)
-
-  for start in 0..values.size by block_size {
-    invariant @are_live(values[..start])
-
-    block = values[start..].first_items(block_size)
-    if value.are_neighbors(block) and @are_surely_live(block) { continue }
-    if value.any_link(block, link => not @has_target(link.target())) { return true }
-  }
-
-  false
-}
-
-// Checks links that have one page and one birth, and reads none of their targets.
-inline fn Space.are_surely_live(self, neighbors: [Value]) -> Bool {
-  proved require @sizes_agree() and @births_agree() and not neighbors.is_empty()
-  proved require every link in neighbors { link.is_neighbor_of(neighbors[0]) }
-  claim if result { @are_live(neighbors) }
-
-  first = neighbors[0].target()
-  page = page_of(first.address)
-  if @shared_births.get(page) != first.born { return false }
-
-  groups = @allocated.page(page)[..groups_per_page]
-  var all: u64 = 1
-  for at, link in neighbors {
-    invariant all <= 1
-      and every done in neighbors[..at] { all == 0 or @allocated.holds(done.address()) }
-
-    all &= groups[link.address() / group_size % groups_per_page] >> (link.address() % group_size)
-  }
-
-  all != 0
-}
-
-internal simd fn Space.any_is_young(self, values: [Value]) -> Bool {
-  proved require @sizes_agree() and @flags_agree() and @are_live(values)
-  claim result == any link in values { link.is_link() and not @marked.holds(link.address()) }
-
-  for start in 0..values.size by block_size {
-    block = values[start..].first_items(block_size)
-    if value.are_neighbors(block) and not @may_be_unmarked(block[0].address()) { continue }
-    if value.any_link(block, link => not @marked.has(link.address())) { return true }
-  }
-
-  false
-}
-
 inline fn Space.header_matches(self, object: Object) -> Bool {
   layout.birth_epoch(@memory.header(object.address)) == object.born
 }
@@ -404,36 +293,6 @@ internal inline fn Space.has_unmarked(self, object: Object) -> Bool {
 // An extension's link may lead beyond the last page.
 internal inline fn Space.may_be_unmarked(self, address: u32) -> Bool {
   @is_in_nursery.get(page_of(address)) else false
-}
-
-internal inline fn Space.slots_in(self, card: Card) -> [Value] {
-  claim if @memory.at(card.address).cells > 0 { result == card.slots(@memory) }
-
-  @slots(card.address)[card.index * card_slots..].first_items(card_slots)
-}
-
-internal fn Space.is_dirty(self, card: Card) -> Bool {
-  claim if card.index == 0 or card.address % page_cells == 0 { result == @has_dirty(card) }
-
-  if card.index == 0 { return @queued.has(card.address) }
-  @dirty_cards[page_of(card.address)][card.index - 1]
-}
-
-internal fn Space.set_dirty(edit self, card: Card, is_dirty: Bool) {
-  proved require @is_valid() and @has_object_at(card.address)
-  proved require not is_dirty or card.index == 0 or card.address % page_cells == 0
-  claim @is_valid() and @has_dirty(card) == is_dirty
-  claim every other: Card {
-    if other != card and @has_dirty(other) { (old self).has_dirty(other) }
-  }
-
-  if card.index > 0 {
-    @dirty_cards[page_of(card.address)][card.index - 1] = is_dirty
-  } else if is_dirty {
-    @queued.add(card.address)
-  } else {
-    @queued.remove(card.address)
-  }
 }
 
 internal inline fn Space.allocate(edit self, type_number: TypeNumber, slot_count: Size) -> Object {
