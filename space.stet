@@ -3,7 +3,7 @@
 // New objects go side by side into the gaps between survivors, so those that are made together are
 // read together. Their state is kept in bitmaps, so that a sweep never touches them.
 
-part space/cards, space/links, proofs/space
+part space/cards, space/links, space/refill, proofs/space
 
 import parallel
 import ./bitmap { Bitmap, group_size, groups_per_page, is_set }
@@ -12,25 +12,8 @@ import ./graph { Graph }
 import ./layout { Header, TypeNumber, cell_words, max_small_words, page_cells, page_of }
 import ./memory { Body, Memory }
 import ./open_pages { OpenPages }
-import ./sweep
+import ./sweep { Swept }
 import ./value { Epoch, Object, Value, block_size }
-
-// Objects with more cells than this have a cursor of their own, so that they don't have to step
-// around the tiny survivors.
-const max_tiny_cells = 4
-
-// A page is only worth filling and sweeping again if it has this many free cells in all, or this
-// many in one gap, or if no page can be added.
-const min_free_cells = page_cells / 4
-const min_gap_cells = 64
-
-// With no such gap and fewer free cells than this, a page is slow to fill. So a young collection
-// sets it aside, as long as all such pages' free cells are at most a sixth of the heap.
-const min_quick_cells = page_cells * 9 / 16
-const heap_per_idle_cell = 6
-
-// Larger objects pass over the partly filled pages only while those are a small part of the heap.
-const heap_per_open_page = 16
 
 // All 2^32 addresses belong to pages that are in use.
 pub data HeapFull {}
@@ -64,11 +47,11 @@ internal type Space {
   dirty_cards: List<List<Bool>> = [],
   // For each page, the epoch in which all of its objects were born, or 0 if they may differ.
   shared_births: List<u32> = [],
-  // The first is for tiny objects.
+  // `cursor_for` chooses between them.
   cursors: [Cursor; 2] = [Cursor {}, Cursor {}],
   open_pages: OpenPages = OpenPages.new(),
   // The free cells of the pages that are set aside until the next full collection.
-  idle_cells: Size = 0,
+  cells_set_aside: Size = 0,
   // The pages that have no memory.
   vacant_pages: List<Size> = [],
   // All the others. The tables above never shrink, so a full collection visits only these.
@@ -304,7 +287,7 @@ internal inline fn Space.allocate(edit self, type_number: TypeNumber, slot_count
   if slot_count >= max_small_words { return @allocate_large(type_number, slot_count) }
 
   cells = layout.cells_for(slot_count)
-  cursor = Int(cells > max_tiny_cells)
+  cursor = cursor_for(cells)
   if @cursors[cursor].gap.cells() < cells { @advance(cursor, cells) }
   address = @take_cells(cursor, cells)
   @add_small(address, Header { born: @epoch, type_number, slot_count })
@@ -374,18 +357,6 @@ fn Space.advance(edit self, cursor: Size, cells: Size) {
     prove before.open_pages.lists(page)
     @list_gaps(cursor, page)
   }
-}
-
-// Larger objects take an empty page first, which leaves the narrow gaps to the tiny ones. If those
-// don't keep up, this would scatter survivors over ever more pages, so it stops.
-inline fn Space.take_open_page(edit self, cells: Size) -> Size? {
-  if cells > max_tiny_cells
-      and @open_pages.partly_filled <= @used_pages.size / heap_per_open_page
-      and @open_pages.take_empty() is some(page) {
-    return page
-  }
-
-  @open_pages.take_fitting(cells)
 }
 
 inline fn Space.take_later(edit self, cursor: Size) -> Gap? {
@@ -525,6 +496,8 @@ inline fn Space.add_page(edit self) -> Size {
   @memory.page_count() - 1
 }
 
+type Collection = young | full
+
 // sweep_all has to follow this, and puts the nursery right.
 internal fn Space.clear_marks(edit self) {
   proved require @is_consistent()
@@ -552,10 +525,10 @@ internal fn Space.sweep_all(edit self) {
   claim @epoch == value.next_epoch(old @epoch)
 
   @nursery.clear()
-  @idle_cells = 0
+  @forget_pages_set_aside()
   pages = @used_pages.keys()
   prove every page: Size { includes(pages, page) == @used_pages.has(page) }
-  @sweep_pages(pages, is_full: true)
+  @sweep_pages(pages, :full)
   while @open_pages.take_empty() is some(page) {
     invariant @is_valid() and @has_no_cursor() and @keeps_just_reached(old self)
 
@@ -573,11 +546,11 @@ internal fn Space.sweep_nursery(edit self) {
   claim @is_valid() and @keeps_just_reached(old self)
   claim @epoch == value.next_epoch(old @epoch)
 
-  @sweep_pages(@nursery.take(), is_full: false)
+  @sweep_pages(@nursery.take(), :young)
 }
 
 // Sweeps these pages, and starts an epoch. No other page may have anything to sweep.
-fn Space.sweep_pages(edit self, pages: [Size], is_full: Bool) {
+fn Space.sweep_pages(edit self, pages: [Size], collection: Collection) {
   proved require @is_consistent() and @nursery.is_empty() and is_distinct(pages)
   proved require every page in pages {
     page < @memory.page_count() and not includes(@vacant_pages, page)
@@ -615,7 +588,7 @@ fn Space.sweep_pages(edit self, pages: [Size], is_full: Bool) {
     }
 
     if pages.get(at + 2) is some(later) { @prefetch_bitmaps(later) }
-    @sweep_page(page, is_full)
+    @sweep_page(page, collection)
   }
 }
 
@@ -650,7 +623,7 @@ fn Space.start_epoch(edit self) {
   @epoch = value.next_epoch(@epoch)
 }
 
-simd fn Space.sweep_page(edit self, page: Size, is_full: Bool) {
+simd fn Space.sweep_page(edit self, page: Size, collection: Collection) {
   proved require @is_consistent() and @has_no_cursor() and page < @memory.page_count()
   proved require not includes(@vacant_pages, page) and not includes(@nursery, page)
   claim @is_consistent() and @memory.page_count() == (old self).memory.page_count()
@@ -674,20 +647,17 @@ simd fn Space.sweep_page(edit self, page: Size, is_full: Bool) {
 
   @open_pages.remove(page)
   spec before = self
-  (free_cells, has_young) = @free_unreached(page)
+  swept = @free_unreached(page)
   proof sweep_is_consistent(before, self, page)
-  @set_nursery(page, has_young)
-
-  // The next collection will sweep a page with a young object again, and would count it twice.
-  @offer_gaps(page, free_cells, may_set_aside: not is_full and not has_young)
+  @set_nursery(page, swept.has_young)
+  @recycle(page, swept, collection)
 }
 
-// Returns the number of the page's cells that are free, and whether it still has a young object.
-inline fn Space.free_unreached(edit self, page: Size) -> (Size, Bool) {
+inline fn Space.free_unreached(edit self, page: Size) -> Swept {
   proved require @sizes_agree() and @flags_agree() and page < @memory.page_count()
   claim @has_sweep_of(old self, page)
-  claim if result.0 == page_cells { @is_empty(page) }
-  claim if result.1 { not @is_empty(page) } else { @is_all_old(page) }
+  claim if result.free_cells == page_cells { @is_empty(page) }
+  claim if result.has_young { not @is_empty(page) } else { @is_all_old(page) }
 
   proof bitmap.page_bits(@marked, page)
   proof bitmap.page_bits(@queued, page)
@@ -707,7 +677,7 @@ inline fn Space.free_unreached(edit self, page: Size) -> (Size, Bool) {
   proof bitmap.page_bits(@allocated, page)
   proof page_is_swept(old self, self, page)
   proof gaps_are_widened(old self, self, page)
-  (swept.free_cells, swept.has_young)
+  swept
 }
 
 inline fn Space.set_nursery(edit self, page: Size, has_young: Bool) {
@@ -726,12 +696,12 @@ inline fn Space.set_nursery(edit self, page: Size, has_young: Bool) {
   if has_young { @add_to_nursery(page) }
 }
 
-// Lists a page that was swept where allocation will find it.
-inline fn Space.offer_gaps(edit self, page: Size, free_cells: Size, may_set_aside: Bool) {
+// Puts what a sweep has freed in a page where allocation may find it.
+inline fn Space.recycle(edit self, page: Size, swept: Swept, collection: Collection) {
   proved require @is_consistent() and @has_no_cursor() and @is_unlisted(page)
   proved require gaps.are_separate(@gap_starts.groups_of(page), @allocated.groups_of(page))
   proved require if @is_empty(page) { @is_unused(page) and not @is_nursery(page) }
-  proved require if free_cells == page_cells { @is_empty(page) }
+  proved require if swept.free_cells == page_cells { @is_empty(page) }
   claim @is_consistent() and @memory.page_count() == (old self).memory.page_count()
   claim @has_no_new_cards(old self)
   claim every address: Int { @has_left(old self, address) }
@@ -739,32 +709,18 @@ inline fn Space.offer_gaps(edit self, page: Size, free_cells: Size, may_set_asid
     other == page or includes(@vacant_pages, other) == includes(old @vacant_pages, other)
   }
 
-  if not @memory.is_small(page) {
-    // A large object's memory is unlikely to be the right size for another.
-    if free_cells == page_cells { @vacate(page) }
-    return
-  }
+  if @memory.is_small(page) { return @offer_gaps(page, swept, collection) }
 
-  can_grow = @memory.page_count() < @max_pages
-  is_wanted = free_cells >= (if can_grow { min_free_cells } else { 1 })
-  if not is_wanted and free_cells < min_gap_cells { return }
-
-  proof bitmap.page_bits(@allocated, page)
-  largest_gap = gaps.largest(@gap_starts.page(page), @allocated.page(page))
-  if largest_gap < min_gap_cells {
-    if not is_wanted { return }
-    if may_set_aside and can_grow and @is_worth_setting_aside(free_cells) {
-      @idle_cells += free_cells
-      return
-    }
-  }
-
-  @open_pages.add(page, largest_gap)
+  // A large object's memory is unlikely to be the right size for another.
+  if swept.free_cells == page_cells { @vacate(page) }
 }
 
-inline fn Space.is_worth_setting_aside(self, free_cells: Size) -> Bool {
-  free_cells < min_quick_cells
-    and @idle_cells + free_cells <= @memory.reserved_cells() / heap_per_idle_cell
+inline fn Space.largest_gap(self, page: Size) -> Size {
+  proved require @sizes_agree() and @is_swept(page)
+  claim if result == page_cells { @is_empty(page) }
+
+  proof bitmap.page_bits(@allocated, page)
+  gaps.largest(@gap_starts.page(page), @allocated.page(page))
 }
 
 fn Space.vacate(edit self, page: Size) {
