@@ -346,14 +346,14 @@ pub spec fn Collector.has_copied(
   opaque
 
   @differs_only_at(before, destination)
-    and before.contents(source) is some(from)
+    and before.contents(source) is some(original)
     and before.contents(destination) is some(found)
-    and source_slot + count <= from.slots.size
+    and source_slot + count <= original.slots.size
     and destination_slot + count <= found.slots.size
     and @contents(destination) == Contents {
       ..found,
       slots: found.slots[..destination_slot]
-        + from.slots[source_slot..source_slot + count]
+        + original.slots[source_slot..source_slot + count]
         + found.slots[destination_slot + count..],
     }
 }

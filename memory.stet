@@ -288,17 +288,17 @@ internal spec fn Memory.has_copied(
   self,
   before: Memory,
   source: Int,
-  from: Int,
+  source_slot: Int,
   destination: Int,
-  to: Int,
+  destination_slot: Int,
   count: Int,
 ) -> Bool {
-  before.has_run(source, from, count)
+  before.has_run(source, source_slot, count)
     and @has_same_shape(before, destination)
     and every slot, value in @at(destination).slots {
       value
-        == if to <= slot < to + count {
-          before.at(source).slots[from + slot - to]
+        == if destination_slot <= slot < destination_slot + count {
+          before.at(source).slots[source_slot + slot - destination_slot]
         } else {
           before.at(destination).slots[slot]
         }
@@ -319,21 +319,21 @@ internal inline fn Memory.copy_slots(
   claim @has_only_new_words(old self, destination)
   claim @has_copied(old self, source, source_slot, destination, destination_slot, count)
 
-  from = first_word(source) + 1 + source_slot
-  to = first_word(destination) + 1 + destination_slot
+  source_word = first_word(source) + 1 + source_slot
+  destination_word = first_word(destination) + 1 + destination_slot
   page = page_of(destination)
   if page == page_of(source) {
-    return @words(u32(page * page_cells)).copy_items(from, to, count)
+    return @words(u32(page * page_cells)).copy_items(source_word, destination_word, count)
   }
 
   // The destination's page is taken out while the source's is read. Its words don't move.
   if @is_small(page) {
     var words = @small[page].take() else panic("the page is small")
-    words[to..][..count].copy_from(@slots(source)[source_slot..][..count])
+    words[destination_word..][..count].copy_from(@slots(source)[source_slot..][..count])
     @small[page] = words
   } else {
     var words = @large[page].take()
-    words[to..][..count].copy_from(@slots(source)[source_slot..][..count])
+    words[destination_word..][..count].copy_from(@slots(source)[source_slot..][..count])
     @large[page] = words
   }
 }

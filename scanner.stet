@@ -126,7 +126,7 @@ simd fn scan_cards(space: Space, cards: [Card]) -> Findings {
     }
 
     slots = space.slots_in(card)
-    count = copy_links(slots, edit batch)
+    count = gather_links(slots, edit batch)
     add_unmarked(space, edit batch[..count], edit found.links)
     found.words_scanned += slots.size
   }
@@ -168,14 +168,14 @@ internal inline fn Reader.read_links(edit self, memory: Memory, objects: [u32]) 
     if objects.get(at + 2 * lookahead) is some(later) { memory.prefetch(later) }
     if objects.get(at + lookahead) is some(later) { prefetch_slots(memory.words(later)) }
     spec before = @slots[..size]
-    size += copy_slots(memory, objects[at], edit @slots[size..])
+    size += gather_slots(memory, objects[at], edit @slots[size..])
     prove @slots[..size] == before + memory.at(objects[at]).small_slots()
     at += 1
   }
 
   @done = at
   @words_scanned += size
-  copy_links(@slots[..size], edit @links)
+  gather_links(@slots[..size], edit @links)
 }
 
 inline fn prefetch_slots(words: [Value]) {
@@ -185,7 +185,7 @@ inline fn prefetch_slots(words: [Value]) {
 }
 
 // Returns the number of slots, and may write past them.
-inline fn copy_slots(memory: Memory, address: u32, edit copies: [Value]) -> Size {
+inline fn gather_slots(memory: Memory, address: u32, edit copies: [Value]) -> Size {
   proved require memory.at(address).cells > 0
   claim result <= copies.size and copies[..result] == memory.at(address).small_slots()
 
@@ -202,7 +202,7 @@ inline fn copy_slots(memory: Memory, address: u32, edit copies: [Value]) -> Size
 }
 
 // Returns the number of links, and may write past them.
-simd fn copy_links(values: [Value], edit links: [Value]) -> Size {
+simd fn gather_links(values: [Value], edit links: [Value]) -> Size {
   claim result <= links.size
   claim every value: Value {
     links[..result].has(value) == (value.is_link() and values.has(value))

@@ -174,17 +174,18 @@ internal inline fn Space.check_run(self, object: Object, first_slot: Size, count
 internal inline fn Space.copy_slots(
   edit self,
   source: u32,
-  from: Size,
+  source_slot: Size,
   destination: u32,
-  to: Size,
+  destination_slot: Size,
   count: Size,
 ) {
   proved require @is_valid() and @has_object_at(source) and @has_object_at(destination)
-  proved require @memory.has_run(source, from, count) and @memory.has_run(destination, to, count)
+  proved require @memory.has_run(source, source_slot, count)
+    and @memory.has_run(destination, destination_slot, count)
   claim @is_valid() and @differs_only_in_slots(old self, destination)
-  claim @memory.has_copied(old @memory, source, from, destination, to, count)
+  claim @memory.has_copied(old @memory, source, source_slot, destination, destination_slot, count)
 
-  @memory.copy_slots(source, from, destination, to, count)
+  @memory.copy_slots(source, source_slot, destination, destination_slot, count)
   proof slots_are_apart(old self, self, destination)
 }
 

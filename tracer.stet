@@ -102,19 +102,27 @@ internal inline fn Tracer.copy_slots(
   edit self,
   edit space: Space,
   source: u32,
-  from: Size,
+  source_slot: Size,
   destination: u32,
-  to: Size,
+  destination_slot: Size,
   count: Size,
 ) {
   proved require space.is_valid() and @is_valid(space)
-  proved require space.has_object_at(source) and space.memory.has_run(source, from, count)
-  proved require space.has_object_at(destination) and space.memory.has_run(destination, to, count)
+  proved require space.has_object_at(source) and space.memory.has_run(source, source_slot, count)
+  proved require space.has_object_at(destination)
+    and space.memory.has_run(destination, destination_slot, count)
   proved require if space.exposed.holds(source) and not space.exposed.holds(destination) {
-    space.are_live(space.memory.at(source).slots[from..from + count])
+    space.are_live(space.memory.at(source).slots[source_slot..source_slot + count])
   }
 
-  claim space.memory.has_copied(old space.memory, source, from, destination, to, count)
+  claim space.memory.has_copied(
+    old space.memory,
+    source,
+    source_slot,
+    destination,
+    destination_slot,
+    count,
+  )
   claim every other: Int {
     if other != destination and space.has_object_at(other) {
       space.memory.at(other) == (old space).memory.at(other)
@@ -123,10 +131,19 @@ internal inline fn Tracer.copy_slots(
 
   claim space.is_valid() and @is_valid(space)
 
-  space.copy_slots(source, from, destination, to, count)
-  proof after_copying(self, old space, space, source, from, destination, to, count)
+  space.copy_slots(source, source_slot, destination, destination_slot, count)
+  proof after_copying(
+    self,
+    old space,
+    space,
+    source,
+    source_slot,
+    destination,
+    destination_slot,
+    count,
+  )
   if space.marked.has(destination) and not space.exposed.has(destination) {
-    @record_run(edit space, destination, to, to + count)
+    @record_run(edit space, destination, destination_slot, destination_slot + count)
   }
 }
 

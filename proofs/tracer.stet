@@ -119,19 +119,21 @@ proof fn after_copying(
   before: Space,
   space: Space,
   source: u32,
-  from: Size,
+  source_slot: Size,
   destination: u32,
-  to: Size,
+  destination_slot: Size,
   count: Size,
 ) {
   require before.is_valid(), tracer.is_valid(before), before.has_object_at(source)
   require space.differs_only_in_slots(before, destination)
-  require space.memory.has_copied(before.memory, source, from, destination, to, count)
+  require space.memory.has_copied(
+    before.memory, source, source_slot, destination, destination_slot, count,
+  )
   require if before.exposed.holds(source) and not before.exposed.holds(destination) {
-    before.are_live(before.memory.at(source).slots[from..from + count])
+    before.are_live(before.memory.at(source).slots[source_slot..source_slot + count])
   }
 
-  claim tracer.is_valid_outside(space, destination, to, to + count)
+  claim tracer.is_valid_outside(space, destination, destination_slot, destination_slot + count)
   claim if not space.marked.holds(destination) or space.exposed.holds(destination) {
     tracer.is_valid(space)
   }
@@ -139,7 +141,8 @@ proof fn after_copying(
   after_writing(tracer, before, space, destination)
   prove every other: u32 {
     every slot: Size {
-      other == destination and to <= slot < to + count or tracer.has_recorded(space, other, slot)
+      other == destination and destination_slot <= slot < destination_slot + count
+        or tracer.has_recorded(space, other, slot)
     }
   } by {
     prove tracer.has_recorded(before, other, slot)
