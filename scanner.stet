@@ -9,6 +9,7 @@ part proofs/scanner
 
 import masks
 import parallel
+import ./blocks { block_size }
 import ./layout { max_small_words, page_cells }
 import ./memory { Memory }
 import ./space { Card, Space }
@@ -209,18 +210,18 @@ simd fn gather_links(values: [Value], edit links: [Value]) -> Size {
   }
 
   var count = 0, at = 0
-  while at + 64 <= values.size {
+  while at + block_size <= values.size {
     invariant 0 <= count <= links.size and 0 <= at <= values.size
     invariant every value: Value {
       links[..count].has(value) == (value.is_link() and values[..at].has(value))
     }
 
-    block = values[at..at + 64]
-    var mask = masks.bitmask_x64(lane => block[lane].is_link())
+    block = blocks.starting_at(values, at)
+    var mask = blocks.link_mask(block)
     spec var from = 0
     while mask != 0 {
-      invariant 0 <= count <= links.size and 0 <= from <= 64
-      invariant every lane in 0..64 {
+      invariant 0 <= count <= links.size and 0 <= from <= block_size
+      invariant every lane in 0..block_size {
         has_bit(mask, lane) == (lane >= from and block[lane].is_link())
       }
 
@@ -234,7 +235,7 @@ simd fn gather_links(values: [Value], edit links: [Value]) -> Size {
       mask = masks.clear_first_set_bit(mask)
     }
 
-    at += 64
+    at += block_size
   }
 
   for item in values[at..] {

@@ -12,13 +12,14 @@ part space/allocation, space/cards, space/links, space/refill, space/sweeping, p
 
 import parallel
 import ./bitmap { Bitmap, group_size, groups_per_page, is_set }
+import ./blocks { block_size }
 import ./gaps { Gap }
 import ./graph { Graph }
 import ./layout { Header, TypeNumber, cell_words, max_small_words, page_cells, page_of }
 import ./memory { Body, Memory }
 import ./open_pages { OpenPages }
 import ./sweep { Swept }
-import ./value { Epoch, Object, Value, block_size }
+import ./value { Epoch, Object, Value }
 
 internal type Space {
   internal memory: Memory = Memory.new(),

@@ -4,13 +4,7 @@
 //   integer  the number (63 bits), 1
 //   link     the address (32 bits), the birth epoch (31 bits, never 0), 0
 
-import masks
-import ./layout { page_cells }
-
 internal const last_epoch = (1 << 31) - 1
-
-// The bits of a link that say where its object is in its page.
-const cell_bits = u64(page_cells - 1) << 32
 
 // Numbers the stretches of time between collections. Only a collection frees memory, so the objects
 // that use an address in turn are born in different epochs.
@@ -80,70 +74,4 @@ internal inline fn Value.target(self) -> Object {
   claim if @is_link() { @to_object() == result }
 
   Object { address: @address(), born: u32.wrap(@bits) >> 1 }
-}
-
-// Whether both are links, to objects that have the same page and the same birth.
-internal spec fn Value.is_neighbor_of(self, other: Value) -> Bool {
-  @is_link()
-    and other.is_link()
-    and @address() / page_cells == other.address() / page_cells
-    and @target().born == other.target().born
-}
-
-// Long runs of values are checked this many at a time.
-internal const block_size = 64
-
-// Whether these are a whole block of neighbors, as the links to objects that were made in turn are.
-internal inline fn are_neighbors(values: [Value]) -> Bool {
-  claim if result {
-    not values.is_empty() and every value in values { value.is_neighbor_of(values[0]) }
-  }
-
-  if values.size != block_size { return false }
-
-  var differences: u64 = 0
-  for at, value in values {
-    invariant if differences & ~cell_bits == 0 {
-      every done in values[..at] { done.bits & ~cell_bits == values[0].bits & ~cell_bits }
-    }
-
-    differences |= value.bits ^ values[0].bits
-  }
-
-  values[0].is_link() and (differences & ~cell_bits) == 0
-}
-
-// Whether any link among the values passes a test. It finds a whole block's links at once, so that
-// a mix of links and integers doesn't cost a mispredicted branch for every other value.
-internal inline fn any_link(values: [Value], passes: fn(Value) -> Bool) -> Bool {
-  claim result == any value in values { value.is_link() and passes(value) }
-
-  if values.size != block_size {
-    return values.any(value => value.is_link() and passes(value))
-  }
-
-  var mask = masks.bitmask_x64(lane => values[lane].is_link())
-  spec var from = 0
-  while mask != 0 {
-    invariant 0 <= from <= block_size and every lane in 0..block_size {
-      has_bit(mask, lane) == (lane >= from and values[lane].is_link())
-    }
-
-    invariant every done in 0..from { not (values[done].is_link() and passes(values[done])) }
-
-    next = masks.first_set_bit(mask)
-    prove every skipped in from..next { not values[skipped].is_link() } by {
-      prove not has_bit(mask, skipped)
-    }
-
-    if passes(values[next]) { return true }
-    spec from = next + 1
-    mask = masks.clear_first_set_bit(mask)
-  }
-
-  prove every skipped in from..block_size { not values[skipped].is_link() } by {
-    prove not has_bit(mask, skipped)
-  }
-
-  false
 }

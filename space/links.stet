@@ -47,21 +47,22 @@ simd fn Space.any_dangles_here(self, values: [Value]) -> Bool {
   proved require @sizes_agree() and @objects_fit() and @births_agree()
   claim result == not @are_live(values)
 
-  for start in 0..values.size by block_size {
+  tail = blocks.tail_start(values)
+  for start in 0..tail by block_size {
     invariant @are_live(values[..start])
 
-    block = values[start..].first_items(block_size)
-    if value.are_neighbors(block) and @are_surely_live(block) { continue }
-    if value.any_link(block, link => not @has_target(link.target())) { return true }
+    block = blocks.starting_at(values, start)
+    if blocks.are_neighbors(block) and @are_surely_live(block) { continue }
+    if blocks.any_link(block, link => not @has_target(link.target())) { return true }
   }
 
-  false
+  values[tail..].any(item => item.is_link() and not @has_target(item.target()))
 }
 
 // Checks links that have one page and one birth, and reads none of their targets.
 inline fn Space.are_surely_live(self, neighbors: [Value]) -> Bool {
-  proved require @sizes_agree() and @births_agree() and not neighbors.is_empty()
-  proved require every link in neighbors { link.is_neighbor_of(neighbors[0]) }
+  proved require @sizes_agree() and @births_agree() and neighbors.size == block_size
+  proved require every link in neighbors { blocks.is_neighbor(link, neighbors[0]) }
   claim if result { @are_live(neighbors) }
 
   first = neighbors[0].target()
@@ -84,11 +85,12 @@ internal simd fn Space.any_is_young(self, values: [Value]) -> Bool {
   proved require @sizes_agree() and @flags_agree() and @are_live(values)
   claim result == any link in values { link.is_link() and not @marked.holds(link.address()) }
 
-  for start in 0..values.size by block_size {
-    block = values[start..].first_items(block_size)
-    if value.are_neighbors(block) and not @may_be_unmarked(block[0].address()) { continue }
-    if value.any_link(block, link => not @marked.has(link.address())) { return true }
+  tail = blocks.tail_start(values)
+  for start in 0..tail by block_size {
+    block = blocks.starting_at(values, start)
+    if blocks.are_neighbors(block) and not @may_be_unmarked(block[0].address()) { continue }
+    if blocks.any_link(block, link => not @marked.has(link.address())) { return true }
   }
 
-  false
+  values[tail..].any(item => item.is_link() and not @marked.has(item.address()))
 }
