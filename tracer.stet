@@ -149,28 +149,43 @@ internal inline fn Tracer.copy_slots(
 
 // Dirties just the cards that a write to each of these slots would.
 fn Tracer.record_run(edit self, edit space: Space, address: u32, start: Size, end: Size) {
-  proved require space.is_valid()
-    and space.marked.holds(address)
-    and not space.exposed.holds(address)
-  proved require start <= end <= space.memory.at(address).slots.size
-  proved require @is_valid_outside(space, address, start, end)
+  proved require @can_record_run(space, address, start, end)
   claim space.is_valid() and @is_valid(space)
 
-  // A short run is checked card by card below, which needs no list.
-  is_long = end - start > spaces.slots_per_thread
-  found: List<Bool> = if is_long { find_young_links(space, address, start, end) } else { [] }
-  first_card = start / card_slots
-  for index in first_card..end.ceil_div(card_slots) {
+  if end - start > spaces.slots_per_thread {
+    return @record_long_run(edit space, address, start, end)
+  }
+
+  for index in start / card_slots..end.ceil_div(card_slots) {
     invariant space.is_valid()
       and @is_valid_outside(space, address, max(start, index * card_slots), end)
 
-    is_dirty = if is_long {
-      found[index - first_card]
-    } else {
-      has_young_link(space, address, index, start, end)
+    if has_young_link(space, address, index, start, end) {
+      @add_dirty_card(edit space, Card { address, index })
     }
+  }
+}
 
-    if is_dirty { @add_dirty_card(edit space, Card { address, index }) }
+// Threads can't dirty cards, so they list their findings first. A short run is quicker with no
+// list.
+inline fn Tracer.record_long_run(
+  edit self,
+  edit space: Space,
+  address: u32,
+  start: Size,
+  end: Size,
+) {
+  proved require @can_record_run(space, address, start, end)
+  claim space.is_valid() and @is_valid(space)
+
+  first_card = start / card_slots
+  for at, is_found in find_young_links(space, address, start, end) {
+    invariant space.is_valid()
+      and @is_valid_outside(space, address, max(start, (first_card + at) * card_slots), end)
+
+    if is_found {
+      @add_dirty_card(edit space, Card { address, index: first_card + at })
+    }
   }
 }
 

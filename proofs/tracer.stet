@@ -97,6 +97,15 @@ spec fn Tracer.is_valid_outside(self, space: Space, address: u32, start: Int, en
   }
 }
 
+// Whether these are slots of an old, protected object, and are all that's still to be recorded.
+spec fn Tracer.can_record_run(self, space: Space, address: u32, start: Int, end: Int) -> Bool {
+  space.is_valid()
+    and space.marked.holds(address)
+    and not space.exposed.holds(address)
+    and start <= end <= space.memory.at(address).slots.size
+    and @is_valid_outside(space, address, start, end)
+}
+
 spec fn can_look_at(space: Space, address: u32, start: Int, end: Int) -> Bool {
   space.sizes_agree()
     and space.flags_agree()
