@@ -15,16 +15,17 @@ internal type Loans {
   // A number is never used again, which is what ends every copy of a returned loan.
   next_number: Int = 0,
   // The addresses of the objects that are exposed but not for life, and their counts of open loans.
-  lent: Map<u32, Size> = Map(),
+  // A count is 0 from the last return until a collection protects or reclaims the object.
+  temporary: Map<u32, Size> = Map(),
   // The most entries that the two maps have had since they were shrunk.
   peak_size: Int = 0,
 }
-  claim are_counted(@open, @next_number, @lent)
+  claim are_counted(@open, @next_number, @temporary)
 
-spec fn are_counted(open: Map<Int, Object>, next_number: Int, lent: Map<u32, Size>) -> Bool {
+spec fn are_counted(open: Map<Int, Object>, next_number: Int, temporary: Map<u32, Size>) -> Bool {
   opaque
 
-  (every number, _ in open { number < next_number }) and every address, count in lent {
+  (every number, _ in open { number < next_number }) and every address, count in temporary {
     count == open.values().count(object => object.address == address)
   }
 }
@@ -71,7 +72,7 @@ proof fn counts_open_loans(loans: Loans, address: u32) {
 internal spec fn Loans.is_temporary(self, address: u32) -> Bool {
   opaque
 
-  @lent.has(address)
+  @temporary.has(address)
 }
 
 // Whether a change has opened and ended no loan but this one.
@@ -99,8 +100,8 @@ internal fn Loans.add(edit self, object: Object, was_exposed: Bool) -> Loan {
   @next_number += 1
   @open[loan.number] = object
   if not was_exposed {
-    @lent[object.address] = 1
-  } else if edit @lent.get(object.address) is some(count) {
+    @temporary[object.address] = 1
+  } else if edit @temporary.get(object.address) is some(count) {
     count += 1
   }
 
@@ -114,7 +115,7 @@ internal fn Loans.remove(edit self, loan: Loan) {
   claim every address: u32 { @is_temporary(address) == (old self).is_temporary(address) }
 
   @open.swap_remove(loan.number)
-  if edit @lent.get(loan.object.address) is some(count) { count -= 1 }
+  if edit @temporary.get(loan.object.address) is some(count) { count -= 1 }
 }
 
 // Stops tracking an object's exposure. If it's still exposed, that's for life.
@@ -125,7 +126,7 @@ internal inline fn Loans.forget(edit self, address: u32) {
   }
 
   // This spares a program that never lends from hashing the address.
-  if not @lent.is_empty() { @lent.swap_remove(address) }
+  if not @temporary.is_empty() { @temporary.swap_remove(address) }
 }
 
 // Whether a collection that this object survives has to protect it.
@@ -172,7 +173,7 @@ internal fn Loans.take_due(edit self, space: Space) -> List<u32> {
   due
 }
 
-inline fn Loans.size(self) -> Int { @open.size + @lent.size }
+inline fn Loans.size(self) -> Int { @open.size + @temporary.size }
 
 // Gives back the memory of past loans. It waits until most are gone, so that the maps don't have to
 // grow again after every collection.
@@ -180,7 +181,7 @@ inline fn Loans.shrink(edit self) {
   if @size() >= @peak_size / 4 { return }
 
   @open.shrink_to_fit()
-  @lent.shrink_to_fit()
+  @temporary.shrink_to_fit()
   @peak_size = @size()
 }
 
@@ -189,11 +190,11 @@ fn Loans.returned_objects(self) -> List<u32> {
     result.has(address) == (@is_temporary(address) and not @has_open_at(address))
   }
 
-  prove every address, count in @lent { (count > 0) == @has_open_at(address) } by {
+  prove every address, count in @temporary { (count > 0) == @has_open_at(address) } by {
     counts_open_loans(self, address)
   }
 
-  @lent.filter_map((address, count) => if count == 0 { address } else { none })
+  @temporary.filter_map((address, count) => if count == 0 { address } else { none })
 }
 
 // A link to the object of each open loan.
