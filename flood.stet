@@ -7,11 +7,12 @@ part proofs/flood
 
 import parallel
 import ./bitmap { Bitmap, group_size, groups_per_page }
-import ./graph { Starts }
+import ./graph
 import ./layout
 import ./memory { Memory }
 import ./scanner
 import ./space { Space }
+import ./starts { Starts }
 import ./value { Value }
 
 // Each worker's bitmap takes a 128th as much memory as the pages do.

@@ -6,10 +6,11 @@ pub module
 part proofs/generations
 
 import ./costs
-import ./graph { Starts }
+import ./graph
 import ./layout
 import ./loans as lending { Loans }
 import ./space { Space }
+import ./starts { Roots, Starts, full_starts, young_starts }
 import ./tracer { Tracer }
 import ./value as values
 
@@ -145,12 +146,20 @@ pub spec fn Collector.has_same_loans(self, before: Collector, loan: Loan?) -> Bo
   @loans.differ_only_at(before.loans, loan)
 }
 
+// An open loan is a root too.
+spec fn Collector.all_roots(self, passed: [Value]) -> [Value] { passed + @loans.links() }
+
+spec fn Collector.young_starts(self, passed: [Value]) -> Starts {
+  young_starts(@all_roots(passed), @space.marked)
+}
+
+spec fn Collector.full_starts(self, passed: [Value]) -> Starts { full_starts(@all_roots(passed)) }
+
 // Whether a chain of links leads to the object from a root or an open loan.
 pub spec fn Collector.reaches(self, roots: [Value], object: Object) -> Bool {
   opaque
 
-  @space.is_alive(object)
-    and @space.graph().reaches(graph.from_roots(roots + @loans.links()), object.address)
+  @space.is_alive(object) and @space.graph().reaches(@full_starts(roots), object.address)
 }
 
 // Whether the object is old, or a chain of links leads to it from a root, an open loan or an old
@@ -158,8 +167,7 @@ pub spec fn Collector.reaches(self, roots: [Value], object: Object) -> Bool {
 pub spec fn Collector.reaches_with_old(self, roots: [Value], object: Object) -> Bool {
   opaque
 
-  starts = Starts { roots: roots + @loans.links(), kept: @space.marked }
-  @space.is_alive(object) and @space.graph().reaches(starts, object.address)
+  @space.is_alive(object) and @space.graph().reaches(@young_starts(roots), object.address)
 }
 
 pub fn Collector.new() -> Collector {
@@ -502,11 +510,10 @@ pub fn Collector.collect_young(edit self, roots: [Value]) -> Report {
   claim @has_charged(old self, roots)
 
   // Starting from the old objects too can only keep more than the roots would.
-  proof graph.reaches_more(@space.graph(), roots + @loans.links(), @space.marked)
+  proof graph.reaches_more(@space.graph(), @all_roots(roots), @space.marked)
   @check_roots(roots)
-  report = @reclaim_young(roots, @loans.list_links())
-  spec starts = Starts { roots: roots + @loans.links(), kept: (old @space).marked }
-  proof sweep_keeps_survivors(old self, self, starts)
+  report = @reclaim_young(roots)
+  proof sweep_keeps_survivors(old self, self, (old self).young_starts(roots))
   @protect_returned()
   report
 }
@@ -515,7 +522,7 @@ pub fn Collector.collect_young(edit self, roots: [Value]) -> Report {
 spec fn Collector.has_charged(self, before: Collector, roots: [Value]) -> Bool {
   opaque
 
-  rescanned = tracer.rescanned(before.space, roots + before.loans.links())
+  rescanned = tracer.rescanned(before.space, before.young_starts(roots))
   costs.has_charged(@costs, before.costs, before.space.memory, rescanned)
 }
 
@@ -530,16 +537,14 @@ pub fn Collector.collect_full(edit self, roots: [Value]) -> Report {
   claim @space.epoch == values.next_epoch(old @space.epoch)
 
   @check_roots(roots)
-  report = @reclaim_all(roots, @loans.list_links())
-  proof sweep_keeps_survivors(old self, self, graph.from_roots(roots + @loans.links()))
+  report = @reclaim_all(roots)
+  proof sweep_keeps_survivors(old self, self, (old self).full_starts(roots))
   @protect_returned()
   report
 }
 
-// In these two, `lent` has a link for each open loan.
-fn Collector.reclaim_young(edit self, roots: [Value], lent: [Value]) -> Report {
-  proved require every link in @loans.links() { lent.has(link) }
-  spec starts = Starts { roots: roots + lent, kept: old @space.marked }
+fn Collector.reclaim_young(edit self, passed: [Value]) -> Report {
+  spec starts = (old self).young_starts(passed)
   claim @keeps_just_reached(old self, starts)
   claim every object: Object {
     if (old self).has_old(object) { @has_old(object) }
@@ -549,11 +554,12 @@ fn Collector.reclaim_young(edit self, roots: [Value], lent: [Value]) -> Report {
     @costs,
     old @costs,
     (old @space).memory,
-    tracer.rescanned(old @space, roots + lent),
+    tracer.rescanned(old @space, starts),
   )
 
   count_before = @object_count()
-  words_scanned = @tracer.mark_young(edit @space, edit @costs, roots, lent)
+  roots = Roots { passed, loan_links: @loans.list_links() }
+  words_scanned = @tracer.mark_young(edit @space, edit @costs, roots)
   spec marked = @space
   @space.sweep_nursery()
   @settled = proof_only(@space)
@@ -563,13 +569,13 @@ fn Collector.reclaim_young(edit self, roots: [Value], lent: [Value]) -> Report {
   Report { objects_reclaimed: count_before - @object_count(), words_scanned }
 }
 
-fn Collector.reclaim_all(edit self, roots: [Value], lent: [Value]) -> Report {
-  proved require every link in @loans.links() { lent.has(link) }
-  spec starts = graph.from_roots(roots + lent)
+fn Collector.reclaim_all(edit self, passed: [Value]) -> Report {
+  spec starts = (old self).full_starts(passed)
   claim @keeps_just_reached(old self, starts)
 
   count_before = @object_count()
-  words_scanned = @tracer.mark_all(edit @space, roots, lent)
+  roots = Roots { passed, loan_links: @loans.list_links() }
+  words_scanned = @tracer.mark_all(edit @space, roots)
   spec marked = @space
   @space.sweep_all()
   @settled = proof_only(@space)

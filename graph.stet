@@ -3,17 +3,11 @@
 import ./bitmap { Bitmap }
 import ./layout
 import ./memory { Memory }
+import ./starts { Starts, full_starts, young_starts }
 import ./value { Value }
 
 // The objects and their links, without their ages or protection.
 internal spec data Graph { memory: Memory, allocated: Bitmap }
-
-// Where a search starts: the roots, and the objects that are kept whether or not they're reachable.
-internal spec data Starts { roots: List<Value>, kept: Bitmap }
-
-internal spec fn from_roots(roots: [Value]) -> Starts {
-  Starts { roots, kept: Bitmap { groups: [] } }
-}
 
 // The addresses of some objects, of which each links to the next.
 internal spec data Path { addresses: List<Int> }
@@ -90,9 +84,11 @@ internal proof fn reaches_onward(graph: Graph, starts: Starts) {
 }
 
 // Keeping more objects doesn't make any unreachable.
-internal proof fn reaches_more(graph: Graph, roots: [Value], kept: Bitmap) {
+internal proof fn reaches_more(graph: Graph, all_roots: [Value], marked: Bitmap) {
   claim every address: Int {
-    if graph.reaches(from_roots(roots), address) { graph.reaches(Starts { roots, kept }, address) }
+    if graph.reaches(full_starts(all_roots), address) {
+      graph.reaches(young_starts(all_roots, marked), address)
+    }
   }
 }
 

@@ -6,10 +6,11 @@
 part proofs/search
 
 import ./flood
-import ./graph { Starts }
+import ./graph
 import ./memory { Memory }
 import ./scanner
 import ./space { Card, Space, card_slots }
+import ./starts { Roots, Starts }
 import ./value { Value }
 
 // Fewer than these, as in a long chain, are quicker to read without the scanner.
@@ -309,11 +310,10 @@ internal spec fn has_reached_all(space: Space, values: [Value]) -> Bool {
   }
 }
 
-// Follows the roots, and then scans until nothing more can be reached. The open loans' links come
-// in a list of their own, since joining the two would copy every root.
-internal fn Search.finish(edit self, edit space: Space, roots: [Value], lent: [Value]) {
-  proved require @is_valid(space) and @starts.roots == roots + lent
-  claim @continues(space, old self, old space) and has_reached_all(space, roots + lent)
+// Follows the roots, and then scans until nothing more can be reached.
+internal fn Search.finish(edit self, edit space: Space, roots: Roots) {
+  proved require @is_valid(space) and @starts.roots == roots.all()
+  claim @continues(space, old self, old space) and has_reached_all(space, roots.all())
   claim every address: Int {
     every value: Value {
       if is_loose(space, address, value) { @misses(space, address, value) }
@@ -321,11 +321,11 @@ internal fn Search.finish(edit self, edit space: Space, roots: [Value], lent: [V
   }
 
   proof graph.reaches_starts(space.graph(), @starts)
-  @follow_unprotected(edit space, roots)
-  @follow_unprotected(edit space, lent)
+  @follow_unprotected(edit space, roots.passed)
+  @follow_unprotected(edit space, roots.loan_links)
   var links = List<Value>(), words_at_last_flood: Size = 0
   while not @exposed.is_empty() or not @protected.is_empty() {
-    invariant @continues(space, old self, old space) and has_reached_all(space, roots + lent)
+    invariant @continues(space, old self, old space) and has_reached_all(space, roots.all())
 
     while not @exposed.is_empty() { @scan_exposed(edit space, edit links) }
 

@@ -8,12 +8,13 @@ part proofs/tracer
 import parallel
 import ./bitmap { Bitmap }
 import ./costs as totals { ExposureCost }
-import ./graph { Starts }
+import ./graph
 import ./layout
 import ./rescans { Rescans }
 import ./scanner
 import ./search as searches { Search }
 import ./space as spaces { Card, Space, card_slots }
+import ./starts { Roots, Starts, full_starts, young_starts }
 import ./value { Object, Value }
 
 internal type Tracer { dirty_cards: List<Card> = [], old_exposed: Rescans = Rescans.new() }
@@ -329,21 +330,20 @@ internal spec fn Tracer.has_marked(self, space: Space, starts: Starts) -> Bool {
   }
 }
 
-// Marks the young objects that the roots, the links in `lent` or old objects reach, and returns the
-// number of words that it scanned.
+// Marks the young objects that the roots or old objects reach, and returns the number of words that
+// it scanned.
 internal fn Tracer.mark_young(
   edit self,
   edit space: Space,
   edit costs: [ExposureCost],
-  roots: [Value],
-  lent: [Value],
+  roots: Roots,
 ) -> Size {
   proved require space.is_valid() and @is_valid(space) and costs.size <= layout.max_types
-  spec starts = Starts { roots: roots + lent, kept: old space.marked }
+  spec starts = young_starts(roots.all(), old space.marked)
   claim space.is_valid()
     and @has_marked(space, starts)
     and (old space.marked).is_within(space.marked)
-  claim totals.has_charged(costs, old costs, space.memory, rescanned(old space, roots + lent))
+  claim totals.has_charged(costs, old costs, space.memory, rescanned(old space, starts))
 
   var cards = @take_dirty_cards(edit space)
 
@@ -356,32 +356,27 @@ internal fn Tracer.mark_young(
   @old_exposed.begin_scan(space, edit costs)
   proof worklist_holds_the_rest(self, space)
   search.rescan(edit space, @old_exposed.worklist)
-  search.finish(edit space, roots, lent)
+  search.finish(edit space, roots)
   proof searches.has_reached_exactly(search, space)
   proof spaces.stays_consistent(first_space, space)
   charge_young(edit costs, space, search.exposed_reached)
-  proof charges_add_up(
-    old space,
-    roots + lent,
-    @old_exposed.worklist.objects,
-    search.exposed_reached,
-  )
+  proof charges_add_up(old space, starts, @old_exposed.worklist.objects, search.exposed_reached)
   @old_exposed.add_all(search.exposed_marked)
   search.words_scanned
 }
 
 // The objects that a young collection scans only because they're exposed. A new one would have been
 // scanned even if it were protected.
-internal spec fn rescanned(space: Space, roots: [Value]) -> [u32] {
+internal spec fn rescanned(space: Space, starts: Starts) -> [u32] {
   opaque
 
   addresses_below(space.memory.page_count() * layout.page_cells)
-    .filter(address => is_rescanned(space, roots, address))
+    .filter(address => is_rescanned(space, starts, address))
 }
 
-spec fn is_rescanned(space: Space, roots: [Value], address: u32) -> Bool {
+spec fn is_rescanned(space: Space, starts: Starts, address: u32) -> Bool {
   space.exposed.holds(address)
-    and space.graph().reaches(Starts { roots, kept: space.marked }, address)
+    and space.graph().reaches(starts, address)
     and (space.marked.holds(address) or has_survived(space, address))
 }
 
@@ -414,11 +409,10 @@ fn charge_young(edit costs: [ExposureCost], space: Space, addresses: [u32]) {
   }
 }
 
-// Marks exactly what the roots and the links in `lent` reach, and returns the number of words that
-// it scanned.
-internal fn Tracer.mark_all(edit self, edit space: Space, roots: [Value], lent: [Value]) -> Size {
+// Marks exactly what the roots reach, and returns the number of words that it scanned.
+internal fn Tracer.mark_all(edit self, edit space: Space, roots: Roots) -> Size {
   proved require space.is_valid() and @is_valid(space)
-  spec starts = graph.from_roots(roots + lent)
+  spec starts = full_starts(roots.all())
   claim space.is_consistent() and @has_marked(space, starts)
 
   _ = @take_dirty_cards(edit space)
@@ -427,7 +421,7 @@ internal fn Tracer.mark_all(edit self, edit space: Space, roots: [Value], lent: 
   // Everything is scanned here, so exposure costs nothing extra.
   var search = Search.new(proof_only(starts))
   proof searches.begins_well(search, space, [])
-  search.finish(edit space, roots, lent)
+  search.finish(edit space, roots)
   proof searches.has_reached_exactly(search, space)
   @old_exposed = Rescans.new(search.exposed_marked)
   search.words_scanned

@@ -308,11 +308,10 @@ spec fn addresses_below(end: Int) -> [u32] {
 }
 
 // The worklist and the young objects that were charged are just those that were rescanned.
-proof fn charges_add_up(space: Space, roots: [Value], listed: [u32], reached: [u32]) {
-  starts = Starts { roots, kept: space.marked }
+proof fn charges_add_up(space: Space, starts: Starts, listed: [u32], reached: [u32]) {
   young = reached.filter(address => has_survived(space, address))
 
-  require space.is_valid()
+  require space.is_valid(), identical(starts.kept, space.marked)
   require every address: u32 {
     listed.count_of(address) == Int(space.marked.holds(address) and space.exposed.holds(address))
   }
@@ -326,15 +325,15 @@ proof fn charges_add_up(space: Space, roots: [Value], listed: [u32], reached: [u
   }
 
   claim every number: Int {
-    totals.objects_of_type(space.memory, rescanned(space, roots), number)
+    totals.objects_of_type(space.memory, rescanned(space, starts), number)
         == totals.objects_of_type(space.memory, listed, number)
           + totals.objects_of_type(space.memory, young, number)
-      and totals.words_of_type(space.memory, rescanned(space, roots), number)
+      and totals.words_of_type(space.memory, rescanned(space, starts), number)
         == totals.words_of_type(space.memory, listed, number)
           + totals.words_of_type(space.memory, young, number)
   }
 
   graph.reaches_starts(space.graph(), starts)
 
-  totals.order_is_ignored(space.memory, rescanned(space, roots), listed + young)
+  totals.order_is_ignored(space.memory, rescanned(space, starts), listed + young)
 }
