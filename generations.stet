@@ -1,9 +1,12 @@
 // A nonmoving generational collector that stays correct when extensions change objects without
 // reporting their writes.
+//
+// This file has the calls that a user makes, with their claims. The terms that those use are in
+// generations/terms.stet, and the private steps are in generations/steps.stet.
 
 pub module
 
-part generations/terms, proofs/generations
+part generations/steps, generations/terms, proofs/generations
 
 import ./costs
 import ./graph
@@ -75,6 +78,8 @@ pub type Collector {
     loan_slots,
   ] { @space.epoch == old @space.epoch }
 
+// Making objects.
+
 pub fn Collector.new() -> Collector {
   claim every object: Object { result.contents(object) is none }
   claim every loan: Loan { not result.is_open(loan) }
@@ -124,43 +129,7 @@ pub inline fn Collector.allocate(edit self, object_type: ObjectType, slot_count:
   object
 }
 
-// Returns false once the object has been reclaimed, even if another now has its address.
-pub fn Collector.has(self, object: Object) -> Bool {
-  claim result == (@contents(object) is not none)
-
-  @space.has(object)
-}
-
-// Whether the value is a link to an object that has been reclaimed.
-pub fn Collector.is_dangling(self, value: Value) -> Bool {
-  claim result == (value.to_object() is some(target) and not @has(target))
-
-  value.to_object() is some(target) and not @space.has_target(target)
-}
-
-pub fn Collector.type_of(self, object: Object) -> ObjectType {
-  require @has(object)
-  claim @contents(object) is some(found) and result.number == found.type_number
-
-  ObjectType { number: layout.type_number(@space.memory.header(object.address)) }
-}
-
-// Whether young collections will keep the object without asking if it's reachable.
-pub fn Collector.is_old(self, object: Object) -> Bool {
-  require @has(object)
-  claim result == @has_old(object)
-
-  @space.marked.has(object.address)
-}
-
-pub fn Collector.is_exposed(self, object: Object) -> Bool {
-  require @has(object)
-  claim @contents(object) is some(found) and result == found.is_exposed
-  claim result or not @needs_exposure(object)
-
-  proof protection_is_safe(self, object)
-  @space.exposed.has(object.address)
-}
+// Reading and writing their slots.
 
 // Returns an object's slots for reading. Panics if it has been reclaimed.
 pub inline fn Collector.slots(self, object: Object) -> [Value] {
@@ -186,15 +155,6 @@ pub inline fn Collector.write(edit self, object: Object, slot: Size, value: Valu
     @settled = proof_only(@space)
     proof changes_just_its_slot(old self, self, object, slot, value)
   }
-}
-
-inline fn Collector.write_link(edit self, object: Object, slot: Size, target: Object) {
-  claim (old @space).is_alive(target) and @has_stored(old self, object, slot, Value.link(target))
-
-  if not @space.has_target(target) { panic("the link's target was already reclaimed") }
-
-  @tracer.write_link(edit @space, object, slot, target)
-  @settled = proof_only(@space)
 }
 
 // Copies a run of slots, and reports the writes. The two runs may overlap. Panics if either object
@@ -231,37 +191,7 @@ pub fn Collector.copy_slots(
   @settled = proof_only(@space)
 }
 
-// Makes an object unprotected for the rest of its life, and returns the access to give to an
-// extension. The objects that it links to stay protected. Exposing it again changes nothing.
-pub fn Collector.expose(edit self, object: Object) -> Exposed {
-  require @has(object)
-
-  claim result.object == object and @has(object) and @is_exposed(object)
-  claim if (old self).is_old(object) { @tracer.rescans(object.address) }
-  claim @has_exposed(old self, object, is_for_life: true)
-  claim @has_counted(old self, object, new_loans: 0)
-
-  @loans.forget(object.address)
-  @tracer.record_exposure(edit @space, edit @costs, object.address)
-  @settled = proof_only(@space)
-  Exposed { object }
-}
-
-// Gives an extension an exposed object's slots, which it can change without reporting it.
-pub fn Collector.raw_slots(self, exposed: Exposed) -> edit [Value] {
-  require @has(exposed.object), @is_exposed(exposed.object)
-
-  @space.slots(@exposed_address(exposed))
-}
-
-inline fn Collector.exposed_address(self, exposed: Exposed) -> u32 {
-  claim result == exposed.object.address and @has_parts_of_soundness()
-  claim if @contents(exposed.object) is some(found) and found.is_exposed {
-    @may_write_unreported(result)
-  }
-
-  exposed.object.address
-}
+// Giving them to extensions.
 
 // Exposes an object, and returns a loan to give to an extension. The loan is a root until it's
 // returned. An object may have any number of loans open.
@@ -280,6 +210,10 @@ pub fn Collector.lend(edit self, object: Object) -> Loan {
   @settled = proof_only(@space)
   loan
 }
+
+// Gives an extension the slots of a loan's object, which it can change without reporting it. Panics
+// if the loan has been returned.
+pub fn Collector.loan_slots(self, loan: Loan) -> edit [Value] { @space.slots(@lent_address(loan)) }
 
 // Ends a loan and every copy of it, for good. Panics if it has been returned already. The object
 // stays exposed until a collection protects it.
@@ -304,18 +238,30 @@ pub fn Collector.is_open(self, loan: Loan) -> Bool {
   @loans.is_open(loan)
 }
 
-// Gives an extension the slots of a loan's object, which it can change without reporting it. Panics
-// if the loan has been returned.
-pub fn Collector.loan_slots(self, loan: Loan) -> edit [Value] { @space.slots(@lent_address(loan)) }
+// Makes an object unprotected for the rest of its life, and returns the access to give to an
+// extension. The objects that it links to stay protected. Exposing it again changes nothing.
+pub fn Collector.expose(edit self, object: Object) -> Exposed {
+  require @has(object)
 
-inline fn Collector.lent_address(self, loan: Loan) -> u32 {
-  claim result == loan.object.address and @has_parts_of_soundness()
-  claim @loans.has_open(loan) and @may_write_unreported(result)
+  claim result.object == object and @has(object) and @is_exposed(object)
+  claim if (old self).is_old(object) { @tracer.rescans(object.address) }
+  claim @has_exposed(old self, object, is_for_life: true)
+  claim @has_counted(old self, object, new_loans: 0)
 
-  if not @loans.is_open(loan) { panic("the loan was already returned") }
-
-  loan.object.address
+  @loans.forget(object.address)
+  @tracer.record_exposure(edit @space, edit @costs, object.address)
+  @settled = proof_only(@space)
+  Exposed { object }
 }
+
+// Gives an extension an exposed object's slots, which it can change without reporting it.
+pub fn Collector.raw_slots(self, exposed: Exposed) -> edit [Value] {
+  require @has(exposed.object), @is_exposed(exposed.object)
+
+  @space.slots(@exposed_address(exposed))
+}
+
+// Collecting, and what exposure has cost.
 
 // Reclaims the young objects that can't be reached from the roots, an open loan or an old object.
 pub fn Collector.collect_young(edit self, roots: [Value]) -> Report {
@@ -367,77 +313,51 @@ pub fn Collector.collect_full(edit self, roots: [Value]) -> Report {
   report
 }
 
-fn Collector.reclaim_young(edit self, passed: [Value]) -> Report {
-  spec starts = (old self).young_starts(passed)
-  claim @keeps_just_reached(old self, starts)
-  claim every object: Object {
-    if (old self).has_old(object) { @has_old(object) }
-  }
-
-  claim costs.has_charged(
-    @costs,
-    old @costs,
-    (old @space).memory,
-    tracer.rescanned(old @space, starts),
-  )
-
-  count_before = @object_count()
-  roots = Roots { passed, loan_links: @loans.list_links() }
-  words_scanned = @tracer.mark_young(edit @space, edit @costs, roots)
-  spec marked = @space
-  @space.sweep_nursery()
-  @settled = proof_only(@space)
-  proof tracer.after_sweeping(@tracer, marked, @space)
-  proof keeps_lent_objects(old @space, @space, @loans, starts)
-  proof keeps_targets(old self, self, starts)
-  Report { objects_reclaimed: count_before - @object_count(), words_scanned }
-}
-
-fn Collector.reclaim_all(edit self, passed: [Value]) -> Report {
-  spec starts = (old self).full_starts(passed)
-  claim @keeps_just_reached(old self, starts)
-
-  count_before = @object_count()
-  roots = Roots { passed, loan_links: @loans.list_links() }
-  words_scanned = @tracer.mark_all(edit @space, roots)
-  spec marked = @space
-  @space.sweep_all()
-  @settled = proof_only(@space)
-  proof tracer.after_sweeping(@tracer, marked, @space)
-  proof keeps_lent_objects(old @space, @space, @loans, starts)
-  proof keeps_targets(old self, self, starts)
-  Report { objects_reclaimed: count_before - @object_count(), words_scanned }
-}
-
-// Ends a collection, which has scanned these objects as exposed ones for the last time.
-fn Collector.protect_returned(edit self) {
-  proved require @space.has_only_exposed_young() and @tracer.has_no_dirty_cards()
-  claim every object: Object { @contents(object) == (old self).as_survivor(object) }
-  claim every object: Object {
-    if (old self).has_old(object) { @has_old(object) }
-  }
-
-  claim @has_aged_survivors()
-
-  proof due_objects_are_protected(self)
-  due = @loans.take_due(@space)
-  if not due.is_empty() { @tracer.protect(edit @space, due) }
-  @settled = proof_only(@space)
-  proof survivors_have_aged(self)
-}
-
-// This isn't a `require`, since no caller could prove it, and each would be warned about its loop.
-fn Collector.check_roots(self, roots: [Value]) {
-  if roots.any(root => @is_dangling(root)) {
-    panic("a root was already reclaimed, so an earlier collection wasn't told about it")
-  }
-}
-
 // Ranks the types that have had an object exposed or lent, with the most words rescanned first.
 pub fn Collector.exposure_costs(self) -> List<ExposureCost> {
   claim costs.is_ranking(result, @costs)
 
   costs.ranked(@costs)
+}
+
+// Asking about an object or the heap.
+
+// Returns false once the object has been reclaimed, even if another now has its address.
+pub fn Collector.has(self, object: Object) -> Bool {
+  claim result == (@contents(object) is not none)
+
+  @space.has(object)
+}
+
+// Whether the value is a link to an object that has been reclaimed.
+pub fn Collector.is_dangling(self, value: Value) -> Bool {
+  claim result == (value.to_object() is some(target) and not @has(target))
+
+  value.to_object() is some(target) and not @space.has_target(target)
+}
+
+pub fn Collector.type_of(self, object: Object) -> ObjectType {
+  require @has(object)
+  claim @contents(object) is some(found) and result.number == found.type_number
+
+  ObjectType { number: layout.type_number(@space.memory.header(object.address)) }
+}
+
+// Whether young collections will keep the object without asking if it's reachable.
+pub fn Collector.is_old(self, object: Object) -> Bool {
+  require @has(object)
+  claim result == @has_old(object)
+
+  @space.marked.has(object.address)
+}
+
+pub fn Collector.is_exposed(self, object: Object) -> Bool {
+  require @has(object)
+  claim @contents(object) is some(found) and result == found.is_exposed
+  claim result or not @needs_exposure(object)
+
+  proof protection_is_safe(self, object)
+  @space.exposed.has(object.address)
 }
 
 // Counts the objects that haven't been reclaimed, whether or not they're reachable.
