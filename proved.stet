@@ -2,6 +2,18 @@
 
 import ./generations { Collector, Exposed, Loan, Object, ObjectType, Value }
 
+// Whether both objects are alive, and the holder has a link to the target in this slot.
+spec fn has_link(heap: Collector, holder: Object, slot: Size, target: Object) -> Bool {
+  heap.contents(target) is not none
+    and heap.contents(holder) is some(found)
+    and slot < found.slots.size
+    and found.slots[slot] == Value.link(target)
+}
+
+inline fn collect(edit heap: Collector, is_full: Bool, roots: [Value]) {
+  _ = if is_full { heap.collect_full(roots) } else { heap.collect_young(roots) }
+}
+
 // An extension's write changes its slot, and nothing else.
 pub fn write_unreported(edit heap: Collector, access: Exposed, slot: Size, value: Value) {
   claim heap.has_stored(old heap, access.object, slot, value)
@@ -20,19 +32,15 @@ pub fn link_in_and_collect(
   are_full: [Bool],
 ) {
   require heap.has(target)
-  claim heap.has(target)
-  claim heap.contents(holder) is some(found) and found.slots.get(slot) == Value.link(target)
+  claim has_link(heap, holder, slot, target)
 
   access = heap.expose(holder)
   write_unreported(edit heap, access, slot, Value.link(target))
   roots: List<Value> = [Value.link(holder)]
   for is_full in are_full {
-    invariant heap.contents(target) is not none
-    invariant heap.contents(holder) is some(found)
-      and slot < found.slots.size
-      and found.slots[slot] == Value.link(target)
+    invariant has_link(heap, holder, slot, target)
 
-    _ = if is_full { heap.collect_full(roots) } else { heap.collect_young(roots) }
+    collect(edit heap, is_full, roots)
   }
 }
 
@@ -96,17 +104,6 @@ pub fn lend_twice(edit heap: Collector, object: Object, is_full: Bool) -> (Bool,
   (was_exposed, loan)
 }
 
-spec fn has_link(heap: Collector, holder: Object, slot: Size, target: Object) -> Bool {
-  heap.contents(target) is not none
-    and heap.contents(holder) is some(found)
-    and slot < found.slots.size
-    and found.slots[slot] == Value.link(target)
-}
-
-inline fn collect(edit heap: Collector, is_full: Bool, roots: [Value]) {
-  _ = if is_full { heap.collect_full(roots) } else { heap.collect_young(roots) }
-}
-
 // Neither age, exposure nor a cycle keeps an object through a full collection. Only a loan does.
 pub fn collect_everything(edit heap: Collector) {
   proved require every loan: Loan { not heap.is_open(loan) }
@@ -132,7 +129,7 @@ pub fn allocate_twice(
     invariant heap.collections_since(first) == done
       and (done > 0 or heap.contents(first) is not none)
 
-    _ = if is_full { heap.collect_full(roots) } else { heap.collect_young(roots) }
+    collect(edit heap, is_full, roots)
   }
 
   (first, heap.allocate(object_type, slot_counts.1))
