@@ -1,6 +1,6 @@
 import generations { Collector, Exposed, ExposureCost, Loan, Object, ObjectType, Report, Value }
 import random
-import ./helpers { panics }
+import ./helpers { collect, panics }
 import ./model { Cost, Model, Node }
 
 // Takes each step in both the collector and the model, and compares them after each collection.
@@ -93,7 +93,7 @@ fn Twins.expose(edit self, id: Int) {
 fn Twins.collect(edit self, is_full: Bool, root_ids: [Int]) {
   roots = root_ids.map(id => @value(id))
   count_before = @model.nodes.size
-  report = if is_full { @heap.collect_full(roots) } else { @heap.collect_young(roots) }
+  report = collect(edit @heap, is_full, roots)
   words_scanned = if is_full {
     @model.collect_full(root_ids)
   } else {

@@ -1,5 +1,5 @@
 import generations { Report, Value }
-import ./helpers { links, new_heap, panics }
+import ./helpers { collect, links, new_heap, panics }
 
 test "exposing an old object takes effect at once, and lasts" {
   var (heap, node) = new_heap()
@@ -14,7 +14,7 @@ test "exposing an old object takes effect at once, and lasts" {
   for _ in 0..4 {
     entry = heap.allocate(node, 0)
     heap.raw_slots(access).fill(Value.link(entry))
-    _ = if each(true, false) { heap.collect_young(roots) } else { heap.collect_full(roots) }
+    _ = collect(edit heap, is_full: each(false, true), roots)
     expect heap.has(entry) and not heap.is_exposed(entry)
   }
 }
@@ -24,7 +24,7 @@ test "an exposed object that only the roots hold stays young" {
   buffer = heap.expose(heap.allocate(node, 4)).object
   for _ in 0..3 {
     roots = links([buffer])
-    report = if each(true, false) { heap.collect_young(roots) } else { heap.collect_full(roots) }
+    report = collect(edit heap, is_full: each(false, true), roots)
     expect report == Report { objects_reclaimed: 0, words_scanned: 5 } and not heap.is_old(buffer)
   }
 
@@ -73,7 +73,7 @@ test "an extension's dangling link keeps nothing alive" {
   heap.write(holder, 0, Value.link(young))
   access = heap.expose(holder)
   heap.raw_slots(access)[0] = Value.link(dead)
-  _ = if each(true, false) { heap.collect_young(roots) } else { heap.collect_full(roots) }
+  _ = collect(edit heap, is_full: each(false, true), roots)
   expect heap.object_count() == 1 and heap.is_dangling(heap.slots(holder)[0])
 }
 
@@ -99,6 +99,6 @@ test "an extension's link beyond the heap is ignored, however much there is to s
   var other = copy heap
   heap.raw_slots(access).fill(Value.link(other.allocate(node, 600)))
   roots = links([access.object])
-  _ = if each(true, false) { heap.collect_young(roots) } else { heap.collect_full(roots) }
+  _ = collect(edit heap, is_full: each(false, true), roots)
   expect heap.object_count() == 1 and heap.is_dangling(heap.slots(access.object)[0])
 }

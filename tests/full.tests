@@ -1,5 +1,5 @@
 import generations { Report, Value }
-import ./helpers { links, new_heap, panics }
+import ./helpers { collect, links, new_heap, panics }
 
 test "a full collection keeps a reachable cycle, and reclaims one that isn't" {
   var (heap, node) = new_heap()
@@ -48,7 +48,7 @@ test "a link to a reclaimed object is refused once a larger one covers its cell"
   var (heap, node) = new_heap()
   _ = heap.allocate(node, 1)
   dead = heap.allocate(node, 1)
-  _ = if each(true, false) { heap.collect_young([]) } else { heap.collect_full([]) }
+  _ = collect(edit heap, is_full: each(false, true), [])
 
   // This integer has the bits of the dead object's birth epoch.
   heir = heap.allocate(node, 5)

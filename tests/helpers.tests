@@ -1,4 +1,4 @@
-import generations { Collector, Object, ObjectType, Value }
+import generations { Collector, Object, ObjectType, Report, Value }
 import sim
 import tasks
 
@@ -10,6 +10,10 @@ pub fn new_heap() -> (Collector, ObjectType) {
 }
 
 pub fn links(objects: [Object]) -> List<Value> { objects.map(object => Value.link(object)) }
+
+pub fn collect(edit heap: Collector, is_full: Bool, roots: [Value]) -> Report {
+  if is_full { heap.collect_full(roots) } else { heap.collect_young(roots) }
+}
 
 // Tries a misuse on a copy of the heap.
 pub fn panics(heap: Collector, misuse: concurrent fn(edit Collector)) -> Bool {

@@ -1,5 +1,5 @@
 import generations { Collector, Loan, Object, Report, Value }
-import ./helpers { links, new_heap, panics }
+import ./helpers { collect, links, new_heap, panics }
 
 // Returns a collector with an old, protected cache of 8 slots, and the roots, which are just that.
 fn heap_with_cache() -> (Collector, Object, List<Value>) {
@@ -8,10 +8,6 @@ fn heap_with_cache() -> (Collector, Object, List<Value>) {
   roots = links([cache])
   _ = heap.collect_young(roots)
   (heap, cache, roots)
-}
-
-fn collect(edit heap: Collector, is_full: Bool, roots: [Value]) -> Report {
-  if is_full { heap.collect_full(roots) } else { heap.collect_young(roots) }
 }
 
 // Returns the words that each of some young collections scans.
@@ -46,7 +42,7 @@ test "lending exposes an object at once, and returning changes no slot" {
   entry = heap.allocate(heap.declare_type("Entry"), 1)
   heap.loan_slots(loan)[7] = Value.link(entry)
   if each(true, false) { heap.return_loan(loan) }
-  expect collect(edit heap, each(true, false), roots).objects_reclaimed == 0
+  expect collect(edit heap, is_full: each(false, true), roots).objects_reclaimed == 0
   expect heap.slots(cache) == List.filled(7, Value.nil()) + links([entry])
 }
 
@@ -56,7 +52,7 @@ test "an open loan is a root" {
   y = heap.allocate(node, 0)
   heap.write(x, 0, Value.link(y))
   loan = heap.lend(x)
-  expect collect(edit heap, each(true, false), [])
+  expect collect(edit heap, is_full: each(false, true), [])
     == Report { objects_reclaimed: 0, words_scanned: 3 }
   expect not heap.is_old(x) and heap.is_exposed(x) and heap.is_old(y)
 
@@ -196,7 +192,7 @@ test "what a newly protected object links to becomes old, and is rescanned if it
   expect scans(edit heap, roots, 1) == [4] and not heap.is_old(p) and not heap.is_old(q)
 
   heap.return_loan(loan)
-  expect collect(edit heap, each(true, false), roots).words_scanned == 4
+  expect collect(edit heap, is_full: each(false, true), roots).words_scanned == 4
   expect is_old_and_protected(heap, p) and heap.is_old(q) and heap.is_exposed(q)
 
   leaf = heap.allocate(node, 0)
@@ -207,7 +203,7 @@ test "what a newly protected object links to becomes old, and is rescanned if it
 test "an object that's exposed for life isn't taken for a lent one that had its address" {
   var (heap, node) = new_heap()
   heap.return_loan(heap.lend(heap.allocate(node, 1)))
-  _ = collect(edit heap, each(true, false), [])
+  _ = collect(edit heap, is_full: each(false, true), [])
   heir = heap.expose(heap.allocate(node, 1)).object
   _ = heap.collect_young(links([heir]))
   expect heap.is_exposed(heir)

@@ -1,7 +1,7 @@
 import generations { Collector, Object, ObjectType, Report, Value }
 import sim
 import tasks
-import ./helpers { links, new_heap }
+import ./helpers { collect, links, new_heap }
 
 test "a collection needs little memory, however many slots link to one young object" {
   set_time_limit(120s)
@@ -166,7 +166,5 @@ test "more roots to the same objects don't make a collection allocate more" (
 
 fn bytes_to_collect(heap: Collector, roots: [Value], is_full: Bool) -> Int {
   var scratch = copy heap
-  sim.bytes_allocated(() => {
-    _ = if is_full { scratch.collect_full(roots) } else { scratch.collect_young(roots) }
-  })
+  sim.bytes_allocated(() => { _ = collect(edit scratch, is_full, roots) })
 }

@@ -1,5 +1,5 @@
 import generations { Report, Value }
-import ./helpers { links, new_heap }
+import ./helpers { collect, links, new_heap }
 
 test "a survivor becomes old, and later young collections skip it" {
   var (heap, node) = new_heap()
@@ -30,7 +30,7 @@ test "a reported write to an old object keeps a young one alive, every time" {
     child = heap.allocate(node, 0)
     heap.write(parent, 0, Value.link(child))
     heap.write(parent, 1, Value.link(child))
-    report = if each(true, false) { heap.collect_young(roots) } else { heap.collect_full(roots) }
+    report = collect(edit heap, is_full: each(false, true), roots)
     expect heap.has(child) and report.words_scanned == 3 + 1
   }
 }
