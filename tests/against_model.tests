@@ -2,31 +2,53 @@ import random
 import ./at_random { lend_at_random, return_at_random, run_at_random, write_at_random }
 import ./twins { Twins }
 
-test "every graph of three objects, exposed at any time, agrees with the model" {
-  set_time_limit(120s)
-  for graph in 0..4.pow(3) {
-    for exposures in 0..3.pow(3) {
-      for is_full in [false, true] { try_every_write(small_world(graph, exposures, is_full)) }
-    }
-  }
+// What an extension has done with an object. A `lent` one's loan is still open.
+type Use = protected | exposed | lent | returned | exposed_later | lent_later
+
+// The extension makes its writes between these two.
+fn begin_use(edit twins: Twins, id: Int, use: Use) {
+  if use is :exposed { twins.expose(id) }
+  if use is :lent | :returned { twins.lend(id) }
 }
 
-// Each object has a digit in `graph`, for its one link, and a digit in `exposures`, which says
-// whether it's exposed before a first collection, after it or never.
-fn small_world(graph: Int, exposures: Int, is_full: Bool) -> Twins {
+fn end_use(edit twins: Twins, use: Use) {
+  if use is :returned { twins.return_last_loan() }
+}
+
+// Every way to make one of these choices for each of three objects.
+fn triples<T: Plain>(choices: [T]) -> List<[T; 3]> {
+  choices.flat_map(a => choices.flat_map(b => choices.map(c => [a, b, c])))
+}
+
+// Each of three objects links to one of them, or to nothing.
+fn every_graph() -> List<[Int?; 3]> { triples<Int?>([0, 1, 2, none]) }
+
+// Makes three objects of one slot, and keeps them through a collection. The later uses follow that.
+fn small_world(targets: [Int?; 3], uses: [Use; 3], is_full: Bool) -> Twins {
   var twins = Twins.new()
   ids = List.filled_by(3, _ => twins.allocate(1))
   for id in ids {
-    if exposures / 3.pow(id) % 3 == 0 { twins.expose(id) }
-    twins.write_carelessly(id, 0, ids.get(graph / 4.pow(id) % 4))
+    begin_use(edit twins, id, uses[id])
+    twins.write_carelessly(id, 0, targets[id])
+    end_use(edit twins, uses[id])
   }
 
   twins.collect(is_full, ids)
   for id in ids {
-    if exposures / 3.pow(id) % 3 == 1 { twins.expose(id) }
+    if uses[id] is :exposed_later { twins.expose(id) }
+    if uses[id] is :lent_later { twins.lend(id) }
   }
 
   twins
+}
+
+test "every graph of three objects, exposed at any time, agrees with the model" {
+  set_time_limit(120s)
+  for targets in every_graph() {
+    for uses in triples<Use>([:protected, :exposed, :exposed_later]) {
+      for is_full in [false, true] { try_every_write(small_world(targets, uses, is_full)) }
+    }
+  }
 }
 
 fn try_every_write(world: Twins) {
@@ -42,31 +64,16 @@ fn try_every_write(world: Twins) {
 
 test "every graph of three objects, each lent or exposed in any way, agrees with the model" {
   set_time_limit(120s)
-  for graph in 0..4.pow(3) {
-    for uses in 0..5.pow(3) {
-      for is_full in [false, true] { try_loans(graph, uses, is_full) }
+  for targets in every_graph() {
+    for uses in triples<Use>([:protected, :exposed, :lent, :returned, :lent_later]) {
+      world = small_world(targets, uses, is_full: false)
+      for is_full in [false, true] { try_returning_loans(world, is_full) }
     }
   }
 }
 
-// Each object has a digit in `uses`. It's protected, exposed, lent until the first collection, lent
-// across that, or lent just after it.
-fn try_loans(graph: Int, uses: Int, is_full: Bool) {
-  var twins = Twins.new()
-  ids = List.filled_by(3, _ => twins.allocate(1))
-  for id in ids {
-    use = uses / 5.pow(id) % 5
-    if use == 1 { twins.expose(id) }
-    if use is 2 | 3 { twins.lend(id) }
-    twins.write_carelessly(id, 0, ids.get(graph / 4.pow(id) % 4))
-    if use == 2 { twins.return_last_loan() }
-  }
-
-  twins.collect(false, ids)
-  for id in ids {
-    if uses / 5.pow(id) % 5 == 4 { twins.lend(id) }
-  }
-
+fn try_returning_loans(world: Twins, is_full: Bool) {
+  var twins = copy world
   while not twins.open_loans.is_empty() {
     twins.return_loan(0)
     twins.collect(is_full, [0])
@@ -106,11 +113,9 @@ test "a copy between objects of any ages and protection agrees with the model" {
   twins.collect(false, old_ids)
   ids = List.filled_by(2, at => if are_old[at] { old_ids[at] } else { twins.allocate(slot_count) })
   for id in ids {
-    // It's protected, exposed, lent, or lent and returned.
-    use = each(0..4)
-    if use == 1 { twins.expose(id) }
-    if use >= 2 { twins.lend(id) }
-    if use == 3 { twins.return_last_loan() }
+    use = each(Use.protected, Use.exposed, Use.lent, Use.returned)
+    begin_use(edit twins, id, use)
+    end_use(edit twins, use)
   }
 
   (source, destination) = (ids[0], ids[each(0, 1)])
