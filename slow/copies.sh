@@ -1,9 +1,7 @@
 #!/bin/sh
 # Times every kind of long copy against the loop. Run it from the project's top, with at least four
 # cores idle.
-set -eu
+. test/support/setup.sh
 
-folder=$(mktemp -d)
-trap 'rm -r "$folder"' EXIT
-stet build bench/copies/main.stet -o "$folder/copies"
-"$folder/copies" all
+build_bench copies
+"$program" all

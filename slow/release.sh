@@ -3,11 +3,9 @@
 #
 # Once a program has any claim of its own, its release proves the package's again, and `stet add`
 # leaves out the long searches that are saved in proofs/found/. So the gate can pass while this fails.
-set -eu
+. test/support/setup.sh
 
 package=$PWD
-folder=$(mktemp -d)
-trap 'rm -r "$folder"' EXIT
 cd "$folder"
 stet new . tool empty > /dev/null
 stet add "$package" gc/generations > /dev/null

@@ -1,9 +1,7 @@
 #!/bin/sh
 # Runs copies in a table of a million links through an optimized build, which panics if they're
 # wrong or too slow. The gate's other scripts keep the cores busy, so this uses just one.
-set -eu
+. test/support/setup.sh
 
-folder=$(mktemp -d)
-trap 'rm -r "$folder"' EXIT
-stet build bench/copies/main.stet -o "$folder/copies"
-STET_CORES=1 "$folder/copies"
+build_bench copies
+STET_CORES=1 "$program"

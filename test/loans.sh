@@ -1,11 +1,9 @@
 #!/bin/sh
 # Runs the largest loads of loans through an optimized build.
-set -eu
+. test/support/setup.sh
 
-folder=$(mktemp -d)
-trap 'rm -r "$folder"' EXIT
-stet build bench/loans/main.stet -o "$folder/loans"
-"$folder/loans" > "$folder/answers"
+build_bench loans
+"$program" > "$folder/answers"
 diff - "$folder/answers" <<END
 after the table's loans: 0 reclaimed, 2000001 scanned
 with the table protected: 0 reclaimed, 0 scanned

@@ -1,22 +1,20 @@
 #!/bin/sh
 # Compares an optimized build's peak memory with the README's list, for objects of one size.
-set -eu
+. test/support/setup.sh
 
 if [ ! -r /proc/self/status ]; then
   echo "it reads the peak from Linux's /proc" > "$SKIP_FILE"
   exit 0
 fi
 
-folder=$(mktemp -d)
-trap 'rm -r "$folder"' EXIT
-stet build bench/memory/main.stet -o "$folder/memory"
-"$folder/memory" 640 200000
-"$folder/memory" 1024 100000
-"$folder/memory" 2048 50000
+build_bench memory
+"$program" 640 200000
+"$program" 1024 100000
+"$program" 2048 50000
 
 # Each size is a sixteenth more than the last, and each heap has 128 MiB of objects.
 slots=0
 while [ $slots -lt 500000 ]; do
-  "$folder/memory" $slots $((8 * 1024 * 1024 / (slots / 2 + 1)))
+  "$program" $slots $((8 * 1024 * 1024 / (slots / 2 + 1)))
   slots=$((slots + slots / 16 + 1))
 done

@@ -1,12 +1,10 @@
 #!/bin/sh
 # Runs the whole load through an optimized build, since only that scans on several threads. The
 # answers are those of the collector before it was tuned.
-set -eu
+. test/support/setup.sh
 
-folder=$(mktemp -d)
-trap 'rm -r "$folder"' EXIT
-stet build bench/requests/main.stet -o "$folder/requests"
-"$folder/requests" > "$folder/answers"
+build_bench requests
+"$program" > "$folder/answers"
 diff - "$folder/answers" <<END
 5260127 objects; Type1 29556698, Type36 1242380, Type3 1171601
 5361129 objects; Type1 60247323, Type36 2744964, Type13 2607745
