@@ -17,15 +17,13 @@ release() {
   sed -e 's|^import generations|import gc/generations|' \
     -e 's|^fn main().*{$|&\n  _ = doubled(1)|' > src/main.stet
   printf '\nfn doubled(n: u8) -> Int {\n  claim result >= 0\n\n  2 * Int(n)\n}\n' >> src/main.stet
-
-  # Only bench/memory reads a file, so only it is given more than a new project allows.
-  cp package.first package.stet
-  if [ "$1" = bench/memory/main.stet ]; then stet needs src/main.stet --fix > /dev/null; fi
   stet release > log 2>&1 || { cat log; exit 1; }
 }
 
 sed -n '/^```stet$/,/^```$/p' "$package/README.md" | grep -v '^```' | release "the README's example"
 for program in $(git -C "$package" ls-files '*/main.stet'); do
+  # A program gets what a new project allows, and the lines of any limits.txt beside it.
+  sed "/^limits /r $package/${program%/*}/limits.txt" package.first > package.stet
   release "$program" < "$package/$program"
 done
 

@@ -1,0 +1,1 @@
+  may read /proc/self/status
