@@ -81,33 +81,13 @@ demo/main.stet is a small interpreter with two careless extensions. Build it wit
 
 ## Speed and limits
 
-bench/requests/main.stet is an interpreter that serves requests over 5 million old objects, with 500 rounds of 100,000 allocations. Build it with `stet build bench/requests/main.stet -o tmp/requests`. On four cores it takes about 8 s and 600 MiB, and on one about 12 s. Most of that time is spent making, writing and reading objects. A young collection takes 3 ms, and a full one 0.11 s. All of these times are rough.
+With 10 million old objects, a young collection takes about 0.1 ms, or 0.9 ms if 1% of them are exposed, and a full one takes about 0.1 s. A loan of any object takes about 50 ns, and a copy of 4 slots about 20 ns. [bench/README.md](bench/README.md) has more times.
 
-bench/survivors/main.stet is an interpreter with no extensions, which keeps two objects of each request. Its 50 million allocations take about 1.5 s, and leave 230 MiB reserved.
-
-bench/main.stet shows how collections grow with the heap. Build it with `stet build bench/main.stet -o tmp/bench`, and run `tmp/bench 10000000`. Objects have three slots, and each young collection follows 100,000 allocations, of which 1,000 survive.
-
-| Old objects | Young collection | The same, with 1% of the old objects exposed | Full collection, with random links |
-|-|-|-|-|
-| 100,000 (3 MiB) | 0.07 ms | 0.08 ms | 1 ms |
-| 10 million (305 MiB) | 0.1 ms | 0.9 ms | 0.1 s |
-| 60 million (1.8 GiB) | 0.15 ms | 6 ms | 0.7 s |
-
-A collection visits only the pages that the heap has now. In bench/bursts/main.stet, 10 million allocations and 1,000 full collections take 30 ms, both before and after a burst of 200,000 large objects. A heap of millions of objects can still take up to about four times as long to mark if it once had many times as many pages.
-
-bench/loans/main.stet times loans. Lending an object of any size, writing to it and returning it take about 50 ns. That's the same work with 2 million other loans open, but cache misses make it about 160 ns. With 2 million old records and 400 loans between collections, a young collection takes 0.05 ms, however many loans there have been. To protect an object again, a collection reads its slots twice more, and one of those reads is on one thread. So a huge object that's lent before nearly every collection is cheaper to expose for life: for 2 million links, a young collection takes 7 ms with loans, and 1.2 ms with an exposure.
-
-bench/copies/main.stet times copies, and with the argument `all` it tries more kinds. It compares them with a loop that's written in line. These times are for a million links, from a lent or exposed object to an old, protected one, which is the copy that has the most to check:
-
-| The links | `copy_slots` | On one core | The loop |
-|-|-|-|-|
-| To objects in the order that they were made | 0.9 ms | 1.5 ms | 4.5 ms |
-| In a random order | 1.6 ms | 4 ms | 5 ms |
-| Scattered over pages of mixed ages | 6 ms | 22 ms | 45 ms |
-
-From a protected object to a young one, any million slots take 0.6 ms. The first writes to a huge object also wait for the system to supply its memory, which can add several milliseconds to a copy or a loop. A copy of 4 slots takes about 20 ns in an object of any size.
-
-A collection with much to scan, or a copy of over 32,768 slots, uses several threads, and gives the same answers on any number. `STET_CORES=1` keeps it to one.
+- A collection with much to scan, or a copy of over 32,768 slots, uses several threads, and gives the same answers on any number. `STET_CORES=1` keeps it to one.
+- A huge object that's lent before nearly every collection is cheaper to expose for life, since protecting it again reads its slots twice more. For 2 million links, a young collection takes 7 ms with loans, and 1.2 ms with an exposure.
+- A heap of millions of objects can take up to about four times as long to mark if it once had many times as many pages.
+- A long copy usually takes under half as long as a loop of `write`. On one core, shuffled links from a lent or exposed object can take four fifths as long.
+- The first writes to a huge object wait for the system to supply its memory, which can add several milliseconds.
 
 An object needs 8 bytes for its header and 8 for each slot. What it takes depends on its size:
 - **Under 512 slots,** that's rounded up to a multiple of 16, and objects share pages of 16 KiB. A page holds only whole objects, so one of 408 slots takes a quarter of a page, or 4,096 bytes.
@@ -178,8 +158,8 @@ The claims are in generations.stet, and those about several calls in proved.stet
 - That a copy is quicker than a loop, that a short one takes no longer in a large object, and that it causes no more scanning than the same writes.
 - Just when an object that stays exposed becomes old, or young again.
 
-Besides examples, the tests compare the survivors, their contents, their ages, the words scanned and the ranking with those of a plain collector that searches the whole graph. They do so for every graph of three one-slot objects, exposed or lent before or after a collection or never, for copies between objects of every age and protection, for random runs on larger heaps, and for a heap that gives each of a large collection's four workers several stretches to scan. test/requests.sh runs the whole of the interpreter's load on several threads, and expects the answers that the collector gave before it was tuned. test/loans.sh runs the loads in bench/loans/ at full size. test/bursts.sh fails if a burst makes a small heap's load three times as slow. test/survivors.sh checks bench/survivors's reports and memory, but not its time. test/memory.sh compares the peak memory with the list above, for sizes of up to 500,000 slots. test/copies.sh copies a million links, in the order that they were made, from a protected, lent or exposed table to a young or old object, and fails if that takes over half as long as the loop on one core.
+Besides examples, the tests compare the survivors, their contents, their ages, the words scanned and the ranking with those of a plain collector that searches the whole graph. They do so for every graph of three one-slot objects, exposed or lent before or after a collection or never, for copies between objects of every age and protection, for random runs on larger heaps, and for a heap that gives each of a large collection's four workers several stretches to scan.
 
-slow/release.sh releases each sample program from outside the package, as a user would. The gate doesn't run it, so run it after changing a proof. Nor does it run slow/copies.sh, which holds five other kinds of contents to half of the loop's time, on four cores.
+slow/release.sh releases each sample program from outside the package, as a user would. The gate doesn't run it, so run it after changing a proof.
 
 That an object never moves in the machine's memory is neither proved nor tested. Its address in the heap never changes, and a page's words are never resized.

@@ -82,7 +82,7 @@ fn requested_size() -> Int? {
 
 fn main() -> u8 {
   size = requested_size() else {
-    Log.line("usage: bench [NUMBER_OF_OLD_OBJECTS]")
+    Log.line("usage: growth [NUMBER_OF_OLD_OBJECTS]")
     return 2
   }
 
