@@ -170,6 +170,8 @@ pub fn Collector.copy_slots(
 ) {
   claim @has_copied(old self, source, source_slot, destination, destination_slot, count)
 
+  // A refused copy has to change nothing, so all of the checks must stay ahead of the first write.
+  // No claim or test covers that.
   @space.check_run(source, source_slot, count)
   @space.check_run(destination, destination_slot, count)
 
